@@ -1,0 +1,130 @@
+// One peer: the tiles that it holds, whom it favors, and how fast it sends.
+import ./lane { Lane, Parcel, PeerId, Upload, blocks_per_tile, throttled_blocks_per_tick }
+import ./tiles { Tile }
+
+pub const usual_limit = 8
+pub const highest_limit = 24
+
+// One turn in this many ignores gifts, or a newcomer with nothing to give might never be served.
+pub const turns_per_kindness = 4
+
+// The most blocks that a peer may send in one tick, over all of its lanes.
+pub type Limit = Int where 0 <= it <= highest_limit
+
+// `arriving` has the parcels that are crossing a link toward this peer. A source is a peer that the
+// picture was dropped on.
+pub type Peer {
+  pub readonly is_present: Bool = true,
+  pub readonly is_source: Bool = false,
+  pub limit: Limit = usual_limit,
+  pub readonly holds: [Bool; tiles.count] = [false; tiles.count],
+  pub readonly lanes: List<Lane> = [],
+  pub readonly arriving: List<Parcel> = [],
+  pub readonly turns: Int = 0,
+}
+  // A peer only ever sends tiles that it holds in full.
+  claim every lane in @lanes {
+    if lane.upload is some(upload) { @holds[upload.tile] }
+  }
+
+pub fn Peer.new() -> Peer { Peer {} }
+
+pub fn Peer.tile_count(self) -> Int { @holds.count(is_held => is_held) }
+
+pub fn Peer.lane_to(self, neighbor: PeerId) -> Size? {
+  @lanes.find_where(lane => lane.to == neighbor)
+}
+
+// Whether its uploads leave some of its limit unused, as one on a throttled link does.
+pub fn Peer.has_room(self) -> Bool { @lanes.sum(lane => lane.demand()) < @limit }
+
+pub fn Peer.is_kind_turn(self) -> Bool { @turns % turns_per_kindness == turns_per_kindness - 1 }
+
+// Which of these lanes to serve next. It's the one whose neighbor has given most, and among equals
+// or on a kind turn, the one that has waited longest.
+pub fn Peer.favorite(self, waiting: [Size]) -> Size? {
+  require every k in waiting { k < @lanes.size }
+  claim (result is none) == waiting.is_empty()
+  claim if result is some(chosen) {
+    waiting.has(chosen) and every k in waiting {
+      if @is_kind_turn() {
+        @lanes[chosen].last_turn <= @lanes[k].last_turn
+      } else {
+        @lanes[chosen].gifts >= @lanes[k].gifts
+      }
+    }
+  }
+
+  most = @lanes[try waiting.max_by(k => @lanes[k].gifts)].gifts
+  deserving = waiting.filter(k => @is_kind_turn() or @lanes[k].gifts == most)
+  deserving.min_by(k => @lanes[k].last_turn)
+}
+
+pub fn Peer.start_upload(edit self, k: Size, tile: Tile) {
+  proved require @holds[tile]
+
+  @turns += 1
+  @lanes[k].upload = Upload { tile }
+  @lanes[k].last_turn = @turns
+}
+
+// The blocks that have been sent of the uploads on these lanes.
+pub spec fn blocks_in(lanes: [Lane]) -> Int { lanes.sum(lane => lane.sent()) }
+
+// Sends one tick's blocks.
+pub fn Peer.send_blocks(edit self) {
+  // It sends all that it can, and never more than its limit or a throttle allows.
+  claim blocks_in(@lanes) <= blocks_in(old @lanes) + @limit
+  claim blocks_in(@lanes)
+    == blocks_in(old @lanes) + min(@limit, (old @lanes).sum(lane => lane.demand()))
+  claim @lanes.size == old @lanes.size
+  claim every k, lane in old @lanes {
+    if lane.is_throttled { @lanes[k].sent() <= lane.sent() + throttled_blocks_per_tick }
+  }
+
+  claim identical(self, Peer { ..old self, lanes: @lanes })
+
+  var unspent: Int = @limit
+  for k, edit lane in @lanes {
+    invariant unspent == max(0, @limit - (old @lanes)[..k].sum(earlier => earlier.demand()))
+    invariant blocks_in(@lanes) + unspent == blocks_in(old @lanes) + @limit
+
+    blocks = min(unspent, lane.demand())
+    if edit lane.upload is some(upload) { upload.sent += blocks }
+    unspent -= blocks
+  }
+}
+
+// Frees a lane whose tile has been sent in full, and returns that tile.
+pub fn Peer.finish_upload(edit self, k: Size) -> Tile? {
+  claim if result is some(tile) {
+    @holds[tile] and old @lanes[k].upload == some(Upload { tile, sent: blocks_per_tile })
+  }
+
+  upload = try @lanes[k].upload
+  if upload.sent < blocks_per_tile { return none }
+  @lanes[k].upload = none
+  upload.tile
+}
+
+// Whether it holds the tile, or a whole copy is crossing one of its links toward it.
+pub fn Peer.has_copy(self, tile: Tile) -> Bool {
+  @holds[tile] or @arriving.any(parcel => parcel.tile == tile)
+}
+
+// Takes in the parcels that have crossed their links, and brings the others a tick closer.
+pub fn Peer.receive(edit self) {
+  claim every tile: Tile { @has_copy(tile) == old @has_copy(tile) }
+
+  var crossing = List<Parcel>()
+  for parcel in copy @arriving {
+    if parcel.ticks_left > 0 {
+      crossing.push(Parcel { ..parcel, ticks_left: parcel.ticks_left - 1 })
+    } else {
+      @holds[parcel.tile] = true
+      if @lane_to(parcel.from) is some(k) { @lanes[k].gifts += 1 }
+    }
+  }
+
+  @arriving = crossing
+}
