@@ -64,8 +64,8 @@ pub fn Peer.start_upload(edit self, k: Size, tile: Tile) {
   proved require @holds[tile]
 
   @turns += 1
-  @lanes[k].upload = Upload { tile }
-  @lanes[k].last_turn = @turns
+  served = @lanes.remove(k)
+  @lanes.push(Lane { ..served, upload: Upload { tile }, last_turn: @turns })
 }
 
 // The blocks that have been sent of the uploads on these lanes.
@@ -84,6 +84,7 @@ pub fn Peer.send_blocks(edit self) {
 
   claim identical(self, Peer { ..old self, lanes: @lanes })
 
+  // The lanes are in the order of their last turns, so a new upload can't hold up an older one.
   var unspent: Int = @limit
   for k, edit lane in @lanes {
     invariant unspent == max(0, @limit - (old @lanes)[..k].sum(earlier => earlier.demand()))

@@ -4,7 +4,7 @@ test "a throttled upload leaves the rest of the limit for another" {
   var peer = seeder([Lane { to: 1, is_throttled: true }, Lane { to: 2 }])
   peer.start_upload(0, 5)
   expect peer.has_room()
-  peer.start_upload(1, 6)
+  peer.start_upload(0, 6)
   expect not peer.has_room()
   peer.send_blocks()
   expect peer.lanes.map(lane => lane.sent()) == [1, 7]
@@ -27,11 +27,11 @@ test "the best giver gets three turns in four, and the others share the fourth" 
   var served = List<Int>()
   for _ in 0..8 {
     k = peer.favorite([0, 1, 2]) else panic("three are waiting")
+    served.push(peer.lanes[k].to)
     peer.start_upload(k, 0)
-    served.push(k)
   }
 
-  expect served == [1, 1, 1, 0, 1, 1, 1, 2]
+  expect served == [2, 2, 2, 1, 2, 2, 2, 3]
 }
 
 test "a parcel is held, and its sender is credited, only when it has crossed" {
@@ -45,4 +45,15 @@ test "a parcel is held, and its sender is credited, only when it has crossed" {
   peer.receive()
   expect peer.holds[9] and peer.tile_count() == 1 and peer.arriving.is_empty()
   expect peer.lanes.map(lane => lane.gifts) == [0, 1]
+}
+
+test "a new upload doesn't hold up an older one that's throttled or nearly done" {
+  var peer = seeder([
+    Lane { to: 1 },
+    Lane { to: 2, upload: Upload { tile: 1 }, is_throttled: true },
+    Lane { to: 3, upload: Upload { tile: 2, sent: 117 } },
+  ])
+  peer.start_upload(0, 0)
+  peer.send_blocks()
+  expect peer.lanes.map(lane => (Int(lane.to), lane.sent())) == [(2, 1), (3, 120), (1, 4)]
 }
