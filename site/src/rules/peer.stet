@@ -129,3 +129,32 @@ pub fn Peer.receive(edit self) {
 
   @arriving = crossing
 }
+
+// ## What the viewer can do to a peer
+
+pub fn Peer.become_source(edit self) {
+  @is_source = true
+  @holds = [true; tiles.count]
+}
+
+// Keeps only its links and its settings.
+pub fn Peer.forget_picture(edit self) {
+  lanes = @lanes.map(lane => Lane { to: lane.to, is_throttled: lane.is_throttled })
+  self = Peer { is_present: @is_present, limit: @limit, lanes }
+}
+
+pub fn Peer.leave(edit self) { self = Peer { is_present: false } }
+
+pub fn Peer.open_lane(edit self, neighbor: PeerId) {
+  if @lane_to(neighbor) is none { @lanes.push(Lane { to: neighbor }) }
+}
+
+pub fn Peer.close_lane(edit self, neighbor: PeerId) { @lanes.retain(lane => lane.to != neighbor) }
+
+pub fn Peer.lose_parcels_from(edit self, neighbor: PeerId) {
+  @arriving.retain(parcel => parcel.from != neighbor)
+}
+
+pub fn Peer.set_throttle(edit self, neighbor: PeerId, is_throttled: Bool) {
+  if @lane_to(neighbor) is some(k) { @lanes[k].is_throttled = is_throttled }
+}

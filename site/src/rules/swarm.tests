@@ -1,0 +1,32 @@
+import ./census { Census }
+
+test "a link joins two different peers that are present, once" {
+  var swarm = Swarm(3)
+  swarm.remove_peer(2)
+  for (a, b) in [(1, 0), (0, 1), (1, 1), (0, 2)] { swarm.link(a, b) }
+  expect swarm.links() == [Link { a: 0, b: 1, is_throttled: false }]
+  expect swarm.peers.map(member => member.lanes.size) == [1, 1, 0]
+}
+
+test "a throttle and a cut act on both ends of a link" {
+  var swarm = Swarm(2)
+  swarm.link(0, 1)
+  swarm.set_throttle(1, 0, true)
+  expect swarm.peers.all(member => member.lanes[0].is_throttled)
+  swarm.cut(0, 1)
+  expect swarm.peers.all(member => member.lanes.is_empty())
+}
+
+test "a picture that was never shared is endangered, and leaves with its source" {
+  var swarm = Swarm(3)
+  swarm.drop_picture(1)
+  before = Census.of(swarm.peers)
+  expect (before.peers, before.complete, before.sources) == (3, 1, 1)
+  expect before.endangered.size == 36 and before.extinct.is_empty()
+
+  swarm.remove_peer(1)
+  swarm.fill_vacancy(1)
+  after = Census.of(swarm.peers)
+  expect (after.peers, after.complete, after.sources) == (3, 0, 0)
+  expect after.endangered.is_empty() and after.extinct.size == 36
+}
