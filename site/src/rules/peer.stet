@@ -113,6 +113,8 @@ pub fn Peer.has_copy(self, tile: Tile) -> Bool {
   @holds[tile] or @arriving.any(parcel => parcel.tile == tile)
 }
 
+pub fn Peer.expect_parcel(edit self, parcel: Parcel) { @arriving.push(parcel) }
+
 // Takes in the parcels that have crossed their links, and brings the others a tick closer.
 pub fn Peer.receive(edit self) {
   claim every tile: Tile { @has_copy(tile) == old @has_copy(tile) }

@@ -1,11 +1,15 @@
 // All of the peers, and the links between them.
+import random { Rng }
 import ./lane { PeerId }
 import ./peer { Limit, Peer }
+import ./trading
 
 // A peer that has left keeps its position in the list, so that no other's id changes.
 pub type Swarm { pub readonly peers: List<Peer> }
 
 pub fn Swarm.new(peer_count: Size) -> Swarm { Swarm { peers: List.filled(peer_count, Peer()) } }
+
+pub fn Swarm.tick(edit self, edit rng: Rng) { trading.tick(edit @peers, edit rng) }
 
 pub fn Swarm.add_peer(edit self) -> PeerId {
   @peers.push(Peer())

@@ -1,0 +1,115 @@
+// One tick of trading: who asks whom for which tile, and how it gets there.
+import random { Rng }
+import ./census { survives }
+import ./lane { Parcel, PeerId }
+import ./peer { Peer }
+import ./tiles { Tile }
+
+pub fn tick(edit peers: [Peer], edit rng: Rng) {
+  // Trading never loses a tile, and never brings an extinct one back.
+  claim every tile: Tile { survives(peers, tile) == survives(old peers, tile) }
+
+  for id in 0..peers.size {
+    peers[id].receive()
+    post_parcels(edit peers, id)
+    if peers[id].has_room() { take_request(edit peers, id, rng.below(1_000_000)) }
+    peers[id].send_blocks()
+  }
+}
+
+// Each tile that the sender has sent in full sets out across its link.
+fn post_parcels(edit peers: [Peer], sender: PeerId) {
+  for k in 0..peers[sender].lanes.size {
+    tile = peers[sender].finish_upload(k) else continue
+    asker = peers[sender].lanes[k].to
+    peers[asker].expect_parcel(Parcel { from: sender, tile })
+  }
+}
+
+// The sender invites its favorite among the neighbors that it can help, and that one asks for a
+// tile. Nobody asks before they're invited, so a request never rests on an old count.
+fn take_request(edit peers: [Peer], sender: PeerId, luck: Size) {
+  k = peers[sender].favorite(waiting_lanes(peers, sender)) else return
+  tile = request(peers, peers[sender].lanes[k].to, sender, luck) else panic("it was waiting")
+  grant(edit peers, sender, k, tile)
+}
+
+// This is the only place where an upload starts.
+fn grant(edit peers: [Peer], sender: PeerId, k: Size, tile: Tile) {
+  proved require sender < peers.size and k < peers[sender].lanes.size
+  proved require is_rarest_on_offer(peers, peers[sender].lanes[k].to, sender, tile)
+
+  peers[sender].start_upload(k, tile)
+}
+
+// The sender's idle lanes, to neighbors that it has something for.
+fn waiting_lanes(peers: [Peer], sender: PeerId) -> List<Size> {
+  var waiting = List<Size>()
+  for k, lane in peers[sender].lanes {
+    if lane.upload is none and can_help(peers, lane.to, sender) { waiting.push(k) }
+  }
+
+  waiting
+}
+
+fn can_help(peers: [Peer], asker: PeerId, sender: PeerId) -> Bool {
+  for tile in 0..tiles.count {
+    if is_on_offer(peers, asker, sender, tile) { return true }
+  }
+
+  false
+}
+
+// The tile that a peer asks of this neighbor.
+fn request(peers: [Peer], asker: PeerId, sender: PeerId, luck: Size) -> Tile? {
+  require asker < peers.size and sender < peers.size
+  claim if result is some(tile) { is_rarest_on_offer(peers, asker, sender, tile) }
+  claim (result is none) == every tile: Tile { not could_ask_for(peers, asker, sender, tile) }
+
+  offers = tiles.matching(tile => is_on_offer(peers, asker, sender, tile))
+  tiles.rarest(offers, luck, tile => copies_near(peers, asker, tile))
+}
+
+fn is_on_offer(peers: [Peer], asker: PeerId, sender: PeerId, tile: Tile) -> Bool {
+  peers[sender].holds[tile]
+    and not peers[asker].has_copy(tile)
+    and not is_promised(peers, asker, tile)
+}
+
+// Whether a neighbor is already sending this tile to the asker.
+fn is_promised(peers: [Peer], asker: PeerId, tile: Tile) -> Bool {
+  peers[asker].lanes.any(
+    lane => peers[lane.to].lanes.any(back => back.to == asker and back.is_sending(tile))
+  )
+}
+
+// How many of a peer's neighbors hold the tile.
+pub fn copies_near(peers: [Peer], id: PeerId, tile: Tile) -> Int {
+  peers[id].lanes.count(lane => peers[lane.to].holds[tile])
+}
+
+// ## The rule for requests, as the claims state it
+
+// The sender holds the tile, and the asker neither has it nor has it on the way.
+spec fn could_ask_for(peers: [Peer], asker: PeerId, sender: PeerId, tile: Tile) -> Bool {
+  peers[sender].holds[tile]
+    and not peers[asker].holds[tile]
+    and every parcel in peers[asker].arriving { parcel.tile != tile }
+    and every lane in peers[asker].lanes {
+      every back in peers[lane.to].lanes {
+        if back.to == asker and back.upload is some(upload) { upload.tile != tile }
+      }
+    }
+}
+
+spec fn holders_near(peers: [Peer], id: PeerId, tile: Tile) -> Int {
+  peers[id].lanes.count(lane => peers[lane.to].holds[tile])
+}
+
+spec fn is_rarest_on_offer(peers: [Peer], asker: PeerId, sender: PeerId, tile: Tile) -> Bool {
+  could_ask_for(peers, asker, sender, tile) and every other: Tile {
+    if could_ask_for(peers, asker, sender, other) {
+      holders_near(peers, asker, tile) <= holders_near(peers, asker, other)
+    }
+  }
+}

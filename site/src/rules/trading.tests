@@ -1,0 +1,109 @@
+import ./census { Census }
+import ./peer { Limit }
+import ./swarm { Swarm }
+
+fn run(edit swarm: Swarm, ticks: Int) {
+  var rng = random.new(7)
+  for _ in 0..ticks { swarm.tick(edit rng) }
+}
+
+fn pair() -> Swarm {
+  var swarm = Swarm(2)
+  swarm.link(0, 1)
+  swarm.drop_picture(0)
+  swarm
+}
+
+test "a tile that's partly sent dies with its source" {
+  var swarm = pair()
+  run(edit swarm, 14)
+  swarm.remove_peer(0)
+  expect Census.of(swarm.peers).extinct.size == 36
+  run(edit swarm, 60)
+  expect swarm.peers[1].tile_count() == 0
+}
+
+test "a tile whose only copy is on a link isn't extinct, until that link is cut" {
+  var swarm = pair()
+  run(edit swarm, 16)
+  swarm.remove_peer(0)
+  expect swarm.peers[1].tile_count() == 0 and Census.of(swarm.peers).extinct.size == 35
+
+  var severed = copy swarm
+  severed.cut(0, 1)
+  expect Census.of(severed.peers).extinct.size == 36
+  run(edit swarm, 20)
+  expect swarm.peers[1].tile_count() == 1
+}
+
+test "a peer asks for the one tile that no other neighbor holds" (luck: Size) {
+  var swarm = pair(), rng = random.new(1)
+  while swarm.peers[1].tile_count() < 35 { swarm.tick(edit rng) }
+  newcomer = swarm.add_peer()
+  swarm.link(newcomer, 0)
+  swarm.link(newcomer, 1)
+  tile = request(swarm.peers, newcomer, 0, luck) else panic("the source has every tile")
+  expect not swarm.peers[1].holds[tile]
+}
+
+test "sixteen peers that share finish in far less time than the source alone would need" {
+  var swarm = Swarm(16)
+  for id in 0..16 {
+    for bit in [1, 2, 4, 8] { swarm.link(id, id ^ bit) }
+  }
+
+  // The source takes 540 ticks to send the picture once, and so 8,100 to send it to everyone.
+  swarm.drop_picture(0)
+  run(edit swarm, 1200)
+  expect Census.of(swarm.peers).complete == 16
+}
+
+type Few = Int where 0 <= it < 5
+
+type Meddling =
+  | link(Few, Few)
+  | cut(Few, Few)
+  | throttle(Few, Few, Bool)
+  | limit(Few, Limit)
+  | remove(Few)
+  | refill(Few)
+  | drop(Few)
+  | forget
+
+test "every tick keeps the rules, whatever the viewer does" (meddlings: [Meddling; 8], seed: u8) {
+  var swarm = Swarm(5), rng = random.new(seed)
+  for (a, b) in [(0, 1), (0, 2), (1, 2), (1, 3), (2, 3), (3, 4)] { swarm.link(a, b) }
+  swarm.drop_picture(0)
+  for meddling in meddlings {
+    for _ in 0..25 {
+      before = copy swarm.peers
+      swarm.tick(edit rng)
+      for id in 0..5 { expect_fair_tick(before, swarm.peers, id) }
+    }
+
+    match meddling {
+      :link(a, b) => swarm.link(a, b)
+      :cut(a, b) => swarm.cut(a, b)
+      :throttle(a, b, is_on) => swarm.set_throttle(a, b, is_on)
+      :limit(id, limit) => swarm.set_limit(id, limit)
+      :remove(id) => swarm.remove_peer(id)
+      :refill(id) => swarm.fill_vacancy(id)
+      :drop(id) => swarm.drop_picture(id)
+      :forget => swarm.forget_picture()
+    }
+  }
+}
+
+fn expect_fair_tick(before: [Peer], after: [Peer], id: PeerId) {
+  var blocks = 0
+  for lane in after[id].lanes {
+    expect after[lane.to].lanes.count(back => back.to == id) == 1
+    upload = lane.upload else continue
+    expect after[id].holds[upload.tile]
+    expect after[lane.to].is_source or not after[lane.to].has_copy(upload.tile)
+    earlier = before[id].lanes.first_where(was => was.to == lane.to and was.is_sending(upload.tile))
+    blocks += upload.sent - (earlier?.sent() else 0)
+  }
+
+  expect blocks <= after[id].limit
+}
