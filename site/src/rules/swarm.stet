@@ -6,6 +6,7 @@ import ./trading
 
 // A peer that has left keeps its position in the list, so that no other's id changes.
 pub type Swarm { pub readonly peers: List<Peer> }
+  claim trading.is_wired(@peers)
 
 pub fn Swarm.new(peer_count: Size) -> Swarm { Swarm { peers: List.filled(peer_count, Peer()) } }
 

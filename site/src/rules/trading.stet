@@ -5,11 +5,24 @@ import ./lane { Parcel, PeerId }
 import ./peer { Peer }
 import ./tiles { Tile }
 
+// Every lane leads to a peer in the list.
+pub spec fn is_wired(peers: [Peer]) -> Bool {
+  every member in peers {
+    every lane in member.lanes { lane.to < peers.size }
+  }
+}
+
 pub fn tick(edit peers: [Peer], edit rng: Rng) {
+  proved require is_wired(peers)
+  claim is_wired(peers)
+
   // Trading never loses a tile, and never brings an extinct one back.
   claim every tile: Tile { survives(peers, tile) == survives(old peers, tile) }
 
   for id in 0..peers.size {
+    invariant is_wired(peers)
+    invariant every tile: Tile { survives(peers, tile) == survives(old peers, tile) }
+
     peers[id].receive()
     post_parcels(edit peers, id)
     if peers[id].has_room() { take_request(edit peers, id, rng.below(1_000_000)) }
@@ -19,7 +32,14 @@ pub fn tick(edit peers: [Peer], edit rng: Rng) {
 
 // Each tile that the sender has sent in full sets out across its link.
 fn post_parcels(edit peers: [Peer], sender: PeerId) {
+  proved require is_wired(peers)
+  claim peers.size == old peers.size and is_wired(peers)
+  claim every tile: Tile { survives(peers, tile) == survives(old peers, tile) }
+
   for k in 0..peers[sender].lanes.size {
+    invariant is_wired(peers)
+    invariant every tile: Tile { survives(peers, tile) == survives(old peers, tile) }
+
     tile = peers[sender].finish_upload(k) else continue
     asker = peers[sender].lanes[k].to
     peers[asker].expect_parcel(Parcel { from: sender, tile })
@@ -29,6 +49,10 @@ fn post_parcels(edit peers: [Peer], sender: PeerId) {
 // The sender invites its favorite among the neighbors that it can help, and that one asks for a
 // tile. Nobody asks before they're invited, so a request never rests on an old count.
 fn take_request(edit peers: [Peer], sender: PeerId, luck: Size) {
+  proved require is_wired(peers)
+  claim peers.size == old peers.size and is_wired(peers)
+  claim every tile: Tile { survives(peers, tile) == survives(old peers, tile) }
+
   k = peers[sender].favorite(waiting_lanes(peers, sender)) else return
   tile = request(peers, peers[sender].lanes[k].to, sender, luck) else panic("it was waiting")
   grant(edit peers, sender, k, tile)
@@ -36,7 +60,7 @@ fn take_request(edit peers: [Peer], sender: PeerId, luck: Size) {
 
 // This is the only place where an upload starts.
 fn grant(edit peers: [Peer], sender: PeerId, k: Size, tile: Tile) {
-  proved require sender < peers.size and k < peers[sender].lanes.size
+  proved require is_wired(peers) and sender < peers.size and k < peers[sender].lanes.size
   proved require is_rarest_on_offer(peers, peers[sender].lanes[k].to, sender, tile)
 
   peers[sender].start_upload(k, tile)
@@ -62,7 +86,7 @@ fn can_help(peers: [Peer], asker: PeerId, sender: PeerId) -> Bool {
 
 // The tile that a peer asks of this neighbor.
 fn request(peers: [Peer], asker: PeerId, sender: PeerId, luck: Size) -> Tile? {
-  require asker < peers.size and sender < peers.size
+  proved require is_wired(peers) and asker < peers.size and sender < peers.size
   claim if result is some(tile) { is_rarest_on_offer(peers, asker, sender, tile) }
   claim (result is none) == every tile: Tile { not could_ask_for(peers, asker, sender, tile) }
 
@@ -71,6 +95,10 @@ fn request(peers: [Peer], asker: PeerId, sender: PeerId, luck: Size) -> Tile? {
 }
 
 fn is_on_offer(peers: [Peer], asker: PeerId, sender: PeerId, tile: Tile) -> Bool {
+  claim if is_wired(peers) and asker < peers.size {
+    result == could_ask_for(peers, asker, sender, tile)
+  }
+
   peers[sender].holds[tile]
     and not peers[asker].has_copy(tile)
     and not is_promised(peers, asker, tile)
