@@ -1,0 +1,28 @@
+import test_tabs { open_tab, wait }
+import ./draw/mosaics { slot_of }
+import ./viewer { Viewer, is_blue, is_dark, is_yellow }
+
+with test_tabs
+
+// These are tiles of the first painting.
+const sun_tile = 16
+const sea_tile = 30
+
+test "a browser without WebGPU is told so" {
+  expect open_tab("/").is_visible("This page needs WebGPU.")
+}
+
+test "the source shows the whole picture, and a far peer's mosaic fills in later" {
+  set_time_limit(120s)
+  viewer = Viewer()
+  (source, far) = (viewer.twin.places[viewer.source()], viewer.twin.places[0])
+  viewer.look()
+  expect is_yellow(viewer.color_at(source + slot_of(sun_tile)))
+  expect is_blue(viewer.color_at(source + slot_of(sea_tile)))
+  for tile in 0..36 { expect is_dark(viewer.color_at(far + slot_of(tile))) }
+
+  wait(60s)
+  viewer.look()
+  expect is_yellow(viewer.color_at(far + slot_of(sun_tile)))
+  expect is_blue(viewer.color_at(far + slot_of(sea_tile)))
+}

@@ -1,0 +1,103 @@
+// Each peer is drawn as a framed mosaic of the tiles that it holds.
+import gpu
+import graphics { RenderPass, Texture }
+import shading { Quad, Rgb, Rgba, Vec2, black, exp, floor, rgb }
+import ../rules/peer { Peer }
+import ../rules/tiles
+import ../world { World }
+import ./lens { Lens, cell_of, gold, picture_color }
+import ./shapes { coverage, paint, square }
+
+// These are in the world's units.
+pub const side = 0.6
+pub const tile_side: F32 = side / F32(tiles.per_side)
+const frame_edge = side / 2 + 0.045
+
+const backing = rgb(0.004, 0.007, 0.014)
+const empty_slot = rgb(0.014, 0.024, 0.042)
+
+// A set of tiles that a shader can read. WebGPU has no 64-bit numbers, so it takes two words.
+pub data TileBits { low: u32 = 0, high: u32 = 0 }
+
+pub fn TileBits.of(has: fn(tiles.Tile) -> Bool) -> TileBits {
+  var bits = TileBits {}
+  for tile in 0..tiles.count {
+    if not has(tile) { continue }
+    if tile < 32 { bits.low |= u32(1) << tile } else { bits.high |= u32(1) << (tile - 32) }
+  }
+
+  bits
+}
+
+fn TileBits.has_cell(self, cell: Vec2) -> Bool {
+  tile = u32((cell.y * F32(tiles.per_side) + cell.x).to_int_clamped(0, tiles.count - 1))
+  word = if tile < 32 { @low } else { @high }
+  ((word >> (tile % 32)) & 1) == 1
+}
+
+data Mosaic { at: Vec2, held: TileBits, frame: Rgb, halo: F32, is_complete: Bool }
+
+// The middle of a tile's slot, from the middle of its mosaic.
+pub fn slot_of(tile: Int) -> Vec2 { (cell_of(tile) + 0.5) * tile_side - side / 2 }
+
+pub fn draw(edit pass: RenderPass, world: World, picture: Texture, lens: Lens) {
+  var mosaics = List<Mosaic>()
+  for id, member in world.swarm.peers {
+    if member.is_present { mosaics.push(Mosaic.of(member, world.places[id])) }
+  }
+
+  pass.draw_quads(
+    gpu.Buffer.of(mosaics),
+    :alpha,
+    mosaic => Quad.square(mosaic.at, 0.46 + mosaic.halo * 0.5),
+    (pixel, mosaic) => mosaic.color_at(pixel.position_2d() - mosaic.at, picture, lens),
+  )
+}
+
+fn Mosaic.of(member: Peer, at: Vec2) -> Mosaic {
+  is_complete = member.tile_count() == tiles.count
+  frame = if member.is_source {
+    gold
+  } else if is_complete {
+    rgb(0.75, 0.72, 0.62)
+  } else {
+    rgb(0.05, 0.11, 0.16)
+  }
+
+  halo: F32 = if member.is_source { 1 } else { 0 }
+  Mosaic { at, held: TileBits.of(tile => member.holds[tile]), frame, halo, is_complete }
+}
+
+fn Mosaic.color_at(self, at: Vec2, picture: Texture, lens: Lens) -> Rgba {
+  edge = square(at, frame_edge, 0.06)
+  var color = @frame
+  paint(edit color, backing, edge + 0.02 + @halo * 0.012, pixel_size: lens.pixel)
+  paint(
+    edit color,
+    @tile_color(at, picture, lens),
+    square(at, side / 2, 0.02),
+    pixel_size: lens.pixel,
+  )
+
+  // Outside the frame there's a shadow, or else a halo.
+  inside = coverage(edge, lens.pixel)
+  aura = exp(-max(edge, 0) * (30 - @halo * 22)) * 0.55
+  black.mix(@frame, @halo).mix(color, inside).with_alpha(max(inside, aura))
+}
+
+fn Mosaic.tile_color(self, at: Vec2, picture: Texture, lens: Lens) -> Rgb {
+  uv = at / side + 0.5
+  cell = (uv * F32(tiles.per_side)).map(floor)
+  in_tile = uv * F32(tiles.per_side) - cell - 0.5
+  var color = if @held.has_cell(cell) {
+    picture_color(picture, uv, side / lens.pixel)
+  } else {
+    empty_slot
+  }
+
+  // The seams close when the picture is whole. From afar they fade, or they'd shimmer.
+  blur = lens.pixel / tile_side
+  seam = coverage(-square(in_tile, 0.47, 0.1), blur) * min(0.1 / blur, 1)
+  if not @is_complete { color = color.mix(backing, seam) }
+  color
+}

@@ -1,0 +1,48 @@
+// Helpers for the tests that open the page and look at it.
+import shading { Vec2, vec2 }
+import test_tabs { BrowserTab, TestColor, css, open_blank_tab, wait }
+import ./camera { Camera }
+import ./session
+import ./world { World }
+
+// `twin` is made from the same seed as the page's world, so it says where things should be drawn.
+pub data Viewer { tab: BrowserTab, twin: World, camera: Camera }
+
+pub fn Viewer.new() -> Viewer {
+  tab = open_blank_tab()
+  tab.add_gpu()
+  tab.resize(1280, 860)
+  tab.set_frame_rate(10)
+  tab.visit("/")
+  wait(200ms)
+  tab.set_gpu_drawing(false)
+
+  box = tab.bounding_box(css("#stage"))
+  stage = vec2(F32(box.width.round()), F32(box.height.round()))
+  twin = World(session.first_seed, stage.x / stage.y)
+  Viewer { tab, camera: Camera { stage, sea: twin.size }, twin }
+}
+
+// The GPU is slow in a test, so it only draws when someone looks.
+pub fn Viewer.look(self) {
+  @tab.set_gpu_drawing(true)
+  wait(200ms)
+  @tab.set_gpu_drawing(false)
+}
+
+pub fn Viewer.source(self) -> Size { @twin.swarm.ids_where(member => member.is_source)[0] }
+
+fn Viewer.pixel_of(self, place: Vec2) -> (F64, F64) {
+  sight = @camera.sight()
+  pixel = (place - sight.top_left) / sight.size * @camera.stage
+  (F64(pixel.x), F64(pixel.y))
+}
+
+pub fn Viewer.color_at(self, place: Vec2) -> TestColor {
+  (x, y) = @pixel_of(place)
+  @tab.color_at(css("#stage"), x, y)
+}
+
+pub fn is_dark(color: TestColor) -> Bool { color.r < 70 and color.g < 80 and color.b < 90 }
+pub fn is_yellow(color: TestColor) -> Bool { color.r > 220 and color.g > 180 and color.b < 180 }
+pub fn is_blue(color: TestColor) -> Bool { color.r < 100 and color.b > 150 }
