@@ -90,8 +90,19 @@ fn request(peers: [Peer], asker: PeerId, sender: PeerId, luck: Size) -> Tile? {
   claim if result is some(tile) { is_rarest_on_offer(peers, asker, sender, tile) }
   claim (result is none) == every tile: Tile { not could_ask_for(peers, asker, sender, tile) }
 
-  offers = tiles.matching(tile => is_on_offer(peers, asker, sender, tile))
-  tiles.rarest(offers, luck, tile => copies_near(peers, asker, tile))
+  var offers = List<Tile>(), copies = [0; tiles.count]
+  for tile in 0..tiles.count {
+    invariant every seen: Tile {
+      offers.has(seen) == (seen < tile and could_ask_for(peers, asker, sender, seen))
+    }
+
+    invariant every seen in 0..tile { copies[seen] == holders_near(peers, asker, seen) }
+
+    if is_on_offer(peers, asker, sender, tile) { offers.push(tile) }
+    copies[tile] = copies_near(peers, asker, tile)
+  }
+
+  tiles.rarest(offers, luck, tile => copies[tile])
 }
 
 fn is_on_offer(peers: [Peer], asker: PeerId, sender: PeerId, tile: Tile) -> Bool {
@@ -113,6 +124,8 @@ fn is_promised(peers: [Peer], asker: PeerId, tile: Tile) -> Bool {
 
 // How many of a peer's neighbors hold the tile.
 pub fn copies_near(peers: [Peer], id: PeerId, tile: Tile) -> Int {
+  claim if is_wired(peers) { result == holders_near(peers, id, tile) }
+
   peers[id].lanes.count(lane => peers[lane.to].holds[tile])
 }
 
