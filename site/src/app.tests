@@ -1,5 +1,7 @@
+import shading { vec2 }
 import test_tabs { open_tab, wait }
 import ./draw/mosaics { slot_of }
+import ./draw/parcels { dock }
 import ./viewer { Viewer, is_blue, is_dark, is_yellow }
 
 with test_tabs
@@ -25,4 +27,24 @@ test "the source shows the whole picture, and a far peer's mosaic fills in later
   viewer.look()
   expect is_yellow(viewer.color_at(far + slot_of(sun_tile)))
   expect is_blue(viewer.color_at(far + slot_of(sea_tile)))
+}
+
+test "there's sea, land, a bridge, and tiles setting out from the source" {
+  set_time_limit(120s)
+  viewer = Viewer()
+  (places, source) = (viewer.twin.places, viewer.source())
+  (water, land) = (viewer.color_at(vec2(-0.3, -0.3)), viewer.color_at(places[0] - vec2(0, 0.48)))
+  expect is_dark(water) and water.b > water.g and Int(land.r) > Int(water.r) + 12
+  expect viewer.color_at(viewer.bridge()).g > 95
+
+  // Only a tile could be this red, so far from the source's frame.
+  var sightings = 0
+  for _ in 0..6 {
+    viewer.look()
+    sightings += viewer.twin.swarm.peers[source].lanes.count(
+      lane => viewer.color_at(dock(places[source], places[lane.to])).r > 235
+    )
+  }
+
+  expect sightings > 0
 }

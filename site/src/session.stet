@@ -44,7 +44,7 @@ pub fn play(stage: HTMLCanvasElement) {
     advance(min(now - last_frame, 250.0) / 1000.0)
     last_frame = now
     measure(stage)
-    scene.draw(stage, @world, picture, @camera.sight(), F32(now / 1000.0))
+    scene.draw(stage, @world, picture, @camera.sight(), F32(now / 1000.0), F32(@unspent))
   }
 }
 

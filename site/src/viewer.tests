@@ -43,6 +43,13 @@ pub fn Viewer.color_at(self, place: Vec2) -> TestColor {
   @tab.color_at(css("#stage"), x, y)
 }
 
+// The middle of the longest link.
+pub fn Viewer.bridge(self) -> Vec2 {
+  places = @twin.places
+  longest = @twin.swarm.links().max_by(link => (places[link.a] - places[link.b]).length()) else panic("there are links")
+  places[longest.a].mix(places[longest.b], 0.5)
+}
+
 pub fn is_dark(color: TestColor) -> Bool { color.r < 70 and color.g < 80 and color.b < 90 }
 pub fn is_yellow(color: TestColor) -> Bool { color.r > 220 and color.g > 180 and color.b < 180 }
 pub fn is_blue(color: TestColor) -> Bool { color.r < 100 and color.b > 150 }

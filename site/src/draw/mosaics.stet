@@ -1,7 +1,7 @@
 // Each peer is drawn as a framed mosaic of the tiles that it holds.
 import gpu
 import graphics { RenderPass, Texture }
-import shading { Quad, Rgb, Rgba, Vec2, black, exp, floor, rgb }
+import shading { Quad, Rgb, Rgba, Vec2, black, exp, floor, rgb, smoothstep }
 import ../rules/peer { Peer }
 import ../rules/tiles
 import ../world { World }
@@ -81,7 +81,7 @@ fn Mosaic.color_at(self, at: Vec2, picture: Texture, lens: Lens) -> Rgba {
 
   // Outside the frame there's a shadow, or else a halo.
   inside = coverage(edge, lens.pixel)
-  aura = exp(-max(edge, 0) * (30 - @halo * 22)) * 0.55
+  aura = exp(-max(edge, 0) * (30 - @halo * 22)) * 0.55 * smoothstep(0.95, 0.4, at.length())
   black.mix(@frame, @halo).mix(color, inside).with_alpha(max(inside, aura))
 }
 

@@ -4,7 +4,10 @@ import graphics { Frame, Texture }
 import shading { Camera2d, black }
 import ../world { World }
 import ./lens { Lens }
+import ./links
 import ./mosaics
+import ./parcels
+import ./sea
 
 pub fn draw(
   canvas: HTMLCanvasElement,
@@ -12,11 +15,16 @@ pub fn draw(
   picture: Texture,
   sight: Camera2d,
   seconds: F32,
+  lead: F32,
 ) {
-  frame = Frame(canvas)
+  var frame = Frame(canvas)
   lens = Lens { pixel: sight.size.y / F32(frame.height), seconds }
+  heights = sea.survey(edit frame, world, sight)
   frame.render_to_screen(black, (edit pass) => {
     pass.camera = sight
+    sea.draw(edit pass, heights, lens)
+    links.draw(edit pass, world, lens)
     mosaics.draw(edit pass, world, picture, lens)
+    parcels.draw(edit pass, world, picture, lens, lead)
   })
 }
