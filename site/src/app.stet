@@ -1,7 +1,10 @@
 // The page.
 import browser
 import gpu
+import widgets/tooltips
 import ./session
+import ./views/panel { Panel }
+import ./views/toolbar { Toolbar }
 
 var stage: HTMLCanvasElement? = none
 var has_gpu: Bool? = none
@@ -26,13 +29,16 @@ task play {
 }
 
 view Page() {
-  <main>
+  <main class="dark">
+    <Panel/>
     <canvas
       id="stage"
       role="img"
       aria-label="Islands of peers, each a little mosaic of the tiles that it holds."
       on.mount={@stage = element}
     ></canvas>
-    if @has_gpu == false { <p>"This page needs WebGPU."</p> }
+    if @has_gpu == false { <p class="no-gpu">"This page needs WebGPU."</p> }
+    <Toolbar/>
+    <tooltips.Tooltips/>
   </main>
 }

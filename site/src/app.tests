@@ -1,5 +1,5 @@
 import shading { vec2 }
-import test_tabs { open_tab, wait }
+import test_tabs { css, open_tab, wait }
 import ./draw/mosaics { slot_of }
 import ./draw/parcels { dock }
 import ./viewer { Viewer, is_blue, is_dark, is_yellow }
@@ -47,4 +47,38 @@ test "there's sea, land, a bridge, and tiles setting out from the source" {
   }
 
   expect sightings > 0
+}
+
+test "removing the source early makes just the endangered tiles extinct, in every mosaic" {
+  set_time_limit(120s)
+  viewer = Viewer()
+  tab = viewer.tab
+  expect is_blue(tab.color_at(css("#portrait"), 20.0, 240.0))
+  tab.click("Pause")
+  viewer.look()
+  copies = tab.texts(css(".portrait li"))
+  doomed = copies.count(count => count == "1")
+  expect 1 < doomed < 36
+  expect tab.is_visible("{doomed} tiles would be lost if the source left now.")
+  expect tab.is_visible("1 of {viewer.twin.places.size} peers complete")
+
+  tab.click("Remove the source")
+  expect tab.is_visible("{doomed} tiles are extinct. No peer or link has a copy.")
+  expect tab.count(css("li[data-standing=extinct]")) == doomed
+  viewer.look()
+  for tile, count in copies {
+    color = viewer.color_at(viewer.twin.places[0] + slot_of(tile))
+    expect (color.r > 100 and color.g < 70) == (count == "1")
+  }
+}
+
+test "the picture outlives a source that waits until every tile is passed on" {
+  set_time_limit(120s)
+  tab = Viewer().tab
+  tab.click("Hurry")
+  wait(7s)
+  expect tab.is_visible("Every tile has been passed on. The source is free to leave.")
+  tab.click("Remove the source")
+  expect tab.is_visible("The source has gone, and the picture lives on.")
+  expect tab.is_disabled("Remove the source")
 }

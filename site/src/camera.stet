@@ -2,7 +2,7 @@
 import shading { Camera2d, Vec2, vec2 }
 import extra/gestures { Motion, Placement }
 
-const margin = 0.9
+const margin = 1.1
 const closest_zoom = 8.0
 
 // `stage` is in CSS pixels, and `sea` is in the world's units. The whole sea is fitted to the stage

@@ -1,14 +1,18 @@
 // The page's state, and the loop that moves and draws it.
 import browser
-import graphics
+import graphics { Texture }
 import shading { vec2 }
 import ./camera { Camera }
+import ./draw/mosaics { Marks }
 import ./draw/paintings { Painting }
-import ./draw/scene
+import ./draw/scene { Scene }
+import ./readout { Readout }
 import ./rules/lane { ticks_per_second }
 import ./world { World }
 
 pub const first_seed = 1
+const hurried_pace = 4.0
+const ms_between_counts = 150.0
 
 // The first screen shows the picture already on its way.
 const head_start = 6 * ticks_per_second
@@ -17,6 +21,12 @@ const head_start = 6 * ticks_per_second
 var world = World(first_seed, 1)
 var camera = Camera { stage: vec2(1, 1), sea: vec2(1, 1) }
 var seas_made = 0
+var portrait: HTMLCanvasElement? = none
+pub var is_paused = false
+pub var is_hurried = false
+
+// The views read this in place of the world, which changes on every frame.
+pub var latest: Readout? = none
 
 // The part of a tick that has passed since the last one.
 var unspent = 0.0
@@ -25,7 +35,20 @@ pub fn make_sea() {
   @world = World(first_seed + @seas_made, @camera.stage.x / @camera.stage.y)
   @camera = Camera { stage: @camera.stage, sea: @world.size }
   @seas_made += 1
+  recount()
 }
+
+pub fn remove_sources() {
+  @world.remove_sources()
+  recount()
+}
+
+pub fn toggle_pause() { @is_paused = not @is_paused }
+pub fn toggle_hurry() { @is_hurried = not @is_hurried }
+pub fn hang_portrait(canvas: HTMLCanvasElement) { @portrait = canvas }
+
+// Trading can't make a tile extinct, so the verdict stays true if this follows every other change.
+fn recount() { @latest = Readout.of(@world) }
 
 // Runs for as long as there's a GPU. Only the picture's texture is lost with it.
 pub fn play(stage: HTMLCanvasElement) {
@@ -36,7 +59,7 @@ pub fn play(stage: HTMLCanvasElement) {
   }
 
   picture = Painting.sail.texture()
-  var last_frame = await Window.next_frame()
+  var last_frame = await Window.next_frame(), counted_at = -ms_between_counts
   loop {
     now = await Window.next_frame()
 
@@ -44,8 +67,19 @@ pub fn play(stage: HTMLCanvasElement) {
     advance(min(now - last_frame, 250.0) / 1000.0)
     last_frame = now
     measure(stage)
-    scene.draw(stage, @world, picture, @camera.sight(), F32(now / 1000.0), F32(@unspent))
+    if now - counted_at >= ms_between_counts {
+      recount()
+      counted_at = now
+    }
+
+    scene_at(now, picture).draw(stage, @world)
+    if @portrait is some(canvas) { scene.draw_portrait(canvas, picture) }
   }
+}
+
+fn scene_at(now: F64, picture: Texture) -> Scene {
+  marks = Marks { extinct: @latest?.census.extinct else [] }
+  Scene { picture, sight: @camera.sight(), marks, seconds: F32(now / 1000.0), lead: F32(@unspent) }
 }
 
 fn measure(stage: HTMLCanvasElement) {
@@ -54,7 +88,8 @@ fn measure(stage: HTMLCanvasElement) {
 }
 
 fn advance(seconds: F64) {
-  @unspent += seconds * F64(ticks_per_second)
+  if @is_paused { return }
+  @unspent += seconds * F64(ticks_per_second) * (if @is_hurried { hurried_pace } else { 1.0 })
   while @unspent >= 1 {
     @world.tick()
     @unspent -= 1

@@ -46,7 +46,8 @@ pub fn Viewer.color_at(self, place: Vec2) -> TestColor {
 // The middle of the longest link.
 pub fn Viewer.bridge(self) -> Vec2 {
   places = @twin.places
-  longest = @twin.swarm.links().max_by(link => (places[link.a] - places[link.b]).length()) else panic("there are links")
+  longest = @twin.swarm.links().max_by(link => (places[link.a] - places[link.b]).length())
+    else panic("there are links")
   places[longest.a].mix(places[longest.b], 0.5)
 }
 

@@ -19,7 +19,11 @@ pub fn draw(edit pass: RenderPass, world: World, lens: Lens) {
 
     // A bridge is drawn thicker than a street.
     radius = 0.013 + 0.02 * smoothstep(1.2, 1.6, (to - from).length())
-    if link.is_throttled { Line { from, to, color: amber.opaque(), radius: 0.06, pinch: 0.04 } } else { Line { from, to, color, radius } }
+    if link.is_throttled {
+      Line { from, to, color: amber.opaque(), radius: 0.06, pinch: 0.04 }
+    } else {
+      Line { from, to, color, radius }
+    }
   })
 
   draw_lines(edit pass, lines, lens)
@@ -31,10 +35,15 @@ fn is_busy(member: Peer, neighbor: PeerId) -> Bool {
 }
 
 pub fn draw_lines(edit pass: RenderPass, lines: [Line], lens: Lens) {
-  pass.draw_quads(gpu.Buffer.of(lines), :alpha, line => Quad.stroke(line.from, line.to, line.radius + lens.pixel), (pixel, line) => {
-    at = pixel.position_2d()
-    waist = line.pinch * smoothstep(0.25, 0, (at - line.from.mix(line.to, 0.5)).length())
-    covered = coverage(segment(at, line.from, line.to) - line.radius + waist, lens.pixel)
-    line.color.rgb().with_alpha(line.color.a * covered)
-  })
+  pass.draw_quads(
+    gpu.Buffer.of(lines),
+    :alpha,
+    line => Quad.stroke(line.from, line.to, line.radius + lens.pixel),
+    (pixel, line) => {
+      at = pixel.position_2d()
+      waist = line.pinch * smoothstep(0.25, 0, (at - line.from.mix(line.to, 0.5)).length())
+      covered = coverage(segment(at, line.from, line.to) - line.radius + waist, lens.pixel)
+      line.color.rgb().with_alpha(line.color.a * covered)
+    },
+  )
 }

@@ -5,7 +5,7 @@ import shading { Quad, Rgb, Rgba, Vec2, black, exp, floor, rgb, smoothstep }
 import ../rules/peer { Peer }
 import ../rules/tiles
 import ../world { World }
-import ./lens { Lens, cell_of, gold, picture_color }
+import ./lens { Lens, cell_of, gold, picture_color, red }
 import ./shapes { coverage, paint, square }
 
 // These are in the world's units.
@@ -35,22 +35,26 @@ fn TileBits.has_cell(self, cell: Vec2) -> Bool {
   ((word >> (tile % 32)) & 1) == 1
 }
 
+// What the mosaics point out to the viewer.
+pub data Marks { extinct: List<tiles.Tile> }
+
 data Mosaic { at: Vec2, held: TileBits, frame: Rgb, halo: F32, is_complete: Bool }
 
 // The middle of a tile's slot, from the middle of its mosaic.
 pub fn slot_of(tile: Int) -> Vec2 { (cell_of(tile) + 0.5) * tile_side - side / 2 }
 
-pub fn draw(edit pass: RenderPass, world: World, picture: Texture, lens: Lens) {
+pub fn draw(edit pass: RenderPass, world: World, marks: Marks, picture: Texture, lens: Lens) {
   var mosaics = List<Mosaic>()
   for id, member in world.swarm.peers {
     if member.is_present { mosaics.push(Mosaic.of(member, world.places[id])) }
   }
 
+  extinct = TileBits.of(tile => marks.extinct.has(tile))
   pass.draw_quads(
     gpu.Buffer.of(mosaics),
     :alpha,
     mosaic => Quad.square(mosaic.at, 0.46 + mosaic.halo * 0.5),
-    (pixel, mosaic) => mosaic.color_at(pixel.position_2d() - mosaic.at, picture, lens),
+    (pixel, mosaic) => mosaic.color_at(pixel.position_2d() - mosaic.at, extinct, picture, lens),
   )
 }
 
@@ -68,13 +72,13 @@ fn Mosaic.of(member: Peer, at: Vec2) -> Mosaic {
   Mosaic { at, held: TileBits.of(tile => member.holds[tile]), frame, halo, is_complete }
 }
 
-fn Mosaic.color_at(self, at: Vec2, picture: Texture, lens: Lens) -> Rgba {
+fn Mosaic.color_at(self, at: Vec2, extinct: TileBits, picture: Texture, lens: Lens) -> Rgba {
   edge = square(at, frame_edge, 0.06)
   var color = @frame
   paint(edit color, backing, edge + 0.02 + @halo * 0.012, pixel_size: lens.pixel)
   paint(
     edit color,
-    @tile_color(at, picture, lens),
+    @tile_color(at, extinct, picture, lens),
     square(at, side / 2, 0.02),
     pixel_size: lens.pixel,
   )
@@ -85,7 +89,7 @@ fn Mosaic.color_at(self, at: Vec2, picture: Texture, lens: Lens) -> Rgba {
   black.mix(@frame, @halo).mix(color, inside).with_alpha(max(inside, aura))
 }
 
-fn Mosaic.tile_color(self, at: Vec2, picture: Texture, lens: Lens) -> Rgb {
+fn Mosaic.tile_color(self, at: Vec2, extinct: TileBits, picture: Texture, lens: Lens) -> Rgb {
   uv = at / side + 0.5
   cell = (uv * F32(tiles.per_side)).map(floor)
   in_tile = uv * F32(tiles.per_side) - cell - 0.5
@@ -98,6 +102,10 @@ fn Mosaic.tile_color(self, at: Vec2, picture: Texture, lens: Lens) -> Rgb {
   // The seams close when the picture is whole. From afar they fade, or they'd shimmer.
   blur = lens.pixel / tile_side
   seam = coverage(-square(in_tile, 0.47, 0.1), blur) * min(0.1 / blur, 1)
+  if extinct.has_cell(cell) {
+    paint(edit color, red * 0.7, shapes.cross(in_tile, 0.25) - 0.06, pixel_size: blur)
+  }
+
   if not @is_complete { color = color.mix(backing, seam) }
   color
 }

@@ -24,10 +24,17 @@ pub fn draw(edit pass: RenderPass, world: World, picture: Texture, lens: Lens, l
       if lane.upload is some(upload) { loose.push(docked(upload, home, world.places[lane.to])) }
     }
 
-    for parcel in member.arriving { loose.push(crossing(parcel, world.places[parcel.from], home, lead)) }
+    for parcel in member.arriving {
+      loose.push(crossing(parcel, world.places[parcel.from], home, lead))
+    }
   }
 
-  pass.draw_quads(gpu.Buffer.of(loose), :premultiplied, tile => Quad.square(tile.at, tile.side * 1.6), (pixel, tile) => tile.color_at(pixel.position_2d() - tile.at, picture, lens))
+  pass.draw_quads(
+    gpu.Buffer.of(loose),
+    :premultiplied,
+    tile => Quad.square(tile.at, tile.side * 1.6),
+    (pixel, tile) => tile.color_at(pixel.position_2d() - tile.at, picture, lens),
+  )
 }
 
 pub fn dock(from: Vec2, to: Vec2) -> Vec2 { from + (to - from).normalize_or_zero() * dock_distance }
@@ -47,6 +54,8 @@ fn crossing(parcel: Parcel, from: Vec2, to: Vec2, lead: F32) -> Loose {
 fn Loose.color_at(self, at: Vec2, picture: Texture, lens: Lens) -> Rgba {
   across = F32(tiles.per_side)
   face = picture_color(picture, (@cell + 0.5 + at / @side) / across, across * @side / lens.pixel)
-  glow = picture_color(picture, (@cell + 0.5) / across, across) * smoothstep(@side * 1.6, 0, at.length()).powi(3) * 0.6
-  glow.with_alpha(0).mix((face * 1.1 + 0.03).opaque(), coverage(square(at, @side / 2, @side / 8), lens.pixel))
+  glow = picture_color(picture, (@cell + 0.5) / across, across)
+    * smoothstep(@side * 1.6, 0, at.length()).powi(3) * 0.6
+  glow.with_alpha(0)
+    .mix((face * 1.1 + 0.03).opaque(), coverage(square(at, @side / 2, @side / 8), lens.pixel))
 }

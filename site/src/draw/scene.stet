@@ -5,26 +5,29 @@ import shading { Camera2d, black }
 import ../world { World }
 import ./lens { Lens }
 import ./links
-import ./mosaics
+import ./mosaics { Marks }
 import ./parcels
 import ./sea
 
-pub fn draw(
-  canvas: HTMLCanvasElement,
-  world: World,
-  picture: Texture,
-  sight: Camera2d,
-  seconds: F32,
-  lead: F32,
-) {
+// All that a frame shows besides the world. `lead` is the part of a tick since the last one.
+pub data Scene { picture: Texture, sight: Camera2d, marks: Marks, seconds: F32, lead: F32 }
+
+pub fn Scene.draw(self, canvas: HTMLCanvasElement, world: World) {
   var frame = Frame(canvas)
-  lens = Lens { pixel: sight.size.y / F32(frame.height), seconds }
-  heights = sea.survey(edit frame, world, sight)
+  lens = Lens { pixel: @sight.size.y / F32(frame.height), seconds: @seconds }
+  heights = sea.survey(edit frame, world, @sight)
   frame.render_to_screen(black, (edit pass) => {
-    pass.camera = sight
+    pass.camera = @sight
     sea.draw(edit pass, heights, lens)
     links.draw(edit pass, world, lens)
-    mosaics.draw(edit pass, world, picture, lens)
-    parcels.draw(edit pass, world, picture, lens, lead)
+    mosaics.draw(edit pass, world, @marks, @picture, lens)
+    parcels.draw(edit pass, world, @picture, lens, @lead)
+  })
+}
+
+pub fn draw_portrait(canvas: HTMLCanvasElement, picture: Texture) {
+  graphics.resize_to_display(canvas)
+  Frame(canvas).render_to_screen(black, (edit pass) => {
+    pass.fill(pixel => pixel.sample(picture, pixel.uv).rgb())
   })
 }

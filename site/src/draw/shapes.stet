@@ -30,6 +30,11 @@ pub fn segment(at: Vec2, from: Vec2, to: Vec2) -> F32 {
   (at - from - span * along).length()
 }
 
+// The distance to the lines of an X about the origin.
+pub fn cross(at: Vec2, half_side: F32) -> F32 {
+  segment(at.abs(), vec2(0, 0), vec2(half_side, half_side))
+}
+
 // How much of a pixel of this size a shape covers.
 pub fn coverage(distance: F32, pixel_size: F32) -> F32 { saturate(0.5 - distance / pixel_size) }
 
