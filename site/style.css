@@ -6,6 +6,8 @@ html, body { height: 100%; margin: 0; overflow: hidden; background: #071427; }
 
 main { position: fixed; inset: 0; display: grid; grid-template: "panel stage" minmax(0, 1fr) "panel tools" auto / 296px minmax(0, 1fr); background: #071427; }
 #stage { grid-area: stage; width: 100%; height: 100%; touch-action: none; }
+#stage { cursor: crosshair; }
+#stage[data-tool=look] { cursor: grab; }
 .no-gpu { grid-area: stage; place-self: center; }
 
 aside { grid-area: panel; display: flex; flex-direction: column; gap: 14px; padding: 20px; overflow-y: auto; background: #050d1b; border-right: 1px solid #16283f; }
@@ -34,6 +36,7 @@ figcaption { margin-top: 6px; font-size: 12px; }
 
 main > footer { grid-area: tools; display: grid; justify-items: center; gap: 6px; padding: 8px 12px; background: #050d1b; border-top: 1px solid #16283f; }
 main > footer .row { justify-content: center; }
+.hint { margin: 0; font-size: 12px; white-space: nowrap; }
 .pace { --gap: 2px; }
 
 @media (max-width: 820px) and (orientation: portrait) {
@@ -42,6 +45,9 @@ main > footer .row { justify-content: center; }
   aside hgroup { grid-column: 1 / -1; }
   aside h1 { font-size: 19px; }
   aside hgroup p, figcaption { display: none; }
+  .segmented svg { display: none; }
+  .segmented button { padding-inline: 9px; }
+  .hint { font-size: 10px; }
   .portrait li { padding: 0; }
   .portrait span { padding: 0 1px; font-size: 8px; line-height: 10px; }
 }

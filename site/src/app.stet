@@ -4,9 +4,9 @@ import gpu
 import widgets/tooltips
 import ./session
 import ./views/panel { Panel }
+import ./views/stage { Stage }
 import ./views/toolbar { Toolbar }
 
-var stage: HTMLCanvasElement? = none
 var has_gpu: Bool? = none
 
 // A browser may take its GPU away, as after a long sleep, and then have none for a while.
@@ -23,7 +23,7 @@ task find_gpu {
 }
 
 task play {
-  run while @has_gpu == true and @stage is some(canvas)
+  run while @has_gpu == true and stage.canvas is some(canvas)
 
   await session.play(canvas)
 }
@@ -31,12 +31,7 @@ task play {
 view Page() {
   <main class="dark">
     <Panel/>
-    <canvas
-      id="stage"
-      role="img"
-      aria-label="Islands of peers, each a little mosaic of the tiles that it holds."
-      on.mount={@stage = element}
-    ></canvas>
+    <Stage/>
     if @has_gpu == false { <p class="no-gpu">"This page needs WebGPU."</p> }
     <Toolbar/>
     <tooltips.Tooltips/>

@@ -1,5 +1,6 @@
 import shading { vec2 }
 import test_tabs { css, open_tab, wait }
+import extra/gestures
 import ./draw/mosaics { slot_of }
 import ./draw/parcels { dock }
 import ./viewer { Viewer, is_blue, is_dark, is_yellow }
@@ -81,4 +82,48 @@ test "the picture outlives a source that waits until every tile is passed on" {
   tab.click("Remove the source")
   expect tab.is_visible("The source has gone, and the picture lives on.")
   expect tab.is_disabled("Remove the source")
+}
+
+test "a bridge turns amber when it's throttled, and goes when it's cut" {
+  set_time_limit(120s)
+  viewer = Viewer()
+  viewer.tab.click("Pause")
+  viewer.tap("Throttle", viewer.bridge())
+  expect viewer.tab.is_visible("Swipe across links to slow them. Tap one to slow or free it.")
+  viewer.look()
+  throttled = viewer.color_at(viewer.bridge())
+  expect throttled.r > 200 and throttled.b < 100
+  viewer.tap("Cut", viewer.bridge())
+  viewer.look()
+  expect is_dark(viewer.color_at(viewer.bridge()))
+}
+
+test "a far peer that's linked to the source gets tiles at once, and one that's removed vanishes" {
+  set_time_limit(120s)
+  viewer = Viewer()
+  (source, far) = (viewer.twin.places[viewer.source()], viewer.twin.places[0])
+  viewer.drag("Link", source, far)
+  wait(2s)
+  viewer.tap("Remove", source)
+  wait(2s)
+  viewer.look()
+  expect List
+    .filled_by(36, tile => viewer.color_at(far + slot_of(tile)))
+    .any(color => color.g > 90 or color.b > 110)
+  expect is_dark(viewer.color_at(source + slot_of(sun_tile)))
+}
+
+test "the wheel zooms in" {
+  set_time_limit(120s)
+  var viewer = Viewer()
+  viewer.tab.scroll_by(css("#stage"), 0.0, -300.0)
+  middle = viewer.camera.stage.to_f64() / 2
+  viewer.camera.follow(
+    gestures.wheel(PointerEvent { x: middle.x, y: middle.y, dy: -300.0 }, always_zooms: true)
+  )
+  expect viewer.camera.placement.scale > 1.1
+  viewer.look()
+  source = viewer.twin.places[viewer.source()]
+  expect is_yellow(viewer.color_at(source + slot_of(sun_tile)))
+  expect is_blue(viewer.color_at(source + slot_of(sea_tile)))
 }

@@ -2,10 +2,12 @@
 import browser
 import graphics { Texture }
 import shading { vec2 }
+import extra/gestures { Motion }
 import ./camera { Camera }
 import ./draw/mosaics { Marks }
 import ./draw/paintings { Painting }
 import ./draw/scene { Scene }
+import ./hand { Hand, Tool }
 import ./readout { Readout }
 import ./rules/lane { ticks_per_second }
 import ./world { World }
@@ -20,6 +22,8 @@ const head_start = 6 * ticks_per_second
 // The world is made again when the stage's shape is known.
 var world = World(first_seed, 1)
 var camera = Camera { stage: vec2(1, 1), sea: vec2(1, 1) }
+var hand = Hand {}
+pub live tool = @hand.tool
 var seas_made = 0
 var portrait: HTMLCanvasElement? = none
 pub var is_paused = false
@@ -34,6 +38,7 @@ var unspent = 0.0
 pub fn make_sea() {
   @world = World(first_seed + @seas_made, @camera.stage.x / @camera.stage.y)
   @camera = Camera { stage: @camera.stage, sea: @world.size }
+  @hand = Hand { tool: @hand.tool }
   @seas_made += 1
   recount()
 }
@@ -49,6 +54,27 @@ pub fn hang_portrait(canvas: HTMLCanvasElement) { @portrait = canvas }
 
 // Trading can't make a tile extinct, so the verdict stays true if this follows every other change.
 fn recount() { @latest = Readout.of(@world) }
+
+// ## The pointer, whose x and y are pixels of the stage
+
+pub fn choose_tool(chosen: Tool) { @hand = Hand { tool: chosen, at: @hand.at } }
+pub fn steer(motion: Motion) { @camera.follow(motion) }
+pub fn hover(x: F64, y: F64) { @hand.at = @camera.place_under(x, y) }
+pub fn press(x: F64, y: F64) { @hand.press(@world, @camera.place_under(x, y)) }
+pub fn withdraw() { @hand = Hand { ..@hand, at: none, anchor: none } }
+
+pub fn stroke(x: F64, y: F64) {
+  @hand.stroke(edit @world, @camera.place_under(x, y))
+  recount()
+}
+
+pub fn lift(is_tap: Bool) {
+  if is_tap { @hand.tap(edit @world) }
+  @hand.lift(edit @world)
+  recount()
+}
+
+// ## Each frame
 
 // Runs for as long as there's a GPU. Only the picture's texture is lost with it.
 pub fn play(stage: HTMLCanvasElement) {
@@ -78,8 +104,19 @@ pub fn play(stage: HTMLCanvasElement) {
 }
 
 fn scene_at(now: F64, picture: Texture) -> Scene {
-  marks = Marks { extinct: @latest?.census.extinct else [] }
-  Scene { picture, sight: @camera.sight(), marks, seconds: F32(now / 1000.0), lead: F32(@unspent) }
+  marks = Marks {
+    extinct: @latest?.census.extinct else [],
+    picked: [@hand.selected, @hand.anchor, @hand.peer_under(@world)].filter_map(id => id),
+  }
+
+  Scene {
+    picture,
+    sight: @camera.sight(),
+    marks,
+    hand: @hand,
+    seconds: F32(now / 1000.0),
+    lead: F32(@unspent),
+  }
 }
 
 fn measure(stage: HTMLCanvasElement) {

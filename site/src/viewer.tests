@@ -43,6 +43,23 @@ pub fn Viewer.color_at(self, place: Vec2) -> TestColor {
   @tab.color_at(css("#stage"), x, y)
 }
 
+pub fn Viewer.point_at(self, place: Vec2) {
+  (x, y) = @pixel_of(place)
+  @tab.point_at(css("#stage"), x, y)
+}
+
+// Takes a tool, drags it, and moves the pointer out of the way.
+pub fn Viewer.drag(self, tool: Str, from: Vec2, to: Vec2) {
+  @tab.click(tool)
+  @point_at(from)
+  @tab.pointer_down()
+  @point_at(to)
+  @tab.pointer_up()
+  @tab.hover(css("h1"))
+}
+
+pub fn Viewer.tap(self, tool: Str, place: Vec2) { @drag(tool, place, place) }
+
 // The middle of the longest link.
 pub fn Viewer.bridge(self) -> Vec2 {
   places = @twin.places

@@ -1,9 +1,13 @@
 // The swarm, with a place on the sea for each of its peers.
 import random { Rng }
 import shading { Vec2 }
+import ./draw/shapes { segment }
 import ./islands
 import ./rules/lane { PeerId }
-import ./rules/swarm { Swarm }
+import ./rules/swarm { Link, Swarm }
+
+// Peers that stood any closer than this would overlap.
+const elbow_room = 0.85
 
 // `places` has an item for each of the swarm's peers. `age` is in ticks since the picture came.
 pub type World {
@@ -31,10 +35,54 @@ pub fn World.tick(edit self) {
   @age += 1
 }
 
+// ## Finding things
+
 // The nearest peer that's present, if it's within reach.
 pub fn World.peer_near(self, at: Vec2, reach: F32) -> PeerId? {
   nearest = try @swarm.ids_where(_ => true).min_by(id => (@places[id] - at).length())
   if (@places[nearest] - at).length() <= reach { nearest } else { none }
+}
+
+pub fn World.peers_along(self, from: Vec2, to: Vec2, reach: F32) -> List<PeerId> {
+  @swarm.ids_where(_ => true).filter(id => segment(@places[id], from, to) <= reach)
+}
+
+pub fn World.link_near(self, at: Vec2, reach: F32) -> Link? {
+  nearest = try @swarm.links().min_by(link => segment(at, @places[link.a], @places[link.b]))
+  if segment(at, @places[nearest.a], @places[nearest.b]) <= reach { nearest } else { none }
+}
+
+pub fn World.links_across(self, from: Vec2, to: Vec2) -> List<Link> {
+  @swarm.links().filter(link => {
+    (a, b) = (@places[link.a], @places[link.b])
+    separates(from, to, a, b) and separates(a, b, from, to)
+  })
+}
+
+// Whether a and b are on opposite sides of the line through `from` and `to`.
+fn separates(from: Vec2, to: Vec2, a: Vec2, b: Vec2) -> Bool {
+  ((to - from).cross(a - from) > 0) != ((to - from).cross(b - from) > 0)
+}
+
+// ## Changing things
+
+pub fn World.find_or_add_peer(edit self, at: Vec2) -> PeerId {
+  if @peer_near(at, elbow_room) is some(id) { return id }
+  if @places.find_where(place => (place - at).length() <= elbow_room) is some(vacant) {
+    @swarm.fill_vacancy(vacant)
+    return vacant
+  }
+
+  @places.push(at)
+  @swarm.add_peer()
+}
+
+pub fn World.link(edit self, a: PeerId, b: PeerId) { @swarm.link(a, b) }
+
+pub fn World.cut(edit self, link: Link) { @swarm.cut(link.a, link.b) }
+
+pub fn World.set_throttle(edit self, link: Link, is_throttled: Bool) {
+  @swarm.set_throttle(link.a, link.b, is_throttled)
 }
 
 pub fn World.drop_picture(edit self, id: PeerId) { @swarm.drop_picture(id) }

@@ -2,10 +2,11 @@
 import gpu
 import graphics { RenderPass, Texture }
 import shading { Quad, Rgb, Rgba, Vec2, black, exp, floor, rgb, smoothstep }
+import ../rules/lane { PeerId }
 import ../rules/peer { Peer }
 import ../rules/tiles
 import ../world { World }
-import ./lens { Lens, cell_of, gold, picture_color, red }
+import ./lens { Lens, cell_of, gold, ice, picture_color, red }
 import ./shapes { coverage, paint, square }
 
 // These are in the world's units.
@@ -36,7 +37,7 @@ fn TileBits.has_cell(self, cell: Vec2) -> Bool {
 }
 
 // What the mosaics point out to the viewer.
-pub data Marks { extinct: List<tiles.Tile> }
+pub data Marks { extinct: List<tiles.Tile>, picked: List<PeerId> }
 
 data Mosaic { at: Vec2, held: TileBits, frame: Rgb, halo: F32, is_complete: Bool }
 
@@ -46,7 +47,9 @@ pub fn slot_of(tile: Int) -> Vec2 { (cell_of(tile) + 0.5) * tile_side - side / 2
 pub fn draw(edit pass: RenderPass, world: World, marks: Marks, picture: Texture, lens: Lens) {
   var mosaics = List<Mosaic>()
   for id, member in world.swarm.peers {
-    if member.is_present { mosaics.push(Mosaic.of(member, world.places[id])) }
+    if member.is_present {
+      mosaics.push(Mosaic.of(member, world.places[id], marks.picked.has(id)))
+    }
   }
 
   extinct = TileBits.of(tile => marks.extinct.has(tile))
@@ -58,17 +61,17 @@ pub fn draw(edit pass: RenderPass, world: World, marks: Marks, picture: Texture,
   )
 }
 
-fn Mosaic.of(member: Peer, at: Vec2) -> Mosaic {
-  is_complete = member.tile_count() == tiles.count
-  frame = if member.is_source {
-    gold
-  } else if is_complete {
-    rgb(0.75, 0.72, 0.62)
-  } else {
-    rgb(0.05, 0.11, 0.16)
-  }
+// A frame's color, and the strength of its halo.
+table frame_for(is_picked: Bool, is_source: Bool, is_complete: Bool) -> (Rgb, F32) {
+  true | _    | _    => (ice, 1)
+  _    | true | _    => (gold, 1)
+  _    | _    | true => (rgb(0.75, 0.72, 0.62), 0)
+  _    | _    | _    => (rgb(0.05, 0.11, 0.16), 0)
+}
 
-  halo: F32 = if member.is_source { 1 } else { 0 }
+fn Mosaic.of(member: Peer, at: Vec2, is_picked: Bool) -> Mosaic {
+  is_complete = member.tile_count() == tiles.count
+  (frame, halo) = frame_for(is_picked, member.is_source, is_complete)
   Mosaic { at, held: TileBits.of(tile => member.holds[tile]), frame, halo, is_complete }
 }
 

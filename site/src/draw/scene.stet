@@ -2,15 +2,24 @@
 import browser
 import graphics { Frame, Texture }
 import shading { Camera2d, black }
+import ../hand { Hand }
 import ../world { World }
 import ./lens { Lens }
 import ./links
 import ./mosaics { Marks }
 import ./parcels
+import ./pointer
 import ./sea
 
 // All that a frame shows besides the world. `lead` is the part of a tick since the last one.
-pub data Scene { picture: Texture, sight: Camera2d, marks: Marks, seconds: F32, lead: F32 }
+pub data Scene {
+  picture: Texture,
+  sight: Camera2d,
+  marks: Marks,
+  hand: Hand,
+  seconds: F32,
+  lead: F32,
+}
 
 pub fn Scene.draw(self, canvas: HTMLCanvasElement, world: World) {
   var frame = Frame(canvas)
@@ -20,6 +29,7 @@ pub fn Scene.draw(self, canvas: HTMLCanvasElement, world: World) {
     pass.camera = @sight
     sea.draw(edit pass, heights, lens)
     links.draw(edit pass, world, lens)
+    pointer.draw(edit pass, world, @hand, lens)
     mosaics.draw(edit pass, world, @marks, @picture, lens)
     parcels.draw(edit pass, world, @picture, lens, @lead)
   })

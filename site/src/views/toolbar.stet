@@ -1,13 +1,34 @@
 // The controls under the stage.
 import icons { Icon }
+import ../hand { Tool }
 import ../session
 
 pub view Toolbar() {
   <footer>
     <div class="row">
+      <Tools/>
       <Pace/>
     </div>
+    <p class="hint muted">{session.tool.hint}</p>
   </footer>
+}
+
+view Tools() {
+  <div class="segmented" role="group" aria-label="Tools">
+    for tool in Tool.all {
+      <button aria-pressed={session.tool == tool} on.click={session.choose_tool(tool)}>
+        match tool {
+          :look => <Icon name={icons.eye}/>
+          :link => <Icon name={icons.link}/>
+          :throttle => <Icon name={icons.snail}/>
+          :cut => <Icon name={icons.scissors}/>
+          :drop => <Icon name={icons.image_down}/>
+          :remove => <Icon name={icons.eraser}/>
+        }
+        {tool.label}
+      </button>
+    }
+  </div>
 }
 
 view Pace() {

@@ -1,0 +1,70 @@
+// The viewer's tools, and what a tap or a stroke of each does to the world.
+import shading { Vec2 }
+import ./rules/lane { PeerId }
+import ./rules/swarm { Link }
+import ./world { World }
+
+const peer_reach = 0.55
+const link_reach = 0.35
+
+pub table Tool | label: Str | hint: Str {
+  look         | "Look"     | "Tap a peer to meet it. Drag to pan, and scroll or pinch to zoom."
+  link         | "Link"     | "Drag from one peer to another, or out to sea for a new peer."
+  throttle     | "Throttle" | "Swipe across links to slow them. Tap one to slow or free it."
+  cut          | "Cut"      | "Tap a link, or swipe across several. Try the bridges."
+  drop         | "Drop"     | "Tap a peer to drop the whole picture on it."
+  remove       | "Remove"   | "Tap or sweep over peers, and they leave with their tiles."
+}
+
+// `at` is the pointer's place on the sea, and `anchor` is the peer that a new link is drawn from.
+pub data Hand {
+  tool: Tool = :look,
+  at: Vec2? = none,
+  anchor: PeerId? = none,
+  selected: PeerId? = none,
+}
+
+pub fn Hand.peer_under(self, world: World) -> PeerId? {
+  if @tool is :throttle | :cut { none } else { world.peer_near(try @at, peer_reach) }
+}
+
+pub fn Hand.link_under(self, world: World) -> Link? {
+  if @tool is :throttle | :cut { world.link_near(try @at, link_reach) } else { none }
+}
+
+pub fn Hand.press(edit self, world: World, at: Vec2) {
+  @at = at
+  @anchor = if @tool == :link { @peer_under(world) } else { none }
+}
+
+// Follows the pointer while it's down.
+pub fn Hand.stroke(edit self, edit world: World, to: Vec2) {
+  from = @at else to
+  @at = to
+  match @tool {
+    :throttle => for link in world.links_across(from, to) { world.set_throttle(link, true) }
+    :cut => for link in world.links_across(from, to) { world.cut(link) }
+    :remove => for id in world.peers_along(from, to, peer_reach) { world.remove_peer(id) }
+    :look | :link | :drop => {}
+  }
+}
+
+pub fn Hand.tap(edit self, edit world: World) {
+  (id, link) = (@peer_under(world), @link_under(world))
+  match @tool {
+    :look => @selected = id
+    :throttle => world.set_throttle(link else return, link?.is_throttled != true)
+    :cut => world.cut(link else return)
+    :drop => world.drop_picture(id else return)
+    :remove => world.remove_peer(id else return)
+    :link => {}
+  }
+}
+
+// Ends a new link on the peer that's there, or else on a newcomer.
+pub fn Hand.lift(edit self, edit world: World) {
+  anchor = @anchor.take()
+  if @tool != :link { return }
+  end = world.find_or_add_peer(@at else return)
+  if anchor is some(start) { world.link(start, end) }
+}
