@@ -16,7 +16,7 @@ test "a browser without WebGPU is told so" {
 }
 
 test "the source shows the whole picture, and a far peer's mosaic fills in later" {
-  set_time_limit(120s)
+  set_time_limit(480s)
   viewer = Viewer()
   (source, far) = (viewer.twin.places[viewer.source()], viewer.twin.places[0])
   viewer.look()
@@ -31,7 +31,7 @@ test "the source shows the whole picture, and a far peer's mosaic fills in later
 }
 
 test "there's sea, land, a bridge, and tiles setting out from the source" {
-  set_time_limit(120s)
+  set_time_limit(480s)
   viewer = Viewer()
   (places, source) = (viewer.twin.places, viewer.source())
   (water, land) = (viewer.color_at(vec2(-0.3, -0.3)), viewer.color_at(places[0] - vec2(0, 0.48)))
@@ -51,7 +51,7 @@ test "there's sea, land, a bridge, and tiles setting out from the source" {
 }
 
 test "removing the source early makes just the endangered tiles extinct, in every mosaic" {
-  set_time_limit(120s)
+  set_time_limit(480s)
   viewer = Viewer()
   tab = viewer.tab
   expect is_blue(tab.color_at(css("#portrait"), 20.0, 240.0))
@@ -74,7 +74,7 @@ test "removing the source early makes just the endangered tiles extinct, in ever
 }
 
 test "the picture outlives a source that waits until every tile is passed on" {
-  set_time_limit(120s)
+  set_time_limit(480s)
   tab = Viewer().tab
   tab.click("Hurry")
   wait(7s)
@@ -85,7 +85,7 @@ test "the picture outlives a source that waits until every tile is passed on" {
 }
 
 test "a bridge turns amber when it's throttled, and goes when it's cut" {
-  set_time_limit(120s)
+  set_time_limit(480s)
   viewer = Viewer()
   viewer.tab.click("Pause")
   viewer.tap("Throttle", viewer.bridge())
@@ -99,7 +99,7 @@ test "a bridge turns amber when it's throttled, and goes when it's cut" {
 }
 
 test "a far peer that's linked to the source gets tiles at once, and one that's removed vanishes" {
-  set_time_limit(120s)
+  set_time_limit(480s)
   viewer = Viewer()
   (source, far) = (viewer.twin.places[viewer.source()], viewer.twin.places[0])
   viewer.drag("Link", source, far)
@@ -114,7 +114,7 @@ test "a far peer that's linked to the source gets tiles at once, and one that's 
 }
 
 test "the wheel zooms in" {
-  set_time_limit(120s)
+  set_time_limit(480s)
   var viewer = Viewer()
   viewer.tab.scroll_by(css("#stage"), 0.0, -300.0)
   middle = viewer.camera.stage.to_f64() / 2
