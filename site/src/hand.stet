@@ -8,7 +8,7 @@ const peer_reach = 0.55
 const link_reach = 0.35
 
 pub table Tool | label: Str | hint: Str {
-  look         | "Look"     | "Tap a peer to meet it. Drag to pan, and scroll or pinch to zoom."
+  look         | "Look"     | "Tap a peer to mark it. Drag to pan, and scroll or pinch to zoom."
   link         | "Link"     | "Drag from one peer to another, or out to sea for a new peer."
   throttle     | "Throttle" | "Swipe across links to slow them. Tap one to slow or free it."
   cut          | "Cut"      | "Tap a link, or swipe across several. Try the bridges."
