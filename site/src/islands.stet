@@ -18,12 +18,16 @@ data Home { at: Vec2, island: Size }
 
 // `aspect` is the sea's width over its height.
 pub fn lay_out(aspect: F32, edit rng: Rng) -> Layout {
+  claim is_connected(result.places.size, result.links)
+
   height = (sea_area / aspect.clamp(0.4, 2.5)).sqrt()
   size = vec2(sea_area / height, height)
   centers = island_centers(size, edit rng)
   homes = settle(size, centers, edit rng)
-  links = streets(homes) + bridges(homes)
-  Layout { size, places: homes.map(home => home.at), links }
+  places = homes.map(home => home.at)
+  var links = streets(homes) + bridges(homes)
+  connect(places, edit links)
+  Layout { size, places, links }
 }
 
 fn jitter(edit rng: Rng) -> Vec2 { vec2(F32(rng.float()), F32(rng.float())) - 0.5 }
@@ -90,4 +94,66 @@ fn pairs_within(homes: [Home], distance: F32) -> List<(PeerId, PeerId)> {
   }
 
   pairs
+}
+
+// ## Leaving nobody out
+
+// However the peers are split between two sides, some link joins the sides.
+pub spec fn is_connected(peer_count: Int, links: [(PeerId, PeerId)]) -> Bool {
+  every link in links { link.0 < peer_count and link.1 < peer_count } and every sides: List<Bool> {
+    if sides.size == peer_count and never_cross(links, sides) {
+      every side in sides { side == sides[0] }
+    }
+  }
+}
+
+spec fn never_cross(links: [(PeerId, PeerId)], sides: [Bool]) -> Bool {
+  every link in links {
+    link.0 < sides.size and link.1 < sides.size and sides[link.0] == sides[link.1]
+  }
+}
+
+// No split that leaves the links whole can part two peers of one group.
+spec fn holds_together(groups: [Size], links: [(PeerId, PeerId)]) -> Bool {
+  every sides: List<Bool> {
+    if sides.size == groups.size and never_cross(links, sides) {
+      every id, group in groups { group < sides.size and sides[id] == sides[group] }
+    }
+  }
+}
+
+// On a few seas, some peers are too far out for a bridge. They get a longer one.
+fn connect(places: [Vec2], edit links: List<(PeerId, PeerId)>) {
+  claim is_connected(places.size, links)
+
+  var groups: List<Size> = List.filled_by(places.size, id => id)
+  for (a, b) in links {
+    invariant groups.size == places.size and holds_together(groups, links)
+
+    merge(edit groups, a, b)
+  }
+
+  while groups.any(group => group != groups[0]) {
+    invariant groups.size == places.size and holds_together(groups, links)
+
+    (a, b) = narrowest_gap(places, groups)
+    links.push((a, b))
+    merge(edit groups, a, b)
+  }
+}
+
+fn merge(edit groups: List<Size>, a: PeerId, b: PeerId) {
+  (kept, merged) = (groups[a], groups[b])
+  groups = groups.map(group => if group == merged { kept } else { group })
+}
+
+fn narrowest_gap(places: [Vec2], groups: [Size]) -> (PeerId, PeerId) {
+  var gaps = List<(PeerId, PeerId)>()
+  for b in 0..places.size {
+    for a in 0..b {
+      if groups[a] != groups[b] { gaps.push((a, b)) }
+    }
+  }
+
+  gaps.min_by(((a, b)) => (places[a] - places[b]).length()) else panic("there are two groups")
 }
