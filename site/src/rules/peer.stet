@@ -26,6 +26,17 @@ pub type Peer {
   claim every lane in @lanes {
     if lane.upload is some(upload) { @holds[upload.tile] }
   }
+  // It has one lane to each neighbor, so none is counted twice.
+  claim every j, one in @lanes {
+    every k, other in @lanes { j == k or one.to != other.to }
+  }
+  // A peer that has left has no links and no tiles.
+  claim @is_present or (@lanes.is_empty() and @arriving.is_empty() and not @is_source)
+  claim every is_held in @holds { @is_present or not is_held }
+
+pub spec fn Peer.has_link(self, neighbor: Int, is_throttled: Bool) -> Bool {
+  any lane in @lanes { lane.to == neighbor and lane.is_throttled == is_throttled }
+}
 
 pub fn Peer.new() -> Peer { Peer {} }
 
@@ -113,7 +124,11 @@ pub fn Peer.has_copy(self, tile: Tile) -> Bool {
   @holds[tile] or @arriving.any(parcel => parcel.tile == tile)
 }
 
-pub fn Peer.expect_parcel(edit self, parcel: Parcel) { @arriving.push(parcel) }
+pub fn Peer.expect_parcel(edit self, parcel: Parcel) {
+  proved require @is_present
+
+  @arriving.push(parcel)
+}
 
 // Takes in the parcels that have crossed their links, and brings the others a tick closer.
 pub fn Peer.receive(edit self) {
@@ -135,6 +150,8 @@ pub fn Peer.receive(edit self) {
 // ## What the viewer can do to a peer
 
 pub fn Peer.become_source(edit self) {
+  proved require @is_present
+
   @is_source = true
   @holds = [true; tiles.count]
 }
@@ -148,10 +165,32 @@ pub fn Peer.forget_picture(edit self) {
 pub fn Peer.leave(edit self) { self = Peer { is_present: false } }
 
 pub fn Peer.open_lane(edit self, neighbor: PeerId) {
+  proved require @is_present
+
   if @lane_to(neighbor) is none { @lanes.push(Lane { to: neighbor }) }
 }
 
-pub fn Peer.close_lane(edit self, neighbor: PeerId) { @lanes.retain(lane => lane.to != neighbor) }
+pub fn Peer.close_lane(edit self, neighbor: PeerId) {
+  claim @has_dropped(neighbor, old self)
+
+  @lanes.retain(lane => lane.to != neighbor)
+}
+
+// It's as it was before, uploads and all, but for any lane to this neighbor.
+pub spec fn Peer.has_dropped(self, neighbor: Int, before: Peer) -> Bool {
+  @lanes == before.lanes.filter(lane => lane.to != neighbor)
+    and @arriving == before.arriving
+    and @is_still(before)
+}
+
+// Whatever has happened to its links, the peer itself is as it was before.
+pub spec fn Peer.is_still(self, before: Peer) -> Bool {
+  @is_present == before.is_present
+    and @is_source == before.is_source
+    and @limit == before.limit
+    and @holds == before.holds
+    and @turns == before.turns
+}
 
 pub fn Peer.lose_parcels_from(edit self, neighbor: PeerId) {
   @arriving.retain(parcel => parcel.from != neighbor)

@@ -3,10 +3,11 @@ import random { Rng }
 import ./lane { PeerId }
 import ./peer { Limit, Peer }
 import ./trading
+import ./wiring { is_wired }
 
 // A peer that has left keeps its position in the list, so that no other's id changes.
 pub type Swarm { pub readonly peers: List<Peer> }
-  claim trading.is_wired(@peers)
+  claim is_wired(@peers)
 
 pub fn Swarm.new(peer_count: Size) -> Swarm { Swarm { peers: List.filled(peer_count, Peer()) } }
 
@@ -24,7 +25,12 @@ pub fn Swarm.fill_vacancy(edit self, id: PeerId) {
 
 // The parcels that it has already sent still arrive, but a tile that it had only begun is lost.
 pub fn Swarm.remove_peer(edit self, id: PeerId) {
-  for edit other in @peers { other.close_lane(id) }
+  for at, edit other in @peers {
+    invariant every done in 0..at { @peers[done].has_dropped(id, (old @peers)[done]) }
+
+    other.close_lane(id)
+  }
+
   @peers[id].leave()
 }
 

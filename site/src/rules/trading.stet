@@ -4,13 +4,7 @@ import ./census { survives }
 import ./lane { Parcel, PeerId }
 import ./peer { Peer }
 import ./tiles { Tile }
-
-// Every lane leads to a peer in the list.
-pub spec fn is_wired(peers: [Peer]) -> Bool {
-  every member in peers {
-    every lane in member.lanes { lane.to < peers.size }
-  }
-}
+import ./wiring { is_wired }
 
 pub fn tick(edit peers: [Peer], edit rng: Rng) {
   proved require is_wired(peers)
@@ -131,14 +125,14 @@ pub fn copies_near(peers: [Peer], id: PeerId, tile: Tile) -> Int {
 
 // ## The rule for requests, as the claims state it
 
-// The sender holds the tile, and the asker neither has it nor has it on the way.
+// The sender holds the tile, and the asker neither has it nor has it on the way from anyone.
 spec fn could_ask_for(peers: [Peer], asker: PeerId, sender: PeerId, tile: Tile) -> Bool {
   peers[sender].holds[tile]
     and not peers[asker].holds[tile]
     and every parcel in peers[asker].arriving { parcel.tile != tile }
-    and every lane in peers[asker].lanes {
-      every back in peers[lane.to].lanes {
-        if back.to == asker and back.upload is some(upload) { upload.tile != tile }
+    and every member in peers {
+      every lane in member.lanes {
+        if lane.to == asker and lane.upload is some(upload) { upload.tile != tile }
       }
     }
 }
