@@ -30,6 +30,8 @@ pub type Peer {
   claim every j, one in @lanes {
     every k, other in @lanes { j == k or one.to != other.to }
   }
+  // A source has the whole picture.
+  claim every is_held in @holds { is_held or not @is_source }
   // A peer that has left has no links and no tiles.
   claim @is_present or (@lanes.is_empty() and @arriving.is_empty() and not @is_source)
   claim every is_held in @holds { @is_present or not is_held }
@@ -176,12 +178,15 @@ pub fn Peer.close_lane(edit self, neighbor: PeerId) {
   @lanes.retain(lane => lane.to != neighbor)
 }
 
-// It's as it was before, uploads and all, but for any lane to this neighbor.
-pub spec fn Peer.has_dropped(self, neighbor: Int, before: Peer) -> Bool {
-  @lanes == before.lanes.filter(lane => lane.to != neighbor)
-    and @arriving == before.arriving
-    and @is_still(before)
+pub fn Peer.lose_parcels_from(edit self, neighbor: PeerId) {
+  @arriving.retain(parcel => parcel.from != neighbor)
 }
+
+pub fn Peer.set_throttle(edit self, neighbor: PeerId, is_throttled: Bool) {
+  if @lane_to(neighbor) is some(k) { @lanes[k].is_throttled = is_throttled }
+}
+
+// ## What each of those changes, as the claims state it
 
 // Whatever has happened to its links, the peer itself is as it was before.
 pub spec fn Peer.is_still(self, before: Peer) -> Bool {
@@ -192,10 +197,50 @@ pub spec fn Peer.is_still(self, before: Peer) -> Bool {
     and @turns == before.turns
 }
 
-pub fn Peer.lose_parcels_from(edit self, neighbor: PeerId) {
-  @arriving.retain(parcel => parcel.from != neighbor)
+pub spec fn Peer.has_become_source(self, before: Peer) -> Bool {
+  @is_source
+    and @limit == before.limit
+    and @turns == before.turns
+    and @lanes == before.lanes
+    and @arriving == before.arriving
 }
 
-pub fn Peer.set_throttle(edit self, neighbor: PeerId, is_throttled: Bool) {
-  if @lane_to(neighbor) is some(k) { @lanes[k].is_throttled = is_throttled }
+// It has gained an idle lane to this neighbor, unless it had one already.
+pub spec fn Peer.has_opened(self, neighbor: PeerId, before: Peer) -> Bool {
+  was_linked = any lane in before.lanes { lane.to == neighbor }
+  @is_still(before)
+    and @arriving == before.arriving
+    and if was_linked {
+      @lanes == before.lanes
+    } else {
+      @lanes == before.lanes + [Lane { to: neighbor }]
+    }
+}
+
+// It has lost any lane to this neighbor, and kept its other uploads and all of its parcels.
+pub spec fn Peer.has_dropped(self, neighbor: PeerId, before: Peer) -> Bool {
+  @is_still(before)
+    and @lanes == before.lanes.filter(lane => lane.to != neighbor)
+    and @arriving == before.arriving
+}
+
+// It has lost the lane to this neighbor and the parcels from it, and no others.
+pub spec fn Peer.is_cut_from(self, neighbor: PeerId, before: Peer) -> Bool {
+  @is_still(before)
+    and @lanes == before.lanes.filter(lane => lane.to != neighbor)
+    and @arriving == before.arriving.filter(parcel => parcel.from != neighbor)
+}
+
+pub spec fn Peer.has_set_throttle(
+  self,
+  neighbor: PeerId,
+  is_throttled: Bool,
+  before: Peer,
+) -> Bool {
+  @is_still(before)
+    and @arriving == before.arriving
+    and @lanes.size == before.lanes.size
+    and every k, lane in before.lanes {
+      @lanes[k] == if lane.to == neighbor { Lane { ..lane, is_throttled } } else { lane }
+    }
 }

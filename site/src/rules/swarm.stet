@@ -13,18 +13,28 @@ pub fn Swarm.new(peer_count: Size) -> Swarm { Swarm { peers: List.filled(peer_co
 
 pub fn Swarm.tick(edit self, edit rng: Rng) { trading.tick(edit @peers, edit rng) }
 
+// ## What the viewer can do. Each claim says all that changes, and so what's left alone.
+
 pub fn Swarm.add_peer(edit self) -> PeerId {
+  claim @peers == old @peers + [Peer()] and result == old @peers.size
+
   @peers.push(Peer())
   @peers.size - 1
 }
 
 // A newcomer with no tiles takes the place of a peer that has left.
 pub fn Swarm.fill_vacancy(edit self, id: PeerId) {
+  claim changes_only(id, id, old @peers, @peers)
+  claim @peers[id] == if old @peers[id].is_present { old @peers[id] } else { Peer() }
+
   if not @peers[id].is_present { @peers[id] = Peer() }
 }
 
 // The parcels that it has already sent still arrive, but a tile that it had only begun is lost.
 pub fn Swarm.remove_peer(edit self, id: PeerId) {
+  claim @peers.size == old @peers.size and not @peers[id].is_present
+  claim every other, was in old @peers { other == id or @peers[other].has_dropped(id, was) }
+
   for at, edit other in @peers {
     invariant every done in 0..at { @peers[done].has_dropped(id, (old @peers)[done]) }
 
@@ -35,6 +45,14 @@ pub fn Swarm.remove_peer(edit self, id: PeerId) {
 }
 
 pub fn Swarm.link(edit self, a: PeerId, b: PeerId) {
+  spec before = old @peers
+  claim changes_only(a, b, before, @peers)
+  claim if a != b and before[a].is_present and before[b].is_present {
+    @peers[a].has_opened(b, before[a]) and @peers[b].has_opened(a, before[b])
+  } else {
+    @peers == before
+  }
+
   if a == b or not @peers[a].is_present or not @peers[b].is_present { return }
   @peers[a].open_lane(b)
   @peers[b].open_lane(a)
@@ -42,6 +60,9 @@ pub fn Swarm.link(edit self, a: PeerId, b: PeerId) {
 
 // Whatever was on the link is lost with it.
 pub fn Swarm.cut(edit self, a: PeerId, b: PeerId) {
+  claim changes_only(a, b, old @peers, @peers)
+  claim @peers[a].is_cut_from(b, old @peers[a]) and @peers[b].is_cut_from(a, old @peers[b])
+
   for (end, other) in [(a, b), (b, a)] {
     @peers[end].close_lane(other)
     @peers[end].lose_parcels_from(other)
@@ -49,6 +70,10 @@ pub fn Swarm.cut(edit self, a: PeerId, b: PeerId) {
 }
 
 pub fn Swarm.set_throttle(edit self, a: PeerId, b: PeerId, is_throttled: Bool) {
+  claim changes_only(a, b, old @peers, @peers)
+  claim @peers[a].has_set_throttle(b, is_throttled, old @peers[a])
+  claim @peers[b].has_set_throttle(a, is_throttled, old @peers[b])
+
   @peers[a].set_throttle(b, is_throttled)
   @peers[b].set_throttle(a, is_throttled)
 }
@@ -56,6 +81,10 @@ pub fn Swarm.set_throttle(edit self, a: PeerId, b: PeerId, is_throttled: Bool) {
 pub fn Swarm.set_limit(edit self, id: PeerId, limit: Limit) { @peers[id].limit = limit }
 
 pub fn Swarm.drop_picture(edit self, id: PeerId) {
+  spec was = old @peers[id]
+  claim changes_only(id, id, old @peers, @peers)
+  claim if was.is_present { @peers[id].has_become_source(was) } else { @peers[id] == was }
+
   if @peers[id].is_present { @peers[id].become_source() }
 }
 
@@ -63,13 +92,33 @@ pub fn Swarm.forget_picture(edit self) {
   for edit member in @peers { member.forget_picture() }
 }
 
+// Every peer but these two is just as it was.
+pub spec fn changes_only(a: PeerId, b: PeerId, before: [Peer], after: [Peer]) -> Bool {
+  after.size == before.size and every id, was in before { id == a or id == b or after[id] == was }
+}
+
+// ## Looking at it
+
 pub data Link { a: PeerId, b: PeerId, is_throttled: Bool }
+
+pub spec fn Swarm.has(self, link: Link) -> Bool {
+  link.a < link.b < @peers.size and @peers[link.a].has_link(link.b, link.is_throttled)
+}
 
 // Each link once, with its lower id first.
 pub fn Swarm.links(self) -> List<Link> {
+  claim every link: Link { result.has(link) == @has(link) }
+
   var links = List<Link>()
   for a, member in @peers {
-    for lane in member.lanes {
+    invariant every link: Link { links.has(link) == (link.a < a and @has(link)) }
+
+    for k, lane in member.lanes {
+      invariant every link: Link {
+        is_listed = link.a < a or (link.a == a and member.lanes[..k].any(done => done.to == link.b))
+        links.has(link) == (is_listed and @has(link))
+      }
+
       if a < lane.to {
         links.push(Link { a, b: lane.to, is_throttled: lane.is_throttled })
       }

@@ -36,6 +36,19 @@ test "a tile whose only copy is on a link isn't extinct, until that link is cut"
   expect swarm.peers[1].tile_count() == 1
 }
 
+test "a cut destroys the parcel on that link, and spares the one on another" {
+  var swarm = Swarm(3)
+  for source in [0, 2] {
+    swarm.link(source, 1)
+    swarm.drop_picture(source)
+  }
+
+  run(edit swarm, 16)
+  expect swarm.peers[1].arriving.map(parcel => parcel.from) == [0, 2]
+  swarm.cut(0, 1)
+  expect swarm.peers[1].arriving.map(parcel => parcel.from) == [2]
+}
+
 test "a peer asks for the one tile that no other neighbor holds" (luck: Size) {
   var swarm = pair(), rng = random.new(1)
   while swarm.peers[1].tile_count() < 35 { swarm.tick(edit rng) }
