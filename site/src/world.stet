@@ -89,6 +89,4 @@ pub fn World.drop_picture(edit self, id: PeerId) { @swarm.drop_picture(id) }
 
 pub fn World.remove_peer(edit self, id: PeerId) { @swarm.remove_peer(id) }
 
-pub fn World.remove_sources(edit self) {
-  for id in @swarm.ids_where(member => member.is_source) { @remove_peer(id) }
-}
+pub fn World.remove_sources(edit self) { @swarm.remove_sources() }

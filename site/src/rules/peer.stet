@@ -126,6 +126,11 @@ pub fn Peer.has_copy(self, tile: Tile) -> Bool {
   @holds[tile] or @arriving.any(parcel => parcel.tile == tile)
 }
 
+// There can be two, if the picture was dropped on it while the tile was crossing.
+pub fn Peer.copies_of(self, tile: Tile) -> Int {
+  (if @holds[tile] { 1 } else { 0 }) + @arriving.count(parcel => parcel.tile == tile)
+}
+
 pub fn Peer.expect_parcel(edit self, parcel: Parcel) {
   proved require @is_present
 

@@ -1,7 +1,9 @@
 // All of the peers, and the links between them.
 import random { Rng }
-import ./lane { PeerId }
+import ./census { needs_sources, survives }
+import ./lane { Lane, PeerId }
 import ./peer { Limit, Peer }
+import ./tiles { Tile }
 import ./trading
 import ./wiring { is_wired }
 
@@ -42,6 +44,37 @@ pub fn Swarm.remove_peer(edit self, id: PeerId) {
   }
 
   @peers[id].leave()
+}
+
+pub fn Swarm.remove_sources(edit self) {
+  spec before = old @peers
+  claim has_lost_sources(@peers, before, before.size)
+
+  // The census's warning comes true: just the tiles that it called endangered are lost.
+  claim every tile: Tile {
+    survives(@peers, tile) == (survives(before, tile) and not needs_sources(before, tile))
+  }
+
+  for id in 0..@peers.size {
+    invariant has_lost_sources(@peers, before, id)
+
+    if @peers[id].is_source { @remove_peer(id) }
+  }
+}
+
+// The sources whose ids are below `end` have left with their links, and all else is as it was.
+pub spec fn has_lost_sources(after: [Peer], before: [Peer], end: Int) -> Bool {
+  after.size == before.size and every id, was in before {
+    if was.is_source and id < end {
+      not after[id].is_present
+    } else {
+      after[id].is_still(was) and after[id].arriving == was.arriving and every lane: Lane {
+        after[id].lanes.has(lane)
+          == (was.lanes.has(lane)
+            and not (lane.to < min(end, before.size) and before[lane.to].is_source))
+      }
+    }
+  }
 }
 
 pub fn Swarm.link(edit self, a: PeerId, b: PeerId) {

@@ -30,3 +30,12 @@ test "a picture that was never shared is endangered, and leaves with its source"
   expect (after.peers, after.complete, after.sources) == (3, 0, 0)
   expect after.endangered.is_empty() and after.extinct.size == 36
 }
+
+test "all of several sources are removed together, and nobody else" {
+  var swarm = Swarm(5)
+  for id in 1..5 { swarm.link(id - 1, id) }
+  for id in [0, 1, 4] { swarm.drop_picture(id) }
+  swarm.remove_sources()
+  expect swarm.ids_where(_ => true) == [2, 3]
+  expect swarm.links() == [Link { a: 2, b: 3, is_throttled: false }]
+}

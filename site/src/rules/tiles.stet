@@ -6,9 +6,15 @@ pub const count = per_side * per_side
 // Tiles are numbered in rows, from the top left.
 pub type Tile = Int where 0 <= it < count
 
+// No tile is listed twice, so the list's size is a number of tiles.
+pub spec fn is_in_order(listed: [Tile]) -> Bool {
+  every i in 1..listed.size { listed[i - 1] < listed[i] }
+}
+
 // The tiles that pass a test, in order.
 pub fn matching(passes: pure fn(Tile) -> Bool) -> List<Tile> {
   claim every tile: Tile { result.has(tile) == passes(tile) }
+  claim is_in_order(result)
 
   var found = List<Tile>()
   for tile in 0..count {

@@ -49,6 +49,17 @@ test "a cut destroys the parcel on that link, and spares the one on another" {
   expect swarm.peers[1].arriving.map(parcel => parcel.from) == [2]
 }
 
+test "a copy on a link is counted, even beside one that was dropped on the peer it's bound for" {
+  var swarm = pair()
+  run(edit swarm, 16)
+  tile = swarm.peers[1].arriving[0].tile
+  expect Census.of(swarm.peers).copies
+    == List.filled_by(36, other => if other == tile { 2 } else { 1 })
+  swarm.drop_picture(1)
+  expect Census.of(swarm.peers).copies
+    == List.filled_by(36, other => if other == tile { 3 } else { 2 })
+}
+
 test "a peer asks for the one tile that no other neighbor holds" (luck: Size) {
   var swarm = pair(), rng = random.new(1)
   while swarm.peers[1].tile_count() < 35 { swarm.tick(edit rng) }
