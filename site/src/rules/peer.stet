@@ -1,4 +1,5 @@
 // One peer: the tiles that it holds, whom it favors, and how fast it sends.
+import ./fair_play { carries_on }
 import ./lane { Lane, Parcel, PeerId, Upload, blocks_per_tile, throttled_blocks_per_tick }
 import ./tiles { Tile }
 
@@ -95,6 +96,7 @@ pub fn Peer.send_blocks(edit self) {
     if lane.is_throttled { @lanes[k].sent() <= lane.sent() + throttled_blocks_per_tick }
   }
 
+  claim every k, was in old @lanes { carries_on(was, @lanes[k]) }
   claim identical(self, Peer { ..old self, lanes: @lanes })
 
   // The lanes are in the order of their last turns, so a new upload can't hold up an older one.
@@ -140,6 +142,8 @@ pub fn Peer.expect_parcel(edit self, parcel: Parcel) {
 // Takes in the parcels that have crossed their links, and brings the others a tick closer.
 pub fn Peer.receive(edit self) {
   claim every tile: Tile { @has_copy(tile) == old @has_copy(tile) }
+  claim @lanes.size == old @lanes.size
+  claim every k, was in old @lanes { @lanes[k] == Lane { ..was, gifts: @lanes[k].gifts } }
 
   var crossing = List<Parcel>()
   for parcel in copy @arriving {

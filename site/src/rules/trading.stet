@@ -1,8 +1,9 @@
 // One tick of trading: who asks whom for which tile, and how it gets there.
 import random { Rng }
 import ./census { survives }
-import ./lane { Parcel, PeerId }
-import ./peer { Peer }
+import ./fair_play { carries_on, freed, keeps_lanes, keeps_limit, keeps_settings }
+import ./lane { Lane, Parcel, PeerId, blocks_per_tile }
+import ./peer { Peer, blocks_in }
 import ./tiles { Tile }
 import ./wiring { is_wired }
 
@@ -13,26 +14,74 @@ pub fn tick(edit peers: [Peer], edit rng: Rng) {
   // Trading never loses a tile, and never brings an extinct one back.
   claim every tile: Tile { survives(peers, tile) == survives(old peers, tile) }
 
+  claim every id, was in old peers { keeps_settings(was, peers[id]) }
+  claim every id, was in old peers { keeps_limit(was, peers[id]) and keeps_lanes(was, peers[id]) }
+
   for id in 0..peers.size {
     invariant is_wired(peers)
     invariant every tile: Tile { survives(peers, tile) == survives(old peers, tile) }
+    invariant every other, was in old peers { keeps_settings(was, peers[other]) }
+    invariant every other, was in old peers {
+      if other < id {
+        keeps_limit(was, peers[other]) and keeps_lanes(was, peers[other])
+      } else {
+        peers[other].lanes == was.lanes
+      }
+    }
 
-    peers[id].receive()
-    post_parcels(edit peers, id)
-    if peers[id].has_room() { take_request(edit peers, id, rng.below(1_000_000)) }
-    peers[id].send_blocks()
+    take_turn(edit peers, id, edit rng)
   }
+}
+
+// One peer's part of a tick. It changes no other peer, except to send it parcels.
+fn take_turn(edit peers: [Peer], id: PeerId, edit rng: Rng) {
+  proved require is_wired(peers) and id < peers.size
+  claim is_wired(peers)
+  claim every tile: Tile { survives(peers, tile) == survives(old peers, tile) }
+  claim every other, was in old peers { keeps_settings(was, peers[other]) }
+  claim every other, was in old peers { other == id or peers[other].lanes == was.lanes }
+  claim keeps_limit(old peers[id], peers[id])
+  claim keeps_lanes(old peers[id], peers[id])
+
+  spec before = peers[id]
+  peers[id].receive()
+  spec received = peers[id]
+  prove received.lanes.sum(lane => freed(lane).sent())
+    == before.lanes.sum(lane => freed(lane).sent())
+  prove received.lanes.sum(lane => lane.demand()) == before.lanes.sum(lane => lane.demand())
+  post_parcels(edit peers, id)
+  spec posted = peers[id]
+  prove blocks_in(posted.lanes) == received.lanes.sum(lane => freed(lane).sent())
+  prove posted.lanes.sum(lane => lane.demand()) == received.lanes.sum(lane => lane.demand())
+  prove every k, was in before.lanes {
+    posted.lanes[k] == Lane { ..freed(was), gifts: posted.lanes[k].gifts }
+  }
+
+  if peers[id].has_room() { take_request(edit peers, id, rng.below(1_000_000)) }
+  spec asked = peers[id]
+  prove is_reordered(posted, asked)
+  peers[id].send_blocks()
+  prove every k, was in asked.lanes { carries_on(was, peers[id].lanes[k]) }
 }
 
 // Each tile that the sender has sent in full sets out across its link.
 fn post_parcels(edit peers: [Peer], sender: PeerId) {
-  proved require is_wired(peers)
+  proved require is_wired(peers) and sender < peers.size
   claim peers.size == old peers.size and is_wired(peers)
   claim every tile: Tile { survives(peers, tile) == survives(old peers, tile) }
+  claim every other, was in old peers { keeps_settings(was, peers[other]) }
+  claim every other, was in old peers { other == sender or peers[other].lanes == was.lanes }
+  claim peers[sender].lanes == (old peers)[sender].lanes.map(lane => freed(lane))
 
   for k in 0..peers[sender].lanes.size {
     invariant is_wired(peers)
     invariant every tile: Tile { survives(peers, tile) == survives(old peers, tile) }
+    invariant every other, was in old peers { keeps_settings(was, peers[other]) }
+    invariant every other, was in old peers { other == sender or peers[other].lanes == was.lanes }
+    invariant peers[sender].lanes.size == (old peers)[sender].lanes.size
+    invariant every j, lane in (old peers)[sender].lanes {
+      peers[sender].lanes[j] == if j < k { freed(lane) } else { lane }
+    }
 
     tile = peers[sender].finish_upload(k) else continue
     asker = peers[sender].lanes[k].to
@@ -46,10 +95,33 @@ fn take_request(edit peers: [Peer], sender: PeerId, luck: Size) {
   proved require is_wired(peers)
   claim peers.size == old peers.size and is_wired(peers)
   claim every tile: Tile { survives(peers, tile) == survives(old peers, tile) }
+  claim every other, was in old peers { other == sender or peers[other] == was }
+  claim keeps_settings(old peers[sender], peers[sender])
+  claim blocks_in(peers[sender].lanes) == blocks_in(old peers[sender].lanes)
+  claim peers[sender].lanes.sum(lane => lane.demand())
+    >= (old peers)[sender].lanes.sum(lane => lane.demand())
+  claim is_reordered(old peers[sender], peers[sender])
 
   k = peers[sender].favorite(waiting_lanes(peers, sender)) else return
   tile = request(peers, peers[sender].lanes[k].to, sender, luck) else panic("it was waiting")
   grant(edit peers, sender, k, tile)
+}
+
+spec fn is_reordered(before: Peer, after: Peer) -> Bool {
+  after.lanes.size == before.lanes.size
+    and every was in before.lanes {
+      any lane in after.lanes { is_same_so_far(was, lane) }
+    }
+    and every lane in after.lanes {
+      any was in before.lanes { is_same_so_far(was, lane) }
+    }
+}
+
+spec fn is_same_so_far(was: Lane, lane: Lane) -> Bool {
+  lane.to == was.to
+    and lane.is_throttled == was.is_throttled
+    and lane.sent() == was.sent()
+    and (was.upload is none or lane.upload == was.upload)
 }
 
 // This is the only place where an upload starts.
