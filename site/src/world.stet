@@ -3,6 +3,7 @@ import random { Rng }
 import shading { Vec2 }
 import ./draw/shapes { segment }
 import ./islands
+import ./rules/fair_play { is_fair_tick }
 import ./rules/lane { PeerId }
 import ./rules/swarm { Link, Swarm }
 
@@ -31,6 +32,8 @@ pub fn World.new(seed: Int, aspect: F32) -> World {
 }
 
 pub fn World.tick(edit self) {
+  claim is_fair_tick(old @swarm.peers, @swarm.peers)
+
   @swarm.tick(edit @rng)
   @age += 1
 }

@@ -1,5 +1,5 @@
 // One peer: the tiles that it holds, whom it favors, and how fast it sends.
-import ./fair_play { carries_on }
+import ./fair_play { carries_on, expects, gains_what_landed, is_crossing }
 import ./lane { Lane, Parcel, PeerId, Upload, blocks_per_tile, throttled_blocks_per_tick }
 import ./tiles { Tile }
 
@@ -142,11 +142,22 @@ pub fn Peer.expect_parcel(edit self, parcel: Parcel) {
 // Takes in the parcels that have crossed their links, and brings the others a tick closer.
 pub fn Peer.receive(edit self) {
   claim every tile: Tile { @has_copy(tile) == old @has_copy(tile) }
+  claim gains_what_landed(old self, self)
+  claim every from: PeerId {
+    every tile: Tile {
+      expects(self, from, tile) == is_crossing(old self, from, tile)
+    }
+  }
+
   claim @lanes.size == old @lanes.size
   claim every k, was in old @lanes { @lanes[k] == Lane { ..was, gifts: @lanes[k].gifts } }
 
   var crossing = List<Parcel>()
-  for parcel in copy @arriving {
+  for at, parcel in copy @arriving {
+    invariant crossing == @arriving[..at]
+      .filter(done => done.ticks_left > 0)
+      .map(done => Parcel { ..done, ticks_left: max(done.ticks_left - 1, 0) })
+
     if parcel.ticks_left > 0 {
       crossing.push(Parcel { ..parcel, ticks_left: parcel.ticks_left - 1 })
     } else {

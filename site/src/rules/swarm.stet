@@ -1,6 +1,7 @@
 // All of the peers, and the links between them.
 import random { Rng }
 import ./census { needs_sources, survives }
+import ./fair_play { is_fair_tick }
 import ./lane { Lane, PeerId }
 import ./peer { Limit, Peer }
 import ./tiles { Tile }
@@ -13,7 +14,11 @@ pub type Swarm { pub readonly peers: List<Peer> }
 
 pub fn Swarm.new(peer_count: Size) -> Swarm { Swarm { peers: List.filled(peer_count, Peer()) } }
 
-pub fn Swarm.tick(edit self, edit rng: Rng) { trading.tick(edit @peers, edit rng) }
+pub fn Swarm.tick(edit self, edit rng: Rng) {
+  claim is_fair_tick(old @peers, @peers)
+
+  trading.tick(edit @peers, edit rng)
+}
 
 // ## What the viewer can do. Each claim says all that changes, and so what's left alone.
 

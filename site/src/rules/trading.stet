@@ -1,7 +1,10 @@
 // One tick of trading: who asks whom for which tile, and how it gets there.
 import random { Rng }
 import ./census { survives }
-import ./fair_play { carries_on, freed, keeps_lanes, keeps_limit, keeps_settings }
+import ./fair_play {
+  carries_on, expects, freed, gains_what_landed, has_sent_in_full, is_crossing, is_fair_tick,
+  is_landing, is_on_its_way, keeps_lanes, keeps_limit, keeps_settings,
+}
 import ./lane { Lane, Parcel, PeerId, blocks_per_tile }
 import ./peer { Peer, blocks_in }
 import ./tiles { Tile }
@@ -14,8 +17,10 @@ pub fn tick(edit peers: [Peer], edit rng: Rng) {
   // Trading never loses a tile, and never brings an extinct one back.
   claim every tile: Tile { survives(peers, tile) == survives(old peers, tile) }
 
-  claim every id, was in old peers { keeps_settings(was, peers[id]) }
-  claim every id, was in old peers { keeps_limit(was, peers[id]) and keeps_lanes(was, peers[id]) }
+  claim is_fair_tick(old peers, peers)
+
+  // No upload starts without a request for a rarest tile.
+  claim never uses Peer.start_upload except [grant]
 
   for id in 0..peers.size {
     invariant is_wired(peers)
@@ -26,6 +31,28 @@ pub fn tick(edit peers: [Peer], edit rng: Rng) {
         keeps_limit(was, peers[other]) and keeps_lanes(was, peers[other])
       } else {
         peers[other].lanes == was.lanes
+      }
+    }
+
+    invariant every other, was in old peers {
+      if other < id {
+        gains_what_landed(was, peers[other])
+      } else {
+        peers[other].holds == was.holds
+          and every tile: Tile { is_landing(peers[other], tile) == is_landing(was, tile) }
+      }
+    }
+
+    invariant every other, member in peers {
+      every from: PeerId {
+        every tile: Tile {
+          is_on_its_way(old peers, id, from, other, tile)
+            == if other < id {
+              expects(member, from, tile)
+            } else {
+              is_crossing(member, from, tile)
+            }
+        }
       }
     }
 
@@ -42,6 +69,16 @@ fn take_turn(edit peers: [Peer], id: PeerId, edit rng: Rng) {
   claim every other, was in old peers { other == id or peers[other].lanes == was.lanes }
   claim keeps_limit(old peers[id], peers[id])
   claim keeps_lanes(old peers[id], peers[id])
+  claim gains_what_landed(old peers[id], peers[id])
+  claim every from: PeerId {
+    every tile: Tile {
+      expects(peers[id], from, tile) == is_crossing(old peers[id], from, tile)
+    }
+  }
+
+  claim every other, was in old peers {
+    other == id or is_posted_to(was, peers[other], other, id, old peers[id].lanes)
+  }
 
   spec before = peers[id]
   peers[id].receive()
@@ -71,6 +108,11 @@ fn post_parcels(edit peers: [Peer], sender: PeerId) {
   claim every tile: Tile { survives(peers, tile) == survives(old peers, tile) }
   claim every other, was in old peers { keeps_settings(was, peers[other]) }
   claim every other, was in old peers { other == sender or peers[other].lanes == was.lanes }
+  claim every other, was in old peers {
+    is_posted_to(was, peers[other], other, sender, old peers[sender].lanes)
+  }
+
+  claim peers[sender].arriving == old peers[sender].arriving
   claim peers[sender].lanes == (old peers)[sender].lanes.map(lane => freed(lane))
 
   for k in 0..peers[sender].lanes.size {
@@ -78,6 +120,11 @@ fn post_parcels(edit peers: [Peer], sender: PeerId) {
     invariant every tile: Tile { survives(peers, tile) == survives(old peers, tile) }
     invariant every other, was in old peers { keeps_settings(was, peers[other]) }
     invariant every other, was in old peers { other == sender or peers[other].lanes == was.lanes }
+    invariant every other, was in old peers {
+      is_posted_to(was, peers[other], other, sender, (old peers)[sender].lanes[..k])
+    }
+
+    invariant peers[sender].arriving == old peers[sender].arriving
     invariant peers[sender].lanes.size == (old peers)[sender].lanes.size
     invariant every j, lane in (old peers)[sender].lanes {
       peers[sender].lanes[j] == if j < k { freed(lane) } else { lane }
@@ -89,6 +136,17 @@ fn post_parcels(edit peers: [Peer], sender: PeerId) {
   }
 }
 
+// The peer has a new parcel for each tile that these lanes had finished for it, and no other news.
+spec fn is_posted_to(before: Peer, after: Peer, id: Int, sender: PeerId, lanes: [Lane]) -> Bool {
+  after.holds == before.holds and every tile: Tile {
+    is_landing(after, tile) == is_landing(before, tile) and every from: PeerId {
+      is_new = from == sender and has_sent_in_full(lanes, id, tile)
+      expects(after, from, tile) == (expects(before, from, tile) or is_new)
+        and is_crossing(after, from, tile) == (is_crossing(before, from, tile) or is_new)
+    }
+  }
+}
+
 // The sender invites its favorite among the neighbors that it can help, and that one asks for a
 // tile. Nobody asks before they're invited, so a request never rests on an old count.
 fn take_request(edit peers: [Peer], sender: PeerId, luck: Size) {
@@ -97,6 +155,8 @@ fn take_request(edit peers: [Peer], sender: PeerId, luck: Size) {
   claim every tile: Tile { survives(peers, tile) == survives(old peers, tile) }
   claim every other, was in old peers { other == sender or peers[other] == was }
   claim keeps_settings(old peers[sender], peers[sender])
+  claim peers[sender].holds == old peers[sender].holds
+  claim peers[sender].arriving == old peers[sender].arriving
   claim blocks_in(peers[sender].lanes) == blocks_in(old peers[sender].lanes)
   claim peers[sender].lanes.sum(lane => lane.demand())
     >= (old peers)[sender].lanes.sum(lane => lane.demand())
