@@ -127,11 +127,7 @@ fn connect(places: [Vec2], edit links: List<(PeerId, PeerId)>) {
   claim is_connected(places.size, links)
 
   var groups: List<Size> = List.filled_by(places.size, id => id)
-  for (a, b) in links {
-    invariant groups.size == places.size and holds_together(groups, links)
-
-    merge(edit groups, a, b)
-  }
+  for (a, b) in links { merge(edit groups, a, b) }
 
   while groups.any(group => group != groups[0]) {
     invariant groups.size == places.size and holds_together(groups, links)

@@ -42,11 +42,7 @@ pub fn Swarm.remove_peer(edit self, id: PeerId) {
   claim @peers.size == old @peers.size and not @peers[id].is_present
   claim every other, was in old @peers { other == id or @peers[other].has_dropped(id, was) }
 
-  for at, edit other in @peers {
-    invariant every done in 0..at { @peers[done].has_dropped(id, (old @peers)[done]) }
-
-    other.close_lane(id)
-  }
+  for edit other in @peers { other.close_lane(id) }
 
   @peers[id].leave()
 }
@@ -149,8 +145,6 @@ pub fn Swarm.links(self) -> List<Link> {
 
   var links = List<Link>()
   for a, member in @peers {
-    invariant every link: Link { links.has(link) == (link.a < a and @has(link)) }
-
     for k, lane in member.lanes {
       invariant every link: Link {
         is_listed = link.a < a or (link.a == a and member.lanes[..k].any(done => done.to == link.b))

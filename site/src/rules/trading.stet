@@ -23,9 +23,6 @@ pub fn tick(edit peers: [Peer], edit rng: Rng) {
   claim never uses Peer.start_upload except [grant]
 
   for id in 0..peers.size {
-    invariant is_wired(peers)
-    invariant every tile: Tile { survives(peers, tile) == survives(old peers, tile) }
-    invariant every other, was in old peers { keeps_settings(was, peers[other]) }
     invariant every other, was in old peers {
       if other < id {
         keeps_limit(was, peers[other]) and keeps_lanes(was, peers[other])
@@ -80,12 +77,13 @@ fn take_turn(edit peers: [Peer], id: PeerId, edit rng: Rng) {
     other == id or is_posted_to(was, peers[other], other, id, old peers[id].lanes)
   }
 
+  // Only the last of these four steps sends any blocks, so that's where the limit is spent.
   spec before = peers[id]
   peers[id].receive()
   spec received = peers[id]
   prove received.lanes.sum(lane => freed(lane).sent())
     == before.lanes.sum(lane => freed(lane).sent())
-  prove received.lanes.sum(lane => lane.demand()) == before.lanes.sum(lane => lane.demand())
+
   post_parcels(edit peers, id)
   spec posted = peers[id]
   prove blocks_in(posted.lanes) == received.lanes.sum(lane => freed(lane).sent())
@@ -97,6 +95,7 @@ fn take_turn(edit peers: [Peer], id: PeerId, edit rng: Rng) {
   if peers[id].has_room() { take_request(edit peers, id, rng.below(1_000_000)) }
   spec asked = peers[id]
   prove is_reordered(posted, asked)
+
   peers[id].send_blocks()
   prove every k, was in asked.lanes { carries_on(was, peers[id].lanes[k]) }
 }
@@ -117,15 +116,11 @@ fn post_parcels(edit peers: [Peer], sender: PeerId) {
 
   for k in 0..peers[sender].lanes.size {
     invariant is_wired(peers)
-    invariant every tile: Tile { survives(peers, tile) == survives(old peers, tile) }
-    invariant every other, was in old peers { keeps_settings(was, peers[other]) }
-    invariant every other, was in old peers { other == sender or peers[other].lanes == was.lanes }
     invariant every other, was in old peers {
       is_posted_to(was, peers[other], other, sender, (old peers)[sender].lanes[..k])
     }
 
     invariant peers[sender].arriving == old peers[sender].arriving
-    invariant peers[sender].lanes.size == (old peers)[sender].lanes.size
     invariant every j, lane in (old peers)[sender].lanes {
       peers[sender].lanes[j] == if j < k { freed(lane) } else { lane }
     }
@@ -167,6 +162,7 @@ fn take_request(edit peers: [Peer], sender: PeerId, luck: Size) {
   grant(edit peers, sender, k, tile)
 }
 
+// Starting an upload moves its lane to the back, and sends nothing yet.
 spec fn is_reordered(before: Peer, after: Peer) -> Bool {
   after.lanes.size == before.lanes.size
     and every was in before.lanes {
