@@ -152,6 +152,13 @@ pub fn Peer.receive(edit self) {
   claim @lanes.size == old @lanes.size
   claim every k, was in old @lanes { @lanes[k] == Lane { ..was, gifts: @lanes[k].gifts } }
 
+  // Each parcel that lands is one gift from its sender.
+  claim every k, was in old @lanes {
+    @lanes[k].gifts
+      == was.gifts
+        + (old @arriving).count(parcel => parcel.from == was.to and parcel.ticks_left == 0)
+  }
+
   var crossing = List<Parcel>()
   for at, parcel in copy @arriving {
     invariant crossing == @arriving[..at]

@@ -145,7 +145,7 @@ spec fn is_posted_to(before: Peer, after: Peer, id: Int, sender: PeerId, lanes: 
 // The sender invites its favorite among the neighbors that it can help, and that one asks for a
 // tile. Nobody asks before they're invited, so a request never rests on an old count.
 fn take_request(edit peers: [Peer], sender: PeerId, luck: Size) {
-  proved require is_wired(peers)
+  proved require is_wired(peers) and sender < peers.size
   claim peers.size == old peers.size and is_wired(peers)
   claim every tile: Tile { survives(peers, tile) == survives(old peers, tile) }
   claim every other, was in old peers { other == sender or peers[other] == was }
@@ -156,6 +156,10 @@ fn take_request(edit peers: [Peer], sender: PeerId, luck: Size) {
   claim peers[sender].lanes.sum(lane => lane.demand())
     >= (old peers)[sender].lanes.sum(lane => lane.demand())
   claim is_reordered(old peers[sender], peers[sender])
+
+  // It takes a turn exactly when somebody is waiting.
+  claim (peers[sender].turns == old peers[sender].turns)
+    == every lane in old peers[sender].lanes { not is_waiting(old peers, sender, lane) }
 
   k = peers[sender].favorite(waiting_lanes(peers, sender)) else return
   tile = request(peers, peers[sender].lanes[k].to, sender, luck) else panic("it was waiting")
@@ -184,12 +188,17 @@ spec fn is_same_so_far(was: Lane, lane: Lane) -> Bool {
 fn grant(edit peers: [Peer], sender: PeerId, k: Size, tile: Tile) {
   proved require is_wired(peers) and sender < peers.size and k < peers[sender].lanes.size
   proved require is_rarest_on_offer(peers, peers[sender].lanes[k].to, sender, tile)
+  proved require is_favored(peers, sender, peers[sender].lanes[k])
 
   peers[sender].start_upload(k, tile)
 }
 
 // The sender's idle lanes, to neighbors that it has something for.
 fn waiting_lanes(peers: [Peer], sender: PeerId) -> List<Size> {
+  proved require is_wired(peers) and sender < peers.size
+  claim every k in result { k < peers[sender].lanes.size }
+  claim every k, lane in peers[sender].lanes { result.has(k) == is_waiting(peers, sender, lane) }
+
   var waiting = List<Size>()
   for k, lane in peers[sender].lanes {
     if lane.upload is none and can_help(peers, lane.to, sender) { waiting.push(k) }
@@ -199,6 +208,9 @@ fn waiting_lanes(peers: [Peer], sender: PeerId) -> List<Size> {
 }
 
 fn can_help(peers: [Peer], asker: PeerId, sender: PeerId) -> Bool {
+  proved require is_wired(peers) and asker < peers.size and sender < peers.size
+  claim result == any tile: Tile { could_ask_for(peers, asker, sender, tile) }
+
   for tile in 0..tiles.count {
     if is_on_offer(peers, asker, sender, tile) { return true }
   }
@@ -273,6 +285,24 @@ spec fn is_rarest_on_offer(peers: [Peer], asker: PeerId, sender: PeerId, tile: T
   could_ask_for(peers, asker, sender, tile) and every other: Tile {
     if could_ask_for(peers, asker, sender, other) {
       holders_near(peers, asker, tile) <= holders_near(peers, asker, other)
+    }
+  }
+}
+
+// The lane is idle, and its neighbor could ask for something.
+spec fn is_waiting(peers: [Peer], sender: PeerId, lane: Lane) -> Bool {
+  lane.upload is none and any tile: Tile { could_ask_for(peers, lane.to, sender, tile) }
+}
+
+// Nobody who's waiting has given more, or on every fourth turn, has been left longer.
+spec fn is_favored(peers: [Peer], sender: PeerId, chosen: Lane) -> Bool {
+  is_waiting(peers, sender, chosen) and every lane in peers[sender].lanes {
+    if is_waiting(peers, sender, lane) {
+      if peers[sender].turns % 4 == 3 {
+        chosen.last_turn <= lane.last_turn
+      } else {
+        chosen.gifts >= lane.gifts
+      }
     }
   }
 }
