@@ -10,6 +10,7 @@ import ./draw/scene { Scene }
 import ./hand { Hand, Tool }
 import ./readout { Readout }
 import ./rules/lane { ticks_per_second }
+import ./rules/tile_bits { TileBits }
 import ./world { World }
 
 pub const first_seed = 1
@@ -53,7 +54,7 @@ pub fn toggle_hurry() { @is_hurried = not @is_hurried }
 pub fn hang_portrait(canvas: HTMLCanvasElement) { @portrait = canvas }
 
 // Trading can't make a tile extinct, so the verdict stays true if this follows every other change.
-fn recount() { @latest = Readout.of(@world) }
+fn recount() { @latest = Readout.of(@world.swarm.peers) }
 
 // ## The pointer, whose x and y are pixels of the stage
 
@@ -105,7 +106,7 @@ pub fn play(stage: HTMLCanvasElement) {
 
 fn scene_at(now: F64, picture: Texture) -> Scene {
   marks = Marks {
-    extinct: @latest?.census.extinct else [],
+    extinct: @latest?.crosses else TileBits {},
     picked: [@hand.selected, @hand.anchor, @hand.peer_under(@world)].filter_map(id => id),
   }
 

@@ -4,6 +4,7 @@ import graphics { RenderPass, Texture }
 import shading { Quad, Rgb, Rgba, Vec2, black, exp, floor, rgb, smoothstep }
 import ../rules/lane { PeerId }
 import ../rules/peer { Peer }
+import ../rules/tile_bits { TileBits }
 import ../rules/tiles
 import ../world { World }
 import ./lens { Lens, cell_of, gold, ice, picture_color, red }
@@ -17,27 +18,8 @@ const frame_edge = side / 2 + 0.045
 const backing = rgb(0.004, 0.007, 0.014)
 const empty_slot = rgb(0.014, 0.024, 0.042)
 
-// A set of tiles that a shader can read. WebGPU has no 64-bit numbers, so it takes two words.
-pub data TileBits { low: u32 = 0, high: u32 = 0 }
-
-pub fn TileBits.of(has: fn(tiles.Tile) -> Bool) -> TileBits {
-  var bits = TileBits {}
-  for tile in 0..tiles.count {
-    if not has(tile) { continue }
-    if tile < 32 { bits.low |= u32(1) << tile } else { bits.high |= u32(1) << (tile - 32) }
-  }
-
-  bits
-}
-
-fn TileBits.has_cell(self, cell: Vec2) -> Bool {
-  tile = u32((cell.y * F32(tiles.per_side) + cell.x).to_int_clamped(0, tiles.count - 1))
-  word = if tile < 32 { @low } else { @high }
-  ((word >> (tile % 32)) & 1) == 1
-}
-
 // What the mosaics point out to the viewer.
-pub data Marks { extinct: List<tiles.Tile>, picked: List<PeerId> }
+pub data Marks { extinct: TileBits, picked: List<PeerId> }
 
 data Mosaic { at: Vec2, held: TileBits, frame: Rgb, halo: F32, is_complete: Bool }
 
@@ -52,7 +34,7 @@ pub fn draw(edit pass: RenderPass, world: World, marks: Marks, picture: Texture,
     }
   }
 
-  extinct = TileBits.of(tile => marks.extinct.has(tile))
+  extinct = marks.extinct
   pass.draw_quads(
     gpu.Buffer.of(mosaics),
     :alpha,
@@ -70,6 +52,8 @@ table frame_for(is_picked: Bool, is_source: Bool, is_complete: Bool) -> (Rgb, F3
 }
 
 fn Mosaic.of(member: Peer, at: Vec2, is_picked: Bool) -> Mosaic {
+  claim every tile: tiles.Tile { result.held.has(tile) == member.holds[tile] }
+
   is_complete = member.tile_count() == tiles.count
   (frame, halo) = frame_for(is_picked, member.is_source, is_complete)
   Mosaic { at, held: TileBits.of(tile => member.holds[tile]), frame, halo, is_complete }
@@ -95,8 +79,9 @@ fn Mosaic.color_at(self, at: Vec2, extinct: TileBits, picture: Texture, lens: Le
 fn Mosaic.tile_color(self, at: Vec2, extinct: TileBits, picture: Texture, lens: Lens) -> Rgb {
   uv = at / side + 0.5
   cell = (uv * F32(tiles.per_side)).map(floor)
+  tile = (cell.y * F32(tiles.per_side) + cell.x).to_int_clamped(0, tiles.count - 1)
   in_tile = uv * F32(tiles.per_side) - cell - 0.5
-  var color = if @held.has_cell(cell) {
+  var color = if @held.has(tile) {
     picture_color(picture, uv, side / lens.pixel)
   } else {
     empty_slot
@@ -105,7 +90,7 @@ fn Mosaic.tile_color(self, at: Vec2, extinct: TileBits, picture: Texture, lens: 
   // The seams close when the picture is whole. From afar they fade, or they'd shimmer.
   blur = lens.pixel / tile_side
   seam = coverage(-square(in_tile, 0.47, 0.1), blur) * min(0.1 / blur, 1)
-  if extinct.has_cell(cell) {
+  if extinct.has(tile) {
     paint(edit color, red * 0.7, shapes.cross(in_tile, 0.25) - 0.06, pixel_size: blur)
   }
 

@@ -1,0 +1,40 @@
+import random
+import ./rules/swarm { Swarm }
+
+fn summary(swarm: Swarm) -> (Standing, Text) {
+  verdict = Readout.of(swarm.peers).verdict
+  (verdict.standing(), verdict.sentence())
+}
+
+// A source that has sent all but one tile to its only neighbor.
+fn nearly_shared() -> Swarm {
+  var swarm = Swarm(2), rng = random.new(1)
+  swarm.link(0, 1)
+  swarm.drop_picture(0)
+  while Census.of(swarm.peers).endangered.size > 1 { swarm.tick(edit rng) }
+  swarm
+}
+
+test "the last tile is endangered, dies with its source, and comes back with a new one" {
+  var swarm = nearly_shared()
+  expect summary(swarm) == (:endangered, "1 tile would be lost if the source left now.")
+  swarm.remove_sources()
+  expect summary(swarm) == (:extinct, "1 tile is extinct. No peer or link has a copy.")
+  swarm.drop_picture(1)
+  expect summary(swarm) == (:endangered, "36 tiles would be lost if the source left now.")
+}
+
+test "the picture is safe as soon as its last tile is on a link, unless that's cut" {
+  var swarm = nearly_shared(), rng = random.new(1)
+  for _ in 0..15 { swarm.tick(edit rng) }
+  expect swarm.peers[1].tile_count() == 34
+  expect summary(swarm) == (:safe, "Every tile has been passed on. The source is free to leave.")
+  swarm.remove_sources()
+  expect summary(swarm) == (:safe, "The source has gone, and the picture lives on.")
+  swarm.cut(0, 1)
+  expect summary(swarm) == (:extinct, "2 tiles are extinct. No peer or link has a copy.")
+}
+
+test "with no peers at all, every tile is extinct" {
+  expect summary(Swarm(0)) == (:extinct, "36 tiles are extinct. No peer or link has a copy.")
+}
