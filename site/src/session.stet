@@ -10,7 +10,7 @@ import ./draw/scene { Scene }
 import ./hand { Hand, Tool }
 import ./readout { Readout }
 import ./rules/lane { ticks_per_second }
-import ./rules/tile_bits { TileBits }
+import ./watch { Watch }
 import ./world { World }
 
 pub const first_seed = 1
@@ -21,7 +21,7 @@ const ms_between_counts = 150.0
 const head_start = 6 * ticks_per_second
 
 // The world is made again when the stage's shape is known.
-var world = World(first_seed, 1)
+var watch = Watch(World(first_seed, 1))
 var camera = Camera { stage: vec2(1, 1), sea: vec2(1, 1) }
 var hand = Hand {}
 pub live tool = @hand.tool
@@ -31,48 +31,41 @@ pub var is_paused = false
 pub var is_hurried = false
 
 // The views read this in place of the world, which changes on every frame.
-pub var latest: Readout? = none
+pub live latest: Readout? = if @seas_made > 0 { @watch.readout } else { none }
 
 // The part of a tick that has passed since the last one.
 var unspent = 0.0
 
 pub fn make_sea() {
-  @world = World(first_seed + @seas_made, @camera.stage.x / @camera.stage.y)
-  @camera = Camera { stage: @camera.stage, sea: @world.size }
+  @watch = Watch(World(first_seed + @seas_made, @camera.stage.x / @camera.stage.y))
+  @camera = Camera { stage: @camera.stage, sea: @watch.world.size }
   @hand = Hand { tool: @hand.tool }
   @seas_made += 1
-  recount()
 }
 
-pub fn remove_sources() {
-  @world.remove_sources()
-  recount()
-}
-
+pub fn remove_sources() { @watch.change((edit world) => world.remove_sources()) }
 pub fn toggle_pause() { @is_paused = not @is_paused }
 pub fn toggle_hurry() { @is_hurried = not @is_hurried }
 pub fn hang_portrait(canvas: HTMLCanvasElement) { @portrait = canvas }
-
-// Trading can't make a tile extinct, so the verdict stays true if this follows every other change.
-fn recount() { @latest = Readout.of(@world.swarm.peers) }
 
 // ## The pointer, whose x and y are pixels of the stage
 
 pub fn choose_tool(chosen: Tool) { @hand = Hand { tool: chosen, at: @hand.at } }
 pub fn steer(motion: Motion) { @camera.follow(motion) }
 pub fn hover(x: F64, y: F64) { @hand.at = @camera.place_under(x, y) }
-pub fn press(x: F64, y: F64) { @hand.press(@world, @camera.place_under(x, y)) }
+pub fn press(x: F64, y: F64) { @hand.press(@watch.world, @camera.place_under(x, y)) }
 pub fn withdraw() { @hand = Hand { ..@hand, at: none, anchor: none } }
 
 pub fn stroke(x: F64, y: F64) {
-  @hand.stroke(edit @world, @camera.place_under(x, y))
-  recount()
+  to = @camera.place_under(x, y)
+  @watch.change((edit world) => @hand.stroke(edit world, to))
 }
 
 pub fn lift(is_tap: Bool) {
-  if is_tap { @hand.tap(edit @world) }
-  @hand.lift(edit @world)
-  recount()
+  @watch.change((edit world) => {
+    if is_tap { @hand.tap(edit world) }
+    @hand.lift(edit world)
+  })
 }
 
 // ## Each frame
@@ -82,7 +75,7 @@ pub fn play(stage: HTMLCanvasElement) {
   measure(stage)
   if @seas_made == 0 {
     make_sea()
-    for _ in 0..head_start { @world.tick() }
+    for _ in 0..head_start { @watch.tick() }
   }
 
   picture = Painting.sail.texture()
@@ -95,19 +88,19 @@ pub fn play(stage: HTMLCanvasElement) {
     last_frame = now
     measure(stage)
     if now - counted_at >= ms_between_counts {
-      recount()
+      @watch.recount()
       counted_at = now
     }
 
-    scene_at(now, picture).draw(stage, @world)
+    scene_at(now, picture).draw(stage, @watch.world)
     if @portrait is some(canvas) { scene.draw_portrait(canvas, picture) }
   }
 }
 
 fn scene_at(now: F64, picture: Texture) -> Scene {
   marks = Marks {
-    extinct: @latest?.crosses else TileBits {},
-    picked: [@hand.selected, @hand.anchor, @hand.peer_under(@world)].filter_map(id => id),
+    extinct: @watch.readout.crosses,
+    picked: [@hand.selected, @hand.anchor, @hand.peer_under(@watch.world)].filter_map(id => id),
   }
 
   Scene {
@@ -129,7 +122,7 @@ fn advance(seconds: F64) {
   if @is_paused { return }
   @unspent += seconds * F64(ticks_per_second) * (if @is_hurried { hurried_pace } else { 1.0 })
   while @unspent >= 1 {
-    @world.tick()
+    @watch.tick()
     @unspent -= 1
   }
 }
