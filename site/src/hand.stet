@@ -1,7 +1,9 @@
 // The viewer's tools, and what a tap or a stroke of each does to the world.
 import shading { Vec2 }
 import ./rules/lane { PeerId }
+import ./rules/peer { Peer }
 import ./rules/swarm { Link }
+import ./rules/tiles { Tile }
 import ./world { World }
 
 const peer_reach = 0.55
@@ -39,6 +41,8 @@ pub fn Hand.press(edit self, world: World, at: Vec2) {
 
 // Follows the pointer while it's down.
 pub fn Hand.stroke(edit self, edit world: World, to: Vec2) {
+  claim keeps_to_its_job(@tool, old world.swarm.peers, world.swarm.peers)
+
   from = @at else to
   @at = to
   match @tool {
@@ -50,6 +54,8 @@ pub fn Hand.stroke(edit self, edit world: World, to: Vec2) {
 }
 
 pub fn Hand.tap(edit self, edit world: World) {
+  claim keeps_to_its_job(@tool, old world.swarm.peers, world.swarm.peers)
+
   (id, link) = (@peer_under(world), @link_under(world))
   match @tool {
     :look => @selected = id
@@ -63,8 +69,50 @@ pub fn Hand.tap(edit self, edit world: World) {
 
 // Ends a new link on the peer that's there, or else on a newcomer.
 pub fn Hand.lift(edit self, edit world: World) {
+  claim keeps_to_its_job(@tool, old world.swarm.peers, world.swarm.peers)
+
   anchor = @anchor.take()
   if @tool != :link { return }
   end = world.find_or_add_peer(@at else return)
   if anchor is some(start) { world.link(start, end) }
+}
+
+// ## What each tool leaves alone, as the claims state it
+
+pub spec fn keeps_to_its_job(tool: Tool, before: [Peer], after: [Peer]) -> Bool {
+  if tool == :look { return after == before }
+
+  // Only Link brings a newcomer, and that has no tiles.
+  (after.size == before.size or (tool == :link and after.size > before.size))
+    and every id in before.size..after.size {
+      every tile: Tile { not after[id].has_copy(tile) }
+    }
+    and every id, was in before {
+      spares_tiles(tool, was, after[id]) and spares_links(tool, was, after[id])
+    }
+}
+
+// Only Drop gives a tile, only Remove takes one that's held, and only Remove and Cut destroy a
+// parcel.
+pub spec fn spares_tiles(tool: Tool, was: Peer, now: Peer) -> Bool {
+  if tool == :remove and not now.is_present { return true }
+  (now.is_present == was.is_present or (tool == :link and now.is_present))
+    and (now.holds == was.holds or (tool == :drop and now.is_source))
+    and if tool == :cut {
+      every parcel in now.arriving { was.arriving.has(parcel) }
+    } else {
+      now.arriving == was.arriving
+    }
+}
+
+// Only Link makes a link, only Remove and Cut end one, and only Throttle changes one.
+pub spec fn spares_links(tool: Tool, was: Peer, now: Peer) -> Bool {
+  match tool {
+    :look | :drop => now.lanes == was.lanes
+    :link => every lane in was.lanes { now.lanes.has(lane) }
+    :cut | :remove => every lane in now.lanes { was.lanes.has(lane) }
+    :throttle => now.lanes.size == was.lanes.size and every k, lane in was.lanes {
+      now.lanes[k].to == lane.to and now.lanes[k].upload == lane.upload
+    }
+  }
 }

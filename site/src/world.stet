@@ -10,7 +10,7 @@ import ./rules/swarm { Link, Swarm }
 // Peers that stood any closer than this would overlap.
 const elbow_room = 0.85
 
-// `places` has an item for each of the swarm's peers. `age` is in ticks since the picture came.
+// `age` is in ticks since the picture came.
 pub type World {
   pub readonly swarm: Swarm,
   pub readonly places: List<Vec2>,
@@ -18,6 +18,7 @@ pub type World {
   pub readonly age: Int = 0,
   rng: Rng,
 }
+  claim @places.size == @swarm.peers.size
 
 // The picture starts on the peer that's nearest the middle.
 pub fn World.new(seed: Int, aspect: F32) -> World {
