@@ -41,3 +41,67 @@ test "a tap on the open sea changes nothing" {
   )
   expect world.swarm == before
 }
+
+test "a tap of Drop gives the picture to that peer alone" {
+  var world = World(1, 1.4)
+  (places, source) = (copy world.places, world.swarm.ids_where(member => member.is_source)[0])
+  drag(edit world, :drop, places[7] + 0.2, places[7] + 0.2)
+  expect world.swarm.ids_where(member => member.is_source) == [7, source]
+  expect world.swarm.ids_where(member => member.tile_count() > 0) == [7, source]
+  expect world.swarm.peers[7].tile_count() == 36
+}
+
+// Five peers in a row at sea, two units apart, with the ids that this returns.
+fn add_row(edit world: World) -> List<PeerId> {
+  List.filled_by(5, step => world.find_or_add_peer(vec2(F32(step) * 2, -5)))
+}
+
+fn absent(world: World) -> List<PeerId> {
+  List
+    .filled_by(world.places.size, id => PeerId(id))
+    .filter(id => not world.swarm.peers[id].is_present)
+}
+
+test "a sweep of Remove takes the peers between its ends, and none that are beyond or beside it" {
+  var world = World(1, 1.4)
+  row = add_row(edit world)
+  _ = world.find_or_add_peer(vec2(4, -6))
+  drag(edit world, :remove, vec2(1, -5.2), vec2(7, -5.2))
+  expect absent(world) == row[1..4]
+}
+
+test "a tap of Remove takes one peer, and a newcomer that's linked there has its place but no tiles" {
+  var world = World(1, 1.4)
+  (row, size) = (add_row(edit world), world.places.size)
+  world.drop_picture(row[1])
+  drag(edit world, :remove, vec2(2, -5), vec2(2, -5))
+  expect absent(world) == [row[1]]
+
+  drag(edit world, :link, vec2(0, -5), vec2(2.3, -5))
+  expect absent(world).is_empty() and world.places.size == size
+  expect world.swarm.peers[row[1]].lanes.map(lane => lane.to) == [row[0]]
+  expect world.swarm.peers[row[1]].tile_count() == 0
+}
+
+test "one swipe throttles or cuts all of the links that it crosses" {
+  var world = World(1, 1.4)
+  (others, row) = (world.swarm.links(), add_row(edit world))
+  hub = world.find_or_add_peer(vec2(4, -9))
+  for id in row { world.link(hub, id) }
+
+  drag(edit world, :throttle, vec2(2.5, -7), vec2(5.5, -7))
+  expect world.swarm.links().filter(link => link.is_throttled).map(link => link.a) == row[1..4]
+  drag(edit world, :cut, vec2(2.5, -7), vec2(5.5, -7))
+  expect world.swarm.links()[..others.size] == others
+  expect world.swarm.peers[hub].lanes.map(lane => lane.to) == [row[0], row[4]]
+}
+
+test "a tap of Look marks a peer, and one on the sea clears the mark" {
+  var world = World(1, 1.4), hand = Hand { tool: :look }
+  hand.press(world, world.places[7])
+  hand.tap(edit world)
+  expect hand.selected == some(7)
+  hand.press(world, vec2(-2, -2))
+  hand.tap(edit world)
+  expect hand.selected is none
+}

@@ -1,0 +1,29 @@
+fn camera() -> Camera { Camera { stage: vec2(800, 600), sea: vec2(24, 16) } }
+
+test "a drag keeps the same place under the pointer" {
+  var panned = camera()
+  panned.follow(Motion { x: 400.0, y: 300.0, scale: 2.0 })
+  held = panned.place_under(300, 200)
+  panned.follow(Motion { x: 380.0, y: 150.0, dx: 80.0, dy: -50.0 })
+  expect (panned.place_under(380, 150) - held).length() < 0.001
+}
+
+test "no drag or zoom takes the middle of the stage out of the first view" (
+  moves: List<(i16, i16, u8)>,
+) {
+  var moved = camera()
+  first = moved.sight()
+  for (dx, dy, zoom) in moves {
+    moved.follow(Motion {
+      x: 100.0,
+      y: 500.0,
+      dx: F64(dx),
+      dy: F64(dy),
+      scale: F64(zoom) / 20 + 0.1,
+    })
+
+    middle = (moved.place_under(400, 300) - first.top_left) / first.size
+    expect -0.001 <= middle.x <= 1.001 and -0.001 <= middle.y <= 1.001
+    expect 1 <= moved.placement.scale <= 8
+  }
+}
