@@ -3,6 +3,7 @@ import test_tabs { css, open_tab, wait }
 import extra/gestures
 import ./draw/mosaics { slot_of }
 import ./draw/parcels { dock }
+import ./rules/census { Census }
 import ./viewer { Viewer, is_blue, is_dark, is_yellow }
 
 with test_tabs
@@ -71,6 +72,72 @@ test "removing the source early makes just the endangered tiles extinct, in ever
     color = viewer.color_at(viewer.twin.places[0] + slot_of(tile))
     expect (color.r > 100 and color.g < 70) == (count == "1")
   }
+}
+
+test "tiles die when the Remove tool takes their last holders, and Drop brings them back" {
+  set_time_limit(480s)
+  var viewer = Viewer()
+  viewer.pause()
+  (places, peers) = (viewer.twin.places, viewer.twin.swarm.peers)
+  viewer.tap("Remove", places[viewer.source()])
+  viewer.expect_extinct(Census.of(peers).endangered.map(tile => Int(tile)))
+
+  // A sweep through the source's old neighbors takes the newest of the tiles that it passed on.
+  (from, to) = (places[viewer.source()] - vec2(3, 0), places[viewer.source()] + vec2(3, 0))
+  viewer.drag("Remove", from, to)
+  for id in viewer.twin.peers_along(from, to, 0.55) { viewer.twin.remove_peer(id) }
+  left = Census.of(viewer.twin.swarm.peers)
+  expect Census.of(peers).endangered.size < left.extinct.size < 36
+  viewer.expect_extinct(left.extinct.map(tile => Int(tile)))
+
+  last = places[places.size - 1]
+  viewer.tap("Drop", last)
+  viewer.expect_extinct([])
+  expect viewer.copies() == left.copies.map(count => "{count + 1}")
+  expect is_yellow(viewer.color_at(last + slot_of(sun_tile)))
+}
+
+// A tile that's crossing from the source for the first time, and the peer that it's bound for.
+fn first_crossing(viewer: Viewer) -> (Int, Size)? {
+  peers = viewer.twin.swarm.peers
+  copies = Census.of(peers).copies
+  for id, member in peers {
+    for parcel in member.arriving {
+      if copies[parcel.tile] == 2 { return (parcel.tile, id) }
+    }
+  }
+
+  none
+}
+
+// A link goes with its peer, so the last copy can be cut only once that link is made again.
+test "a tile whose last copy is on a link lives, until that link is cut" {
+  set_time_limit(480s)
+  var viewer = Viewer()
+  viewer.pause()
+  while first_crossing(viewer) is none { viewer.play_for(300ms) }
+  (tile, asker) = first_crossing(viewer) else panic("it was just found")
+  (places, source) = (viewer.twin.places, viewer.source())
+  doomed = Census.of(viewer.twin.swarm.peers).endangered.map(lost => Int(lost))
+
+  viewer.tab.click("Remove the source")
+  viewer.drag("Link", places[asker], places[source])
+  viewer.expect_extinct(doomed)
+  expect viewer.copies()[tile] == "1"
+  viewer.tap("Cut", places[asker].mix(places[source], 0.5))
+  viewer.expect_extinct(doomed + [tile])
+}
+
+test "one press removes all of the sources" {
+  set_time_limit(480s)
+  var viewer = Viewer()
+  viewer.pause()
+  size = viewer.twin.places.size
+  for id in [1, size - 1] { viewer.tap("Drop", viewer.twin.places[id]) }
+  expect viewer.tab.is_visible("3 of {size} peers complete")
+  viewer.tab.click("Remove the sources")
+  expect viewer.tab.is_visible("0 of {size - 3} peers complete")
+  expect viewer.tab.is_disabled("Remove the source")
 }
 
 test "the picture outlives a source that waits until every tile is passed on" {

@@ -2,6 +2,8 @@
 import shading { Vec2, vec2 }
 import test_tabs { BrowserTab, TestColor, css, open_blank_tab, wait }
 import ./camera { Camera }
+import ./draw/mosaics { slot_of }
+import ./rules/census { Census }
 import ./session
 import ./world { World }
 
@@ -28,6 +30,42 @@ pub fn Viewer.look(self) {
   @tab.set_gpu_drawing(true)
   wait(200ms)
   @tab.set_gpu_drawing(false)
+}
+
+// The panel's count of each tile.
+pub fn Viewer.copies(self) -> List<Text> { @tab.texts(css(".portrait li")) }
+
+// Pauses the page, and runs the twin up to the first tick that has the panel's counts.
+pub fn Viewer.pause(edit self) {
+  @tab.click("Pause")
+  wait(300ms)
+  shown = @copies()
+  while Census.of(@twin.swarm.peers).copies.map(count => "{count}") != shown {
+    expect @twin.age < 1000
+    @twin.tick()
+  }
+}
+
+// Lets a paused page run for a while, and pauses it again.
+pub fn Viewer.play_for(edit self, time: Duration) {
+  @tab.click("Pause")
+  wait(time)
+  @pause()
+}
+
+// The verdict, the panel's cells and the first peer's mosaic all say that just these tiles are
+// extinct.
+pub fn Viewer.expect_extinct(self, lost: [Int]) {
+  verdict = "{lost.size.with_noun("tile is", "tiles are")} extinct. No peer or link has a copy."
+  expect @tab.is_visible(verdict) == (lost.size > 0)
+  expect @tab.count(css(".verdict[data-standing=extinct]")) == min(lost.size, 1)
+  @look()
+  for tile, count in @copies() {
+    cell = css(".portrait li:nth-child({tile + 1})")
+    expect (@tab.attribute(cell, "data-standing") == "extinct") == lost.has(tile)
+    expect (count == "0") == lost.has(tile)
+    expect is_red(@color_at(@twin.places[0] + slot_of(tile))) == lost.has(tile)
+  }
 }
 
 pub fn Viewer.source(self) -> Size { @twin.swarm.ids_where(member => member.is_source)[0] }
@@ -71,3 +109,4 @@ pub fn Viewer.bridge(self) -> Vec2 {
 pub fn is_dark(color: TestColor) -> Bool { color.r < 70 and color.g < 80 and color.b < 90 }
 pub fn is_yellow(color: TestColor) -> Bool { color.r > 220 and color.g > 180 and color.b < 180 }
 pub fn is_blue(color: TestColor) -> Bool { color.r < 100 and color.b > 150 }
+pub fn is_red(color: TestColor) -> Bool { color.r > 100 and color.g < 70 }
