@@ -1,10 +1,12 @@
-import shading { vec2 }
+import shading { Vec2, vec2 }
 import test_tabs { css, open_tab, wait }
 import extra/gestures
 import ./draw/mosaics { slot_of }
 import ./draw/parcels { dock }
 import ./rules/census { Census }
+import ./session
 import ./viewer { Viewer, is_blue, is_dark, is_yellow }
+import ./world { World }
 
 with test_tabs
 
@@ -193,4 +195,110 @@ test "the wheel zooms in" {
   source = viewer.twin.places[viewer.source()]
   expect is_yellow(viewer.color_at(source + slot_of(sun_tile)))
   expect is_blue(viewer.color_at(source + slot_of(sea_tile)))
+}
+
+test "a drag of Look pans, and the tools then act where the peers are drawn" {
+  set_time_limit(480s)
+  var viewer = Viewer()
+  viewer.pause()
+  source = viewer.twin.places[viewer.source()]
+  viewer.tab.scroll_by(css("#stage"), 0.0, -300.0)
+  middle = viewer.camera.stage.to_f64() / 2
+  viewer.camera.follow(
+    gestures.wheel(PointerEvent { x: middle.x, y: middle.y, dy: -300.0 }, always_zooms: true)
+  )
+
+  viewer.tab.point_at(css("#stage"), 400.0, 400.0)
+  viewer.tab.pointer_down()
+  viewer.tab.point_at(css("#stage"), 490.0, 330.0)
+  viewer.tab.pointer_up()
+  (viewer.camera.placement.x, viewer.camera.placement.y) =
+    (viewer.camera.placement.x + 90, viewer.camera.placement.y - 70)
+  viewer.look()
+  expect is_yellow(viewer.color_at(source + slot_of(sun_tile)))
+  expect is_blue(viewer.color_at(source + slot_of(sea_tile)))
+  viewer.tap("Remove", source)
+  expect viewer.tab.is_disabled("Remove the source")
+}
+
+// Only a marked peer has a bright blue frame.
+fn is_marked(viewer: Viewer, place: Vec2) -> Bool {
+  viewer.look()
+  viewer.color_at(place + vec2(0, 0.335)).b > 180
+}
+
+test "a tap of Look marks a peer, until another is tapped" {
+  set_time_limit(480s)
+  viewer = Viewer()
+  (one, other) = (viewer.twin.places[0], viewer.twin.places[5])
+  expect not is_marked(viewer, one)
+  viewer.tap("Look", one)
+  expect is_marked(viewer, one)
+  viewer.point_at(other)
+  viewer.tab.pointer_down()
+  viewer.tab.pointer_up()
+  viewer.tab.hover(css("h1"))
+  expect is_marked(viewer, other) and not is_marked(viewer, one)
+}
+
+test "Pause stops trading, which otherwise runs 30 ticks a second, or 120 in a hurry" {
+  set_time_limit(480s)
+  var viewer = Viewer()
+  viewer.pause()
+  (counts, paused_at) = (viewer.copies(), viewer.twin.age)
+  wait(2s)
+  expect viewer.copies() == counts
+
+  // Two ticks in a row may have the same counts, so the twin can stop a little short.
+  viewer.play_for(2s)
+  expect (viewer.twin.age - paused_at - 60).abs() <= 3
+  hurried_at = viewer.twin.age
+  viewer.tab.click("Hurry")
+  viewer.play_for(1s)
+  expect (viewer.twin.age - hurried_at - 120).abs() <= 3
+}
+
+test "new islands start afresh, with nothing extinct and the whole sea in sight" {
+  set_time_limit(480s)
+  var viewer = Viewer()
+  viewer.pause()
+  viewer.tab.click("Remove the source")
+  viewer.tab.scroll_by(css("#stage"), 0.0, -300.0)
+  old_size = viewer.twin.places.size
+  viewer.tab.click("New islands")
+
+  viewer.twin = World(session.first_seed + 1, viewer.camera.stage.x / viewer.camera.stage.y)
+  expect viewer.twin.places.size != old_size
+  expect viewer.tab.is_visible("1 of {viewer.twin.places.size} peers complete")
+  expect viewer.copies() == List.filled(36, "1")
+  viewer.expect_extinct([])
+  expect is_yellow(viewer.color_at(viewer.twin.places[viewer.source()] + slot_of(sun_tile)))
+}
+
+test "the swarm waits while the GPU is lost, and is drawn and goes on when it's back" {
+  set_time_limit(480s)
+  var viewer = Viewer()
+  viewer.pause()
+  (tab, counts) = (viewer.tab, viewer.copies())
+
+  // The picture is painted again as soon as the GPU returns.
+  tab.set_gpu_drawing(true)
+  tab.lose_gpu(missing_for: 3s)
+  tab.click("Pause")
+  wait(2500ms)
+  expect tab.is_visible("This page needs WebGPU.")
+  tab.click("Pause")
+  wait(2s)
+  expect not tab.is_visible("This page needs WebGPU.")
+  expect viewer.copies() == counts
+
+  far = viewer.twin.places[0]
+  viewer.tap("Drop", far)
+  viewer.look()
+  expect is_yellow(viewer.color_at(far + slot_of(sun_tile)))
+  expect is_blue(tab.color_at(css("#portrait"), 20.0, 240.0))
+  dropped = viewer.copies()
+  tab.click("Pause")
+  wait(1s)
+  expect viewer.copies() != dropped
 }
