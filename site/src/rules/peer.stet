@@ -232,6 +232,18 @@ pub spec fn Peer.has_become_source(self, before: Peer) -> Bool {
     and @arriving == before.arriving
 }
 
+pub spec fn Peer.has_set_limit(self, limit: Limit, before: Peer) -> Bool {
+  self == Peer { ..before, limit }
+}
+
+// It has no tiles and owes no favors, but has the same links and limit.
+pub spec fn Peer.has_forgotten(self, before: Peer) -> Bool {
+  @is_present == before.is_present
+    and @limit == before.limit
+    and every tile: Tile { not @has_copy(tile) }
+    and @lanes == before.lanes.map(lane => Lane { to: lane.to, is_throttled: lane.is_throttled })
+}
+
 // It has gained an idle lane to this neighbor, unless it had one already.
 pub spec fn Peer.has_opened(self, neighbor: PeerId, before: Peer) -> Bool {
   was_linked = any lane in before.lanes { lane.to == neighbor }

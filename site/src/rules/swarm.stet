@@ -112,7 +112,12 @@ pub fn Swarm.set_throttle(edit self, a: PeerId, b: PeerId, is_throttled: Bool) {
   @peers[b].set_throttle(a, is_throttled)
 }
 
-pub fn Swarm.set_limit(edit self, id: PeerId, limit: Limit) { @peers[id].limit = limit }
+pub fn Swarm.set_limit(edit self, id: PeerId, limit: Limit) {
+  claim changes_only(id, id, old @peers, @peers)
+  claim @peers[id].has_set_limit(limit, old @peers[id])
+
+  @peers[id].limit = limit
+}
 
 pub fn Swarm.drop_picture(edit self, id: PeerId) {
   spec was = old @peers[id]
@@ -123,6 +128,9 @@ pub fn Swarm.drop_picture(edit self, id: PeerId) {
 }
 
 pub fn Swarm.forget_picture(edit self) {
+  claim @peers.size == old @peers.size
+  claim every id, was in old @peers { @peers[id].has_forgotten(was) }
+
   for edit member in @peers { member.forget_picture() }
 }
 
