@@ -97,6 +97,7 @@ pub fn Peer.send_blocks(edit self) {
   }
 
   claim every k, was in old @lanes { carries_on(was, @lanes[k]) }
+  claim every k, was in old @lanes { (was.upload is none) == (@lanes[k].upload is none) }
   claim identical(self, Peer { ..old self, lanes: @lanes })
 
   // The lanes are in the order of their last turns, so a new upload can't hold up an older one.

@@ -5,7 +5,7 @@ import ./fair_play {
   carries_on, expects, freed, gains_what_landed, has_sent_in_full, is_crossing, is_fair_tick,
   is_landing, is_on_its_way, keeps_lanes, keeps_limit, keeps_settings,
 }
-import ./lane { Lane, Parcel, PeerId, blocks_per_tile }
+import ./lane { Lane, Parcel, PeerId, Upload }
 import ./peer { Peer, blocks_in }
 import ./tiles { Tile }
 import ./wiring { is_wired }
@@ -189,6 +189,14 @@ fn grant(edit peers: [Peer], sender: PeerId, k: Size, tile: Tile) {
   proved require is_wired(peers) and sender < peers.size and k < peers[sender].lanes.size
   proved require is_rarest_on_offer(peers, peers[sender].lanes[k].to, sender, tile)
   proved require is_favored(peers, sender, peers[sender].lanes[k])
+
+  // Just that tile starts, to just that neighbor, and this counts as the neighbor's latest turn.
+  spec was = old peers[sender]
+  claim peers[sender].turns == was.turns + 1
+  claim peers[sender].lanes
+    == was.lanes[..k]
+      + was.lanes[k + 1..]
+      + [Lane { ..was.lanes[k], upload: Upload { tile }, last_turn: peers[sender].turns }]
 
   peers[sender].start_upload(k, tile)
 }
