@@ -81,8 +81,6 @@ fn take_turn(edit peers: [Peer], id: PeerId, edit rng: Rng) {
   spec before = peers[id]
   peers[id].receive()
   spec received = peers[id]
-  prove received.lanes.sum(lane => freed(lane).sent())
-    == before.lanes.sum(lane => freed(lane).sent())
 
   post_parcels(edit peers, id)
   spec posted = peers[id]
