@@ -13,22 +13,41 @@ Between 200 and 350 peers live on islands, and trade the 36 tiles of one picture
 - Pan, zoom, pause, hurry, or ask for new islands.
 
 ## The rules
-A tile is sent in 120 blocks. When the last is sent, the link has a whole copy, which arrives even if its sender leaves. Cutting the link destroys it. A tile that's only partly sent isn't a copy.
+A tile is sent in 120 blocks. In the tick after the last is sent, the link has a whole copy, called a parcel, which arrives even if its sender leaves. Cutting the link destroys it, and so does removing the peer that it's bound for. A tile that's only partly sent isn't a copy.
+
+A newcomer that's linked where a peer has left takes over that link, with any parcel that's still crossing it. That's the only way for a cut to destroy a tile's last copy, since a sender that's still there has one too.
 
 The brief says that a request is for "a rarest missing tile that a neighbor can offer". Here, as in BitTorrent, that's the neighbor who is asked, and a tile that's already on its way doesn't count as missing.
 
-These are **proved**:
-- A peer only ever uploads a tile that it holds, and an upload only finishes when all of its blocks are sent.
-- A peer's sending step sends as much as it can, but no more than its limit over all of its links, and at most one block on a throttled link. That a tick has just one such step for each peer is only tested.
-- Each request that trading grants is for a tile that the sender holds and the asker is missing, and no other such tile is held by fewer of the asker's neighbors.
-- The census lists a tile as extinct exactly when no peer holds it and no link has a whole copy.
-- Trading never loses a tile's last copy, and never brings an extinct tile back.
-- Of the neighbors who are waiting, a peer picks one that has given it most, except on every fourth turn, which goes to one that it has left longest. Finding who is waiting, and counting their gifts, are only tested.
-- The links of a new layout connect all of its peers.
+## What's proved
+**Sending**
+- A peer only ever uploads a tile that it holds.
+- In a whole tick, a peer sends no more than its limit over all of its links, and at most one block on a throttled link. It sends no less than its uploads could take of that limit, and no upload is dropped or set back.
+- In a tick, a peer gains just the tiles whose parcels have landed. A parcel sets out exactly when a neighbor has sent its last block, and trading never loses one.
 
-These are only **tested**: that everyone gets the picture in the end, that links go both ways, the number of peers, the panel's other figures, what each tool does, and all that's drawn. The page's tests read pixels from a GPU that's run in software, so they say nothing of its frame rate.
+**Asking**
+- An upload starts only by a request, which is for a tile that the sender holds, and that the asker neither has nor has on its way from anyone. At that moment, no other such tile is held by fewer of the asker's neighbors.
+- When a peer invites a request, it gets one if any neighbor is waiting. It picks one that has given it most, except on every fourth turn, which goes to one that it has left longest. Each parcel that lands is one gift. That it invites one whenever it has room is only tested.
+
+**Extinction**
+- A tile's cell and its crosses mark it extinct, and its count is 0, exactly when no peer holds it and no link has a whole copy. The verdict gives the number of such tiles whenever there are any. This is so after every tick and every change that the viewer makes.
+- Trading never loses a tile's last copy, and never brings an extinct tile back.
+- The other figures are right when they're counted: the copies of each tile, in peers and on links, the tiles that need the sources, and the peers that are present or complete. While trading runs, the page counts only about six times a second.
+- Removing the sources removes them all and nobody else, and loses just the tiles that a count at that moment would warn of.
+- These proofs end at the values that the views and shaders are given. The verdict's wording, the markup and the pixels are only tested.
+
+**Links and tools**
+- Every link joins two different peers that are present, once, and goes both ways with the same throttle.
+- A new layout's links connect all of its peers. That the swarm is given those links is only tested.
+- Linking, cutting, throttling, dropping, removing and adding a peer each do what they say, and leave all else alone. A cut destroys the parcels on that link and no others.
+- Each tool keeps to its job. Look changes nothing, only Drop gives a tile, only Remove takes one that's held, and only Cut and Remove destroy a parcel or a link. That a gesture acts at all, and on the peer or link under it, is only tested.
+
+The proofs say nothing of a call that panics or never ends. Indexes and sums that aren't proved safe are checked at run time, such as that an id names a peer.
+
+## What's only tested
+Besides what's named above: that everyone gets the picture in the end, how long a parcel takes to cross, the number of peers and their spacing, the camera, marking a peer, Pause, the pace of 30 ticks a second or 120 in a hurry, new islands, losing the GPU and getting it back, and all that's drawn. The page's tests read pixels from a GPU that's run in software, so they say nothing of its frame rate. Nothing tests touch, pinching or a phone's layout.
 
 ## The code
-In site/src, rules/ has the swarm in whole numbers, world.stet gives its peers places, and hand.stet has the tools. session.stet holds the page's state and runs each frame, draw/ has the shaders, and views/ has the markup.
+In site/src, rules/ has the swarm in whole numbers, and rules/fair_play.stet states what a tick may do. world.stet gives the peers places, and hand.stet has the tools. readout.stet works out what the page says, and watch.stet keeps that true of the world. session.stet holds the page's state and runs each frame, draw/ has the shaders, and views/ has the markup.
 
 The page uses Stet's look, icons, tooltips and extra/gestures. It leaves out extra/zoomable, which scales markup, since the GPU has to draw the sea afresh at each zoom.
