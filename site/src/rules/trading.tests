@@ -70,6 +70,26 @@ test "a peer asks for the one tile that no other neighbor holds" (luck: Size) {
   expect not swarm.peers[1].holds[tile]
 }
 
+fn holder_of(tile: Tile) -> Peer {
+  var member = Peer()
+  member.expect_parcel(Parcel { from: 0, tile, ticks_left: 0 })
+  member.receive()
+  member
+}
+
+test "a peer asks for its scarcest tile first, even if it's offered a common one sooner" {
+  var peers: List<Peer> = [holder_of(5), holder_of(5), holder_of(9), Peer()], rng = random.new(1)
+  for neighbor in 0..3 {
+    peers[neighbor].open_lane(3)
+    peers[3].open_lane(neighbor)
+  }
+
+  tick(edit peers, edit rng)
+  expect peers[..3].map(member => member.lanes[0].upload?.tile) == [none, none, some(9)]
+  tick(edit peers, edit rng)
+  expect peers[..3].map(member => member.lanes[0].upload?.tile) == [some(5), none, some(9)]
+}
+
 test "sixteen peers that share finish in far less time than the source alone would need" {
   var swarm = Swarm(16)
   for id in 0..16 {
