@@ -287,17 +287,18 @@ spec fn holders_near(peers: [Peer], id: PeerId, tile: Tile) -> Int {
   peers[id].lanes.count(lane => peers[lane.to].holds[tile])
 }
 
+// The asker could ask this sender for the tile, and couldn't ask any neighbor for a rarer one.
 spec fn is_rarest_on_offer(peers: [Peer], asker: PeerId, sender: PeerId, tile: Tile) -> Bool {
   could_ask_for(peers, asker, sender, tile) and every other: Tile {
-    if could_ask_for(peers, asker, sender, other) {
+    if (any lane in peers[asker].lanes { could_ask_for(peers, asker, lane.to, other) }) {
       holders_near(peers, asker, tile) <= holders_near(peers, asker, other)
     }
   }
 }
 
-// The lane is idle, and its neighbor could ask for something.
+// The lane is idle, and the sender has one of the tiles that its neighbor wants most.
 spec fn is_waiting(peers: [Peer], sender: PeerId, lane: Lane) -> Bool {
-  lane.upload is none and any tile: Tile { could_ask_for(peers, lane.to, sender, tile) }
+  lane.upload is none and any tile: Tile { is_rarest_on_offer(peers, lane.to, sender, tile) }
 }
 
 // Nobody who's waiting has given more, or on every fourth turn, has been left longer.
