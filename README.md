@@ -17,7 +17,7 @@ A tile is sent in 120 blocks. In the tick after the last is sent, the link has a
 
 A newcomer that's linked where a peer has left takes over that link, with any parcel that's still crossing it. That's the only way for a cut to destroy a tile's last copy, since a sender that's still there has one too.
 
-The brief says that a request is for "a rarest missing tile that a neighbor can offer". Here, as in BitTorrent, that's the neighbor who is asked, and a tile that's already on its way doesn't count as missing.
+The brief says that a request is for "a rarest missing tile that a neighbor can offer". Here that's the rarest that any of its neighbors holds, so a peer passes over a common tile while it waits its turn for a rarer one. A tile that's already on its way doesn't count as missing.
 
 ## What's proved
 **Sending**
@@ -26,8 +26,8 @@ The brief says that a request is for "a rarest missing tile that a neighbor can 
 - In a tick, a peer gains just the tiles whose parcels have landed. A parcel sets out exactly when a neighbor has sent its last block, and trading never loses one.
 
 **Asking**
-- An upload starts only by a request, which is for a tile that the sender holds, and that the asker neither has nor has on its way from anyone. At that moment, no other such tile is held by fewer of the asker's neighbors.
-- When a peer invites a request, it gets one if any neighbor is waiting. It picks one that has given it most, except on every fourth turn, which goes to one that it has left longest. Each parcel that lands is one gift. That it invites one whenever it has room is only tested.
+- An upload starts only by a request, which is for a tile that the sender holds, and that the asker neither has nor has on its way from anyone. At that moment, no neighbor has another such tile that fewer of the asker's neighbors hold.
+- When a peer invites a request, it gets one if any neighbor is waiting, which means that their lane is idle and the peer holds one of that neighbor's rarest tiles. It picks one that has given it most, except on every fourth turn, which goes to one that it has left longest. Each parcel that lands is one gift. That it invites one whenever it has room is only tested.
 
 **Extinction**
 - A tile's cell and its crosses mark it extinct, and its count is 0, exactly when no peer holds it and no link has a whole copy. The verdict gives the number of such tiles whenever there are any. This is so after every tick and every change that the viewer makes.

@@ -80,12 +80,14 @@ test "tiles die when the Remove tool takes their last holders, and Drop brings t
   set_time_limit(480s)
   var viewer = Viewer()
   viewer.pause()
+  (_, asker) = play_to_first_crossing(edit viewer)
   (places, peers) = (viewer.twin.places, viewer.twin.swarm.peers)
   viewer.tap("Remove", places[viewer.source()])
+  viewer.twin.remove_sources()
   viewer.expect_extinct(Census.of(peers).endangered.map(tile => Int(tile)))
 
   // A sweep through the source's old neighbors takes the newest of the tiles that it passed on.
-  (from, to) = (places[viewer.source()] - vec2(3, 0), places[viewer.source()] + vec2(3, 0))
+  (from, to) = (places[asker] - vec2(3, 0), places[asker] + vec2(3, 0))
   viewer.drag("Remove", from, to)
   for id in viewer.twin.peers_along(from, to, 0.55) { viewer.twin.remove_peer(id) }
   left = Census.of(viewer.twin.swarm.peers)
@@ -99,17 +101,19 @@ test "tiles die when the Remove tool takes their last holders, and Drop brings t
   expect is_yellow(viewer.color_at(last + slot_of(sun_tile)))
 }
 
-// A tile that's crossing from the source for the first time, and the peer that it's bound for.
-fn first_crossing(viewer: Viewer) -> (Int, Size)? {
-  peers = viewer.twin.swarm.peers
-  copies = Census.of(peers).copies
-  for id, member in peers {
-    for parcel in member.arriving {
-      if copies[parcel.tile] == 2 { return (parcel.tile, id) }
+// Plays until a tile is crossing from the source for the first time. Returns that tile, and the
+// peer that it's bound for.
+fn play_to_first_crossing(edit viewer: Viewer) -> (Int, Size) {
+  loop {
+    copies = Census.of(viewer.twin.swarm.peers).copies
+    for id, member in viewer.twin.swarm.peers {
+      for parcel in member.arriving {
+        if copies[parcel.tile] == 2 { return (parcel.tile, id) }
+      }
     }
-  }
 
-  none
+    viewer.play_for(300ms)
+  }
 }
 
 // A link goes with its peer, so the last copy can be cut only once that link is made again.
@@ -117,8 +121,7 @@ test "a tile whose last copy is on a link lives, until that link is cut" {
   set_time_limit(480s)
   var viewer = Viewer()
   viewer.pause()
-  while first_crossing(viewer) is none { viewer.play_for(300ms) }
-  (tile, asker) = first_crossing(viewer) else panic("it was just found")
+  (tile, asker) = play_to_first_crossing(edit viewer)
   (places, source) = (viewer.twin.places, viewer.source())
   doomed = Census.of(viewer.twin.swarm.peers).endangered.map(lost => Int(lost))
 

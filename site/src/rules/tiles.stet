@@ -1,4 +1,4 @@
-// The tiles that a picture is cut into, and how the rarest of them is chosen.
+// The tiles that a picture is cut into, and how the rarest of them are found.
 
 pub const per_side = 6
 pub const count = per_side * per_side
@@ -24,15 +24,13 @@ pub fn matching(passes: pure fn(Tile) -> Bool) -> List<Tile> {
   found
 }
 
-// One of the candidates that have the fewest copies. `luck` settles a tie, since peers that all
-// settled it the same way would all fetch the same tile, and have nothing to trade.
-pub fn rarest(candidates: [Tile], luck: Size, copies: pure fn(Tile) -> Int) -> Tile? {
-  claim (result is none) == candidates.is_empty()
-  claim if result is some(tile) {
-    candidates.has(tile) and every other in candidates { copies(tile) <= copies(other) }
+// The candidates that have the fewest copies.
+pub fn rarest(candidates: [Tile], copies: pure fn(Tile) -> Int) -> List<Tile> {
+  claim every tile: Tile {
+    result.has(tile)
+      == (candidates.has(tile) and every other in candidates { copies(tile) <= copies(other) })
   }
 
-  fewest = copies(try candidates.min_by(copies))
-  tied = candidates.filter(tile => copies(tile) == fewest)
-  tied[luck % tied.size]
+  fewest = copies(candidates.min_by(copies) else return [])
+  candidates.filter(tile => copies(tile) == fewest)
 }

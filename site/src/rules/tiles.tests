@@ -1,8 +1,7 @@
 expect matching(tile => tile % 12 == 11) == [11, 23, 35]
-expect rarest([], 0, _ => 1) is none
+expect rarest([], _ => 1).is_empty()
 
-test "luck chooses among the rarest candidates, and no others" {
+test "the rarest are all of the candidates that have the fewest copies, and no others" {
   copies = [0, 3, 2, 5, 2]
-  choices = List.filled_by(4, luck => rarest([1, 2, 3, 4], luck, tile => copies[tile]))
-  expect choices == [some(2), some(4), some(2), some(4)]
+  expect rarest([1, 2, 3, 4], tile => copies[tile]) == [2, 4]
 }

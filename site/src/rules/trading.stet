@@ -140,7 +140,7 @@ spec fn is_posted_to(before: Peer, after: Peer, id: Int, sender: PeerId, lanes: 
   }
 }
 
-// The sender invites its favorite among the neighbors that it can help, and that one asks for a
+// The sender invites its favorite among the neighbors that are waiting, and that one asks for a
 // tile. Nobody asks before they're invited, so a request never rests on an old count.
 fn take_request(edit peers: [Peer], sender: PeerId, luck: Size) {
   proved require is_wired(peers) and sender < peers.size
@@ -160,8 +160,11 @@ fn take_request(edit peers: [Peer], sender: PeerId, luck: Size) {
     == every lane in old peers[sender].lanes { not is_waiting(old peers, sender, lane) }
 
   k = peers[sender].favorite(waiting_lanes(peers, sender)) else return
-  tile = request(peers, peers[sender].lanes[k].to, sender, luck) else panic("it was waiting")
-  grant(edit peers, sender, k, tile)
+
+  // Luck settles a tie, since peers that all settled it the same way would all fetch the same tile,
+  // and have nothing to trade.
+  tied = wishes(peers, peers[sender].lanes[k].to, sender)
+  grant(edit peers, sender, k, tied[luck % tied.size])
 }
 
 // Starting an upload moves its lane to the back, and sends nothing yet.
@@ -199,7 +202,7 @@ fn grant(edit peers: [Peer], sender: PeerId, k: Size, tile: Tile) {
   peers[sender].start_upload(k, tile)
 }
 
-// The sender's idle lanes, to neighbors that it has something for.
+// The sender's idle lanes, to neighbors that would ask it for something.
 fn waiting_lanes(peers: [Peer], sender: PeerId) -> List<Size> {
   proved require is_wired(peers) and sender < peers.size
   claim every k in result { k < peers[sender].lanes.size }
@@ -207,10 +210,37 @@ fn waiting_lanes(peers: [Peer], sender: PeerId) -> List<Size> {
 
   var waiting = List<Size>()
   for k, lane in peers[sender].lanes {
-    if lane.upload is none and can_help(peers, lane.to, sender) { waiting.push(k) }
+    if lane.upload is none and not wishes(peers, lane.to, sender).is_empty() { waiting.push(k) }
   }
 
   waiting
+}
+
+// The tiles that a peer would ask of this neighbor. It has none to ask for while another neighbor
+// can offer something rarer.
+fn wishes(peers: [Peer], asker: PeerId, sender: PeerId) -> List<Tile> {
+  proved require is_wired(peers) and asker < peers.size
+  proved require any lane in peers[asker].lanes { lane.to == sender }
+  claim every tile: Tile {
+    result.has(tile) == is_rarest_on_offer(peers, asker, sender, tile)
+  }
+
+  // Most neighbors have nothing to offer, and that's much quicker to see than what's rarest.
+  if not can_help(peers, asker, sender) { return [] }
+
+  var offers = List<Tile>(), copies = [0; tiles.count]
+  for tile in 0..tiles.count {
+    invariant every seen: Tile {
+      offers.has(seen) == (seen < tile and is_offered_nearby(peers, asker, seen))
+    }
+
+    invariant every seen in 0..tile { copies[seen] == holders_near(peers, asker, seen) }
+
+    copies[tile] = copies_near(peers, asker, tile)
+    if copies[tile] > 0 and is_missing(peers, asker, tile) { offers.push(tile) }
+  }
+
+  tiles.rarest(offers, tile => copies[tile]).filter(tile => peers[sender].holds[tile])
 }
 
 fn can_help(peers: [Peer], asker: PeerId, sender: PeerId) -> Bool {
@@ -218,41 +248,16 @@ fn can_help(peers: [Peer], asker: PeerId, sender: PeerId) -> Bool {
   claim result == any tile: Tile { could_ask_for(peers, asker, sender, tile) }
 
   for tile in 0..tiles.count {
-    if is_on_offer(peers, asker, sender, tile) { return true }
+    if peers[sender].holds[tile] and is_missing(peers, asker, tile) { return true }
   }
 
   false
 }
 
-// The tile that a peer asks of this neighbor.
-fn request(peers: [Peer], asker: PeerId, sender: PeerId, luck: Size) -> Tile? {
-  proved require is_wired(peers) and asker < peers.size and sender < peers.size
-  claim if result is some(tile) { is_rarest_on_offer(peers, asker, sender, tile) }
-  claim (result is none) == every tile: Tile { not could_ask_for(peers, asker, sender, tile) }
+fn is_missing(peers: [Peer], asker: PeerId, tile: Tile) -> Bool {
+  claim if is_wired(peers) and asker < peers.size { result == lacks(peers, asker, tile) }
 
-  var offers = List<Tile>(), copies = [0; tiles.count]
-  for tile in 0..tiles.count {
-    invariant every seen: Tile {
-      offers.has(seen) == (seen < tile and could_ask_for(peers, asker, sender, seen))
-    }
-
-    invariant every seen in 0..tile { copies[seen] == holders_near(peers, asker, seen) }
-
-    if is_on_offer(peers, asker, sender, tile) { offers.push(tile) }
-    copies[tile] = copies_near(peers, asker, tile)
-  }
-
-  tiles.rarest(offers, luck, tile => copies[tile])
-}
-
-fn is_on_offer(peers: [Peer], asker: PeerId, sender: PeerId, tile: Tile) -> Bool {
-  claim if is_wired(peers) and asker < peers.size {
-    result == could_ask_for(peers, asker, sender, tile)
-  }
-
-  peers[sender].holds[tile]
-    and not peers[asker].has_copy(tile)
-    and not is_promised(peers, asker, tile)
+  not peers[asker].has_copy(tile) and not is_promised(peers, asker, tile)
 }
 
 // Whether a neighbor is already sending this tile to the asker.
@@ -271,16 +276,23 @@ pub fn copies_near(peers: [Peer], id: PeerId, tile: Tile) -> Int {
 
 // ## The rule for requests, as the claims state it
 
-// The sender holds the tile, and the asker neither has it nor has it on the way from anyone.
-spec fn could_ask_for(peers: [Peer], asker: PeerId, sender: PeerId, tile: Tile) -> Bool {
-  peers[sender].holds[tile]
-    and not peers[asker].holds[tile]
+// The asker neither has the tile nor has it on the way from anyone.
+spec fn lacks(peers: [Peer], asker: PeerId, tile: Tile) -> Bool {
+  not peers[asker].holds[tile]
     and every parcel in peers[asker].arriving { parcel.tile != tile }
     and every member in peers {
       every lane in member.lanes {
         if lane.to == asker and lane.upload is some(upload) { upload.tile != tile }
       }
     }
+}
+
+spec fn could_ask_for(peers: [Peer], asker: PeerId, sender: PeerId, tile: Tile) -> Bool {
+  peers[sender].holds[tile] and lacks(peers, asker, tile)
+}
+
+spec fn is_offered_nearby(peers: [Peer], asker: PeerId, tile: Tile) -> Bool {
+  any lane in peers[asker].lanes { could_ask_for(peers, asker, lane.to, tile) }
 }
 
 spec fn holders_near(peers: [Peer], id: PeerId, tile: Tile) -> Int {
@@ -290,7 +302,7 @@ spec fn holders_near(peers: [Peer], id: PeerId, tile: Tile) -> Int {
 // The asker could ask this sender for the tile, and couldn't ask any neighbor for a rarer one.
 spec fn is_rarest_on_offer(peers: [Peer], asker: PeerId, sender: PeerId, tile: Tile) -> Bool {
   could_ask_for(peers, asker, sender, tile) and every other: Tile {
-    if (any lane in peers[asker].lanes { could_ask_for(peers, asker, lane.to, other) }) {
+    if is_offered_nearby(peers, asker, other) {
       holders_near(peers, asker, tile) <= holders_near(peers, asker, other)
     }
   }

@@ -60,14 +60,20 @@ test "a copy on a link is counted, even beside one that was dropped on the peer 
     == List.filled_by(36, other => if other == tile { 3 } else { 2 })
 }
 
-test "a peer asks for the one tile that no other neighbor holds" (luck: Size) {
+test "a peer asks for the one tile that no other neighbor holds" {
   var swarm = pair(), rng = random.new(1)
   while swarm.peers[1].tile_count() < 35 { swarm.tick(edit rng) }
   newcomer = swarm.add_peer()
   swarm.link(newcomer, 0)
   swarm.link(newcomer, 1)
-  tile = request(swarm.peers, newcomer, 0, luck) else panic("the source has every tile")
-  expect not swarm.peers[1].holds[tile]
+  expect wishes(swarm.peers, newcomer, 0) == tiles.matching(tile => not swarm.peers[1].holds[tile])
+  expect wishes(swarm.peers, newcomer, 1).is_empty()
+}
+
+test "luck chooses among the rarest tiles" (luck: Size) {
+  var peers = copy pair().peers
+  take_request(edit peers, 0, luck)
+  expect peers[0].lanes[0].is_sending(luck % 36)
 }
 
 fn holder_of(tile: Tile) -> Peer {
@@ -114,10 +120,28 @@ type Meddling =
   | drop(Few)
   | forget
 
-test "every tick keeps the rules, whatever the viewer does" (meddlings: [Meddling; 8], seed: u8) {
-  var swarm = Swarm(5), rng = random.new(seed)
+fn small_swarm() -> Swarm {
+  var swarm = Swarm(5)
   for (a, b) in [(0, 1), (0, 2), (1, 2), (1, 3), (2, 3), (3, 4)] { swarm.link(a, b) }
   swarm.drop_picture(0)
+  swarm
+}
+
+fn meddle(edit swarm: Swarm, meddling: Meddling) {
+  match meddling {
+    :link(a, b) => swarm.link(a, b)
+    :cut(a, b) => swarm.cut(a, b)
+    :throttle(a, b, is_on) => swarm.set_throttle(a, b, is_on)
+    :limit(id, limit) => swarm.set_limit(id, limit)
+    :remove(id) => swarm.remove_peer(id)
+    :refill(id) => swarm.fill_vacancy(id)
+    :drop(id) => swarm.drop_picture(id)
+    :forget => swarm.forget_picture()
+  }
+}
+
+test "every tick keeps the rules, whatever the viewer does" (meddlings: [Meddling; 8], seed: u8) {
+  var swarm = small_swarm(), rng = random.new(seed)
   for meddling in meddlings {
     for _ in 0..25 {
       before = copy swarm.peers
@@ -125,16 +149,28 @@ test "every tick keeps the rules, whatever the viewer does" (meddlings: [Meddlin
       for id in 0..5 { expect_fair_tick(before, swarm.peers, id) }
     }
 
-    match meddling {
-      :link(a, b) => swarm.link(a, b)
-      :cut(a, b) => swarm.cut(a, b)
-      :throttle(a, b, is_on) => swarm.set_throttle(a, b, is_on)
-      :limit(id, limit) => swarm.set_limit(id, limit)
-      :remove(id) => swarm.remove_peer(id)
-      :refill(id) => swarm.fill_vacancy(id)
-      :drop(id) => swarm.drop_picture(id)
-      :forget => swarm.forget_picture()
-    }
+    meddle(edit swarm, meddling)
+  }
+}
+
+// A peer passes over common tiles while it waits for a rare one, and that mustn't be for ever.
+test "whatever the viewer has done, each peer ends up with every tile that its neighbors have" (
+  meddlings: [Meddling; 8],
+) {
+  set_time_limit(120s)
+  var swarm = small_swarm()
+  for meddling in meddlings {
+    run(edit swarm, 60)
+    meddle(edit swarm, meddling)
+  }
+
+  for id in 0..swarm.peers.size { swarm.set_limit(id, max(swarm.peers[id].limit, 1)) }
+
+  // Trading has ended once a whole tick changes nothing.
+  var before = List<Peer>()
+  while replace(edit before, swarm.peers) != swarm.peers { run(edit swarm, 1) }
+  for link in swarm.links() {
+    expect swarm.peers[link.a].holds == swarm.peers[link.b].holds
   }
 }
 
