@@ -1,4 +1,5 @@
 import shading { vec2 }
+import ./rules/census { Census }
 
 fn drag(edit world: World, tool: Tool, from: Vec2, to: Vec2) {
   var hand = Hand { tool }
@@ -81,6 +82,23 @@ test "a tap of Remove takes one peer, and a newcomer that's linked there has its
   expect absent(world).is_empty() and world.places.size == size
   expect world.swarm.peers[row[1]].lanes.map(lane => lane.to) == [row[0]]
   expect world.swarm.peers[row[1]].tile_count() == 0
+}
+
+test "a newcomer where a peer has left has nothing to do with that peer's last parcel" {
+  var world = World(1, 1.4)
+  world.remove_sources()
+  row = add_row(edit world)
+  world.link(row[0], row[1])
+  world.drop_picture(row[1])
+  while world.swarm.peers[row[0]].arriving.is_empty() { world.tick() }
+  world.remove_sources()
+  drag(edit world, :link, vec2(0, -5), vec2(2, -5))
+
+  var severed = copy world
+  drag(edit severed, :cut, vec2(1, -5), vec2(1, -5))
+  for _ in 0..30 { world.tick() }
+  expect (Census.of(severed.swarm.peers).extinct.size, world.swarm.peers[row[0]].lanes[0].gifts)
+    == (35, 0)
 }
 
 test "one swipe throttles or cuts all of the links that it crosses" {
