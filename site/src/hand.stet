@@ -1,5 +1,6 @@
 // The viewer's tools, and what a tap or a stroke of each does to the world.
 import shading { Vec2 }
+import ./rules/census { loses_no_tile }
 import ./rules/lane { PeerId }
 import ./rules/peer { Peer }
 import ./rules/swarm { Link }
@@ -42,6 +43,7 @@ pub fn Hand.press(edit self, world: World, at: Vec2) {
 // Follows the pointer while it's down.
 pub fn Hand.stroke(edit self, edit world: World, to: Vec2) {
   claim keeps_to_its_job(@tool, old world.swarm.peers, world.swarm.peers)
+  claim @tool == :remove or loses_no_tile(old world.swarm.peers, world.swarm.peers)
 
   from = @at else to
   @at = to
@@ -55,6 +57,7 @@ pub fn Hand.stroke(edit self, edit world: World, to: Vec2) {
 
 pub fn Hand.tap(edit self, edit world: World) {
   claim keeps_to_its_job(@tool, old world.swarm.peers, world.swarm.peers)
+  claim @tool == :remove or loses_no_tile(old world.swarm.peers, world.swarm.peers)
 
   (id, link) = (@peer_under(world), @link_under(world))
   match @tool {
@@ -70,6 +73,7 @@ pub fn Hand.tap(edit self, edit world: World) {
 // Ends a new link on the peer that's there, or else on a newcomer.
 pub fn Hand.lift(edit self, edit world: World) {
   claim keeps_to_its_job(@tool, old world.swarm.peers, world.swarm.peers)
+  claim @tool == :remove or loses_no_tile(old world.swarm.peers, world.swarm.peers)
 
   anchor = @anchor.take()
   if @tool != :link { return }

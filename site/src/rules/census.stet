@@ -48,6 +48,10 @@ pub spec fn survives(peers: [Peer], tile: Tile) -> Bool {
   }
 }
 
+pub spec fn loses_no_tile(before: [Peer], after: [Peer]) -> Bool {
+  every tile: Tile { survives(after, tile) or not survives(before, tile) }
+}
+
 // The tile survives, but only in the sources, or on its way to one.
 pub spec fn needs_sources(peers: [Peer], tile: Tile) -> Bool {
   survives(peers, tile) and every member in peers {

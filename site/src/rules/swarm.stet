@@ -1,16 +1,17 @@
 // All of the peers, and the links between them.
 import random { Rng }
-import ./census { needs_sources, survives }
+import ./census { loses_no_tile, needs_sources, survives }
 import ./fair_play { is_fair_tick }
 import ./lane { Lane, PeerId }
 import ./peer { Limit, Peer }
 import ./tiles { Tile }
 import ./trading
-import ./wiring { is_wired }
+import ./wiring { is_wired, parcels_match_senders }
 
 // A peer that has left keeps its position in the list, so that no other's id changes.
 pub type Swarm { pub readonly peers: List<Peer> }
   claim is_wired(@peers)
+  claim parcels_match_senders(@peers)
 
 pub fn Swarm.new(peer_count: Size) -> Swarm { Swarm { peers: List.filled(peer_count, Peer()) } }
 
@@ -96,6 +97,9 @@ pub fn Swarm.link(edit self, a: PeerId, b: PeerId) {
 pub fn Swarm.cut(edit self, a: PeerId, b: PeerId) {
   claim changes_only(a, b, old @peers, @peers)
   claim @peers[a].is_cut_from(b, old @peers[a]) and @peers[b].is_cut_from(a, old @peers[b])
+  claim if old @peers[a].is_present and old @peers[b].is_present {
+    loses_no_tile(old @peers, @peers)
+  }
 
   for (end, other) in [(a, b), (b, a)] {
     @peers[end].close_lane(other)

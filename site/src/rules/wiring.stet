@@ -9,3 +9,13 @@ pub spec fn is_wired(peers: [Peer]) -> Bool {
     }
   }
 }
+
+// A parcel's sender still holds that tile, unless it has left.
+pub spec fn parcels_match_senders(peers: [Peer]) -> Bool {
+  every member in peers {
+    every parcel in member.arriving {
+      parcel.from < peers.size
+        and (peers[parcel.from].holds[parcel.tile] or not peers[parcel.from].is_present)
+    }
+  }
+}
