@@ -15,8 +15,6 @@ Between 200 and 350 peers live on islands, and trade the 36 tiles of one picture
 ## The rules
 A tile is sent in 120 blocks. In the tick after the last is sent, the link has a whole copy, called a parcel, which arrives even if its sender leaves. Cutting the link destroys it, and so does removing the peer that it's bound for. A tile that's only partly sent isn't a copy.
 
-A newcomer that's linked where a peer has left takes over that link, with any parcel that's still crossing it. That's the only way for a cut to destroy a tile's last copy, since a sender that's still there has one too.
-
 The brief says that a request is for "a rarest missing tile that a neighbor can offer". Here that's the rarest that any of its neighbors holds, so a peer passes over a common tile while it waits its turn for a rarer one. A tile that's already on its way doesn't count as missing.
 
 ## What's proved
@@ -31,7 +29,7 @@ The brief says that a request is for "a rarest missing tile that a neighbor can 
 
 **Extinction**
 - A tile's cell and its crosses mark it extinct, and its count is 0, exactly when no peer holds it and no link has a whole copy. The verdict gives the number of such tiles whenever there are any. This is so after every tick and every change that the viewer makes.
-- Trading never loses a tile's last copy, and never brings an extinct tile back.
+- Trading never loses a tile's last copy, and never brings an extinct tile back. No tool but Remove loses one either, since a parcel's sender holds that tile for as long as it stays.
 - The other figures are right when they're counted: the copies of each tile, in peers and on links, the tiles that need the sources, and the peers that are present or complete. While trading runs, the page counts only about six times a second.
 - Removing the sources removes them all and nobody else, and loses just the tiles that a count at that moment would warn of.
 - These proofs end at the values that the views and shaders are given. The verdict's wording, the markup and the pixels are only tested.

@@ -116,8 +116,7 @@ fn play_to_first_crossing(edit viewer: Viewer) -> (Int, Size) {
   }
 }
 
-// A link goes with its peer, so the last copy can be cut only once that link is made again.
-test "a tile whose last copy is on a link lives, until that link is cut" {
+test "a tile whose last copy is on a link lives, until the peer that it's bound for is removed" {
   set_time_limit(480s)
   var viewer = Viewer()
   viewer.pause()
@@ -130,7 +129,14 @@ test "a tile whose last copy is on a link lives, until that link is cut" {
   viewer.expect_extinct(doomed)
   expect viewer.copies()[tile] == "1"
   viewer.tap("Cut", places[asker].mix(places[source], 0.5))
-  viewer.expect_extinct(doomed + [tile])
+  expect viewer.copies()[tile] == "1"
+
+  viewer.tap("Remove", places[asker])
+  viewer.twin.remove_sources()
+  viewer.twin.remove_peer(asker)
+  lost = Census.of(viewer.twin.swarm.peers).extinct.map(gone => Int(gone))
+  expect lost.has(tile)
+  viewer.expect_extinct(lost)
 }
 
 test "one press removes all of the sources" {

@@ -100,7 +100,7 @@ pub spec fn keeps_to_its_job(tool: Tool, before: [Peer], after: [Peer]) -> Bool 
 // parcel.
 pub spec fn spares_tiles(tool: Tool, was: Peer, now: Peer) -> Bool {
   if tool == :remove and not now.is_present { return true }
-  (now.is_present == was.is_present or (tool == :link and now.is_present))
+  now.is_present == was.is_present
     and (now.holds == was.holds or (tool == :drop and now.is_source))
     and if tool == :cut {
       every parcel in now.arriving { was.arriving.has(parcel) }

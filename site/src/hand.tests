@@ -79,9 +79,9 @@ test "a tap of Remove takes one peer, and a newcomer that's linked there has its
   expect absent(world) == [row[1]]
 
   drag(edit world, :link, vec2(0, -5), vec2(2.3, -5))
-  expect absent(world).is_empty() and world.places.size == size
-  expect world.swarm.peers[row[1]].lanes.map(lane => lane.to) == [row[0]]
-  expect world.swarm.peers[row[1]].tile_count() == 0
+  expect absent(world) == [row[1]] and world.places[size..] == [vec2(2, -5)]
+  expect world.swarm.peers[size].lanes.map(lane => lane.to) == [row[0]]
+  expect world.swarm.peers[size].tile_count() == 0
 }
 
 test "a newcomer where a peer has left has nothing to do with that peer's last parcel" {
@@ -97,8 +97,8 @@ test "a newcomer where a peer has left has nothing to do with that peer's last p
   var severed = copy world
   drag(edit severed, :cut, vec2(1, -5), vec2(1, -5))
   for _ in 0..30 { world.tick() }
-  expect (Census.of(severed.swarm.peers).extinct.size, world.swarm.peers[row[0]].lanes[0].gifts)
-    == (35, 0)
+  expect Census.of(severed.swarm.peers).extinct.size == 35
+  expect world.swarm.peers[row[0]].lanes.map(lane => lane.gifts) == [0]
 }
 
 test "one swipe throttles or cuts all of the links that it crosses" {

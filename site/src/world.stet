@@ -72,12 +72,10 @@ fn separates(from: Vec2, to: Vec2, a: Vec2, b: Vec2) -> Bool {
 
 pub fn World.find_or_add_peer(edit self, at: Vec2) -> PeerId {
   if @peer_near(at, elbow_room) is some(id) { return id }
-  if @places.find_where(place => (place - at).length() <= elbow_room) is some(vacant) {
-    @swarm.fill_vacancy(vacant)
-    return vacant
-  }
 
-  @places.push(at)
+  // A newcomer stands where a peer has left, if that's close, so that it lines up with the others.
+  vacated = @places.first_where(place => (place - at).length() <= elbow_room)
+  @places.push(vacated else at)
   @swarm.add_peer()
 }
 

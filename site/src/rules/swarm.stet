@@ -1,14 +1,15 @@
 // All of the peers, and the links between them.
 import random { Rng }
 import ./census { loses_no_tile, needs_sources, survives }
-import ./fair_play { is_fair_tick }
+import ./fair_play { expects, is_fair_tick, is_on_its_way }
 import ./lane { Lane, PeerId }
 import ./peer { Limit, Peer }
 import ./tiles { Tile }
 import ./trading
 import ./wiring { is_wired, parcels_match_senders }
 
-// A peer that has left keeps its position in the list, so that no other's id changes.
+// A peer that has left keeps its position in the list, so that no other's id changes. Its id is
+// never used again, since its parcels may still be crossing.
 pub type Swarm { pub readonly peers: List<Peer> }
   claim is_wired(@peers)
   claim parcels_match_senders(@peers)
@@ -18,7 +19,14 @@ pub fn Swarm.new(peer_count: Size) -> Swarm { Swarm { peers: List.filled(peer_co
 pub fn Swarm.tick(edit self, edit rng: Rng) {
   claim is_fair_tick(old @peers, @peers)
 
+  spec before = @peers
   trading.tick(edit @peers, edit rng)
+  prove every id, member in @peers {
+    every parcel in member.arriving {
+      expects(member, parcel.from, parcel.tile)
+        and is_on_its_way(before, before.size, parcel.from, id, parcel.tile)
+    }
+  }
 }
 
 // ## What the viewer can do. Each claim says all that changes, and so what's left alone.
@@ -28,14 +36,6 @@ pub fn Swarm.add_peer(edit self) -> PeerId {
 
   @peers.push(Peer())
   @peers.size - 1
-}
-
-// A newcomer with no tiles takes the place of a peer that has left.
-pub fn Swarm.fill_vacancy(edit self, id: PeerId) {
-  claim changes_only(id, id, old @peers, @peers)
-  claim @peers[id] == if old @peers[id].is_present { old @peers[id] } else { Peer() }
-
-  if not @peers[id].is_present { @peers[id] = Peer() }
 }
 
 // The parcels that it has already sent still arrive, but a tile that it had only begun is lost.

@@ -25,7 +25,7 @@ test "a picture that was never shared is endangered, and leaves with its source"
   expect before.endangered.size == 36 and before.extinct.is_empty()
 
   swarm.remove_peer(1)
-  swarm.fill_vacancy(1)
+  _ = swarm.add_peer()
   after = Census.of(swarm.peers)
   expect (after.peers, after.complete, after.sources) == (3, 0, 0)
   expect after.endangered.is_empty() and after.extinct.size == 36

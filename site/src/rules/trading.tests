@@ -116,7 +116,7 @@ type Meddling =
   | throttle(Few, Few, Bool)
   | limit(Few, Limit)
   | remove(Few)
-  | refill(Few)
+  | join(Few, Few)
   | drop(Few)
   | forget
 
@@ -134,7 +134,10 @@ fn meddle(edit swarm: Swarm, meddling: Meddling) {
     :throttle(a, b, is_on) => swarm.set_throttle(a, b, is_on)
     :limit(id, limit) => swarm.set_limit(id, limit)
     :remove(id) => swarm.remove_peer(id)
-    :refill(id) => swarm.fill_vacancy(id)
+    :join(a, b) => {
+      newcomer = swarm.add_peer()
+      for id in [a, b] { swarm.link(newcomer, id) }
+    }
     :drop(id) => swarm.drop_picture(id)
     :forget => swarm.forget_picture()
   }
@@ -146,7 +149,7 @@ test "every tick keeps the rules, whatever the viewer does" (meddlings: [Meddlin
     for _ in 0..25 {
       before = copy swarm.peers
       swarm.tick(edit rng)
-      for id in 0..5 { expect_fair_tick(before, swarm.peers, id) }
+      for id in 0..before.size { expect_fair_tick(before, swarm.peers, id) }
     }
 
     meddle(edit swarm, meddling)
