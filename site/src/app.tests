@@ -230,6 +230,27 @@ test "a drag of Look pans, and the tools then act where the peers are drawn" {
   expect viewer.tab.is_disabled("Remove the source")
 }
 
+test "a drag past the stage's edge adds no peer out of sight, and removes none there" {
+  set_time_limit(480s)
+  var viewer = Viewer()
+  viewer.pause()
+  (tab, stage) = (viewer.tab, css("#stage"))
+  before = tab.texts(css("#complete"))
+  viewer.drag("Link", viewer.twin.places[0], vec2(-6, 5))
+  expect tab.texts(css("#complete")) == before
+
+  // Once it's zoomed in, there are peers behind the panel.
+  tab.click("Remove")
+  for _ in 0..12 { tab.scroll_by(stage, 0.0, -300.0) }
+  tab.point_at(stage, 1.0, 400.0)
+  tab.pointer_down()
+  tab.point_at(stage, 1.0, 420.0)
+  swept = tab.texts(css("#complete"))
+  for y in [420.0, 100.0, 700.0] { tab.point_at(stage, -280.0, y) }
+  tab.pointer_up()
+  expect tab.texts(css("#complete")) == swept
+}
+
 // Only a marked peer has a bright blue frame.
 fn is_marked(viewer: Viewer, place: Vec2) -> Bool {
   viewer.look()
