@@ -27,3 +27,19 @@ test "no drag or zoom takes the middle of the stage out of the first view" (
     expect 1 <= moved.placement.scale <= 8
   }
 }
+
+test "a pointer is over the sea just when it's on the stage, and then that place is in sight" (
+  x: i16,
+  y: i16,
+  zoom: u8,
+) {
+  var zoomed = camera()
+  zoomed.follow(Motion { x: 100.0, y: 500.0, scale: F64(zoom) / 20 + 0.1 })
+  (left, top) = (F64(x % 1000), F64(y % 1000))
+  found: Vec2? = zoomed.place_under(left, top)
+  expect (found is not none) == (0 <= left <= 800 and 0 <= top <= 600)
+  if found is some(place) {
+    seen = (place - zoomed.sight().top_left) / zoomed.sight().size
+    expect (seen * zoomed.stage - vec2(F32(left), F32(top))).length() < 0.1
+  }
+}
