@@ -9,16 +9,20 @@ const closest_zoom = 8.0
 // first, and `placement` then pans and zooms that.
 pub data Camera { stage: Vec2, sea: Vec2, placement: Placement = Placement {} }
 
-// The place on the sea that's under a pixel of the stage.
-pub fn Camera.place_under(self, x: F64, y: F64) -> Vec2 {
+// The place on the sea that's under the pointer. A drag can leave the stage, and then there's none.
+pub fn Camera.place_under(self, x: F64, y: F64) -> Vec2? {
+  if 0 <= x <= F64(@stage.x) and 0 <= y <= F64(@stage.y) { @place_at(x, y) } else { none }
+}
+
+fn Camera.place_at(self, x: F64, y: F64) -> Vec2 {
   (fitted_x, fitted_y) = @placement.point_under(x, y)
   units_per_pixel = ((@sea + margin) / @stage).max_abs_component()
   @sea / 2 + (vec2(F32(fitted_x), F32(fitted_y)) - @stage / 2) * units_per_pixel
 }
 
 pub fn Camera.sight(self) -> Camera2d {
-  top_left = @place_under(0, 0)
-  Camera2d { top_left, size: @place_under(F64(@stage.x), F64(@stage.y)) - top_left }
+  top_left = @place_at(0, 0)
+  Camera2d { top_left, size: @place_at(F64(@stage.x), F64(@stage.y)) - top_left }
 }
 
 // The middle of the stage stays over the sea, so the swarm can't be lost from sight.

@@ -3,9 +3,9 @@ fn camera() -> Camera { Camera { stage: vec2(800, 600), sea: vec2(24, 16) } }
 test "a drag keeps the same place under the pointer" {
   var panned = camera()
   panned.follow(Motion { x: 400.0, y: 300.0, scale: 2.0 })
-  held = panned.place_under(300, 200)
+  held = panned.place_at(300, 200)
   panned.follow(Motion { x: 380.0, y: 150.0, dx: 80.0, dy: -50.0 })
-  expect (panned.place_under(380, 150) - held).length() < 0.001
+  expect (panned.place_at(380, 150) - held).length() < 0.001
 }
 
 test "no drag or zoom takes the middle of the stage out of the first view" (
@@ -22,7 +22,7 @@ test "no drag or zoom takes the middle of the stage out of the first view" (
       scale: F64(zoom) / 20 + 0.1,
     })
 
-    middle = (moved.place_under(400, 300) - first.top_left) / first.size
+    middle = (moved.place_at(400, 300) - first.top_left) / first.size
     expect -0.001 <= middle.x <= 1.001 and -0.001 <= middle.y <= 1.001
     expect 1 <= moved.placement.scale <= 8
   }
@@ -36,7 +36,7 @@ test "a pointer is over the sea just when it's on the stage, and then that place
   var zoomed = camera()
   zoomed.follow(Motion { x: 100.0, y: 500.0, scale: F64(zoom) / 20 + 0.1 })
   (left, top) = (F64(x % 1000), F64(y % 1000))
-  found: Vec2? = zoomed.place_under(left, top)
+  found = zoomed.place_under(left, top)
   expect (found is not none) == (0 <= left <= 800 and 0 <= top <= 600)
   if found is some(place) {
     seen = (place - zoomed.sight().top_left) / zoomed.sight().size
