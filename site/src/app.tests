@@ -1,6 +1,5 @@
 import shading { Vec2, vec2 }
 import test_tabs { css, open_tab, wait }
-import extra/gestures
 import ./draw/mosaics { slot_of }
 import ./draw/parcels { dock }
 import ./rules/census { Census }
@@ -194,11 +193,7 @@ test "a far peer that's linked to the source gets tiles at once, and one that's 
 test "the wheel zooms in" {
   set_time_limit(480s)
   var viewer = Viewer()
-  viewer.tab.scroll_by(css("#stage"), 0.0, -300.0)
-  middle = viewer.camera.stage.to_f64() / 2
-  viewer.camera.follow(
-    gestures.wheel(PointerEvent { x: middle.x, y: middle.y, dy: -300.0 }, always_zooms: true)
-  )
+  viewer.zoom_in()
   expect viewer.camera.placement.scale > 1.1
   viewer.look()
   source = viewer.twin.places[viewer.source()]
@@ -206,16 +201,27 @@ test "the wheel zooms in" {
   expect is_blue(viewer.color_at(source + slot_of(sea_tile)))
 }
 
+test "what's in the middle of a zoomed stage stays there when the window shrinks" {
+  set_time_limit(480s)
+  var viewer = Viewer()
+  (tab, stage) = (viewer.tab, css("#stage"))
+  for _ in 0..3 { viewer.zoom_in() }
+  viewer.drag("Look", viewer.twin.places[viewer.source()], viewer.twin.size / 2)
+
+  tab.resize(900, 700)
+  wait(200ms)
+  tab.click("Remove")
+  expect tab.is_enabled("Remove the source")
+  tab.click(stage)
+  expect tab.is_disabled("Remove the source")
+}
+
 test "a drag of Look pans, and the tools then act where the peers are drawn" {
   set_time_limit(480s)
   var viewer = Viewer()
   viewer.pause()
   source = viewer.twin.places[viewer.source()]
-  viewer.tab.scroll_by(css("#stage"), 0.0, -300.0)
-  middle = viewer.camera.stage.to_f64() / 2
-  viewer.camera.follow(
-    gestures.wheel(PointerEvent { x: middle.x, y: middle.y, dy: -300.0 }, always_zooms: true)
-  )
+  viewer.zoom_in()
 
   viewer.tab.point_at(css("#stage"), 400.0, 400.0)
   viewer.tab.pointer_down()

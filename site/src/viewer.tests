@@ -1,6 +1,7 @@
 // Helpers for the tests that open the page and look at it.
 import shading { Vec2, vec2 }
 import test_tabs { BrowserTab, TestColor, css, open_blank_tab, wait }
+import extra/gestures
 import ./camera { Camera }
 import ./draw/mosaics { slot_of }
 import ./rules/census { Census }
@@ -84,6 +85,15 @@ pub fn Viewer.color_at(self, place: Vec2) -> TestColor {
 pub fn Viewer.point_at(self, place: Vec2) {
   (x, y) = @pixel_of(place)
   @tab.point_at(css("#stage"), x, y)
+}
+
+// Turns the wheel over the middle of the stage.
+pub fn Viewer.zoom_in(edit self) {
+  @tab.scroll_by(css("#stage"), 0.0, -300.0)
+  middle = @camera.stage.to_f64() / 2
+  @camera.follow(
+    gestures.wheel(PointerEvent { x: middle.x, y: middle.y, dy: -300.0 }, always_zooms: true)
+  )
 }
 
 // Takes a tool, drags it, and moves the pointer out of the way.
