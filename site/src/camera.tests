@@ -8,24 +8,45 @@ test "a drag keeps the same place under the pointer" {
   expect (panned.place_at(380, 150) - held).length() < 0.001
 }
 
-test "no drag or zoom takes the middle of the stage out of the first view" (
-  moves: List<(i16, i16, u8)>,
+type Side = Int where 100 <= it <= 4000
+type Move = pan_and_zoom(i16, i16, u8) | resize(Side, Side)
+
+fn middle_of(camera: Camera) -> Vec2 { camera.sight().top_left + camera.sight().size / 2 }
+
+test "no drag, zoom or resize takes the middle of the stage out of the unzoomed view" (
+  moves: List<Move>,
 ) {
   var moved = camera()
-  first = moved.sight()
-  for (dx, dy, zoom) in moves {
-    moved.follow(Motion {
-      x: 100.0,
-      y: 500.0,
-      dx: F64(dx),
-      dy: F64(dy),
-      scale: F64(zoom) / 20 + 0.1,
-    })
+  for move in moves {
+    match move {
+      :pan_and_zoom(dx, dy, zoom) => moved.follow(Motion {
+        x: 100.0,
+        y: 500.0,
+        dx: F64(dx),
+        dy: F64(dy),
+        scale: F64(zoom) / 20 + 0.1,
+      })
+      :resize(width, height) => moved.stage = vec2(F32(width), F32(height))
+    }
 
-    middle = (moved.place_at(400, 300) - first.top_left) / first.size
+    whole = Camera { stage: moved.stage, sea: moved.sea }.sight()
+    middle = (middle_of(moved) - whole.top_left) / whole.size
     expect -0.001 <= middle.x <= 1.001 and -0.001 <= middle.y <= 1.001
     expect 1 <= moved.placement.scale <= 8
   }
+}
+
+test "a resize keeps the same part of the sea in the middle" (
+  x: u8,
+  y: u8,
+  width: Side,
+  height: Side,
+) {
+  var zoomed = camera()
+  zoomed.follow(Motion { x: 100 + F64(x) * 2, y: 100 + F64(y), scale: 4.0 })
+  before = middle_of(zoomed)
+  zoomed.stage = vec2(F32(width), F32(height))
+  expect (middle_of(zoomed) - before).length() < 0.01
 }
 
 test "a pointer is over the sea just when it's on the stage, and then that place is in sight" (
