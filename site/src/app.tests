@@ -1,5 +1,6 @@
 import shading { Vec2, vec2 }
 import test_tabs { css, open_tab, wait }
+import extra/gestures { Motion }
 import ./draw/mosaics { slot_of }
 import ./draw/parcels { dock }
 import ./rules/census { Census }
@@ -227,8 +228,7 @@ test "a drag of Look pans, and the tools then act where the peers are drawn" {
   viewer.tab.pointer_down()
   viewer.tab.point_at(css("#stage"), 490.0, 330.0)
   viewer.tab.pointer_up()
-  (viewer.camera.placement.x, viewer.camera.placement.y) =
-    (viewer.camera.placement.x + 90, viewer.camera.placement.y - 70)
+  viewer.camera.follow(Motion { x: 490.0, y: 330.0, dx: 90.0, dy: -70.0 })
   viewer.look()
   expect is_yellow(viewer.color_at(source + slot_of(sun_tile)))
   expect is_blue(viewer.color_at(source + slot_of(sea_tile)))

@@ -7,7 +7,13 @@ const closest_zoom = 8.0
 
 // `stage` is in CSS pixels, and `sea` is in the world's units. The whole sea is fitted to the stage
 // first, and `placement` then pans and zooms that.
-pub data Camera { stage: Vec2, sea: Vec2, placement: Placement = Placement {} }
+pub type Camera {
+  pub readonly stage: Vec2,
+  sea: Vec2,
+  pub readonly placement: Placement = Placement {},
+}
+
+pub fn Camera.new(stage: Vec2, sea: Vec2) -> Camera { Camera { stage, sea } }
 
 // The place on the sea that's under the pointer. A drag can leave the stage, and then there's none.
 pub fn Camera.place_under(self, x: F64, y: F64) -> Vec2? {
@@ -33,3 +39,14 @@ pub fn Camera.follow(edit self, motion: Motion) {
   @placement.x = @placement.x.clamp(F64(@stage.x) * farthest, F64(@stage.x) * slack)
   @placement.y = @placement.y.clamp(F64(@stage.y) * farthest, F64(@stage.y) * slack)
 }
+
+// The placement is in pixels, so it has to move for the same place to stay in the middle.
+pub fn Camera.resize(edit self, stage: Vec2) {
+  if stage == @stage { return }
+  middle = @middle()
+  @stage = stage
+  drift = ((@middle() - middle) / @sight().size * stage).to_f64()
+  @follow(Motion { x: 0.0, y: 0.0, dx: drift.x, dy: drift.y })
+}
+
+fn Camera.middle(self) -> Vec2 { @place_at(F64(@stage.x) / 2, F64(@stage.y) / 2) }

@@ -26,7 +26,7 @@ test "no drag, zoom or resize takes the middle of the stage out of the unzoomed 
         dy: F64(dy),
         scale: F64(zoom) / 20 + 0.1,
       })
-      :resize(width, height) => moved.stage = vec2(F32(width), F32(height))
+      :resize(width, height) => moved.resize(vec2(F32(width), F32(height)))
     }
 
     whole = Camera { stage: moved.stage, sea: moved.sea }.sight()
@@ -45,7 +45,7 @@ test "a resize keeps the same part of the sea in the middle" (
   var zoomed = camera()
   zoomed.follow(Motion { x: 100 + F64(x) * 2, y: 100 + F64(y), scale: 4.0 })
   before = middle_of(zoomed)
-  zoomed.stage = vec2(F32(width), F32(height))
+  zoomed.resize(vec2(F32(width), F32(height)))
   expect (middle_of(zoomed) - before).length() < 0.01
 }
 

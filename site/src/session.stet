@@ -22,7 +22,7 @@ const head_start = 6 * ticks_per_second
 
 // The world is made again when the stage's shape is known.
 var watch = Watch(World(first_seed, 1))
-var camera = Camera { stage: vec2(1, 1), sea: vec2(1, 1) }
+var camera = Camera(vec2(1, 1), vec2(1, 1))
 var hand = Hand {}
 pub live tool = @hand.tool
 var seas_made = 0
@@ -38,7 +38,7 @@ var unspent = 0.0
 
 pub fn make_sea() {
   @watch = Watch(World(first_seed + @seas_made, @camera.stage.x / @camera.stage.y))
-  @camera = Camera { stage: @camera.stage, sea: @watch.world.size }
+  @camera = Camera(@camera.stage, @watch.world.size)
   @hand = Hand { tool: @hand.tool }
   @seas_made += 1
 }
@@ -119,7 +119,7 @@ fn scene_at(now: F64, picture: Texture) -> Scene {
 
 fn measure(stage: HTMLCanvasElement) {
   graphics.resize_to_display(stage)
-  @camera.stage = vec2(F32(max(stage.client_width, 1)), F32(max(stage.client_height, 1)))
+  @camera.resize(vec2(F32(max(stage.client_width, 1)), F32(max(stage.client_height, 1))))
 }
 
 fn advance(seconds: F64) {

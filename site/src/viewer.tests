@@ -23,7 +23,7 @@ pub fn Viewer.new() -> Viewer {
   box = tab.bounding_box(css("#stage"))
   stage = vec2(F32(box.width.round()), F32(box.height.round()))
   twin = World(session.first_seed, stage.x / stage.y)
-  Viewer { tab, camera: Camera { stage, sea: twin.size }, twin }
+  Viewer { tab, camera: Camera(stage, twin.size), twin }
 }
 
 // The GPU is slow in a test, so it only draws when someone looks.
