@@ -35,6 +35,12 @@ test "the picture is safe as soon as its last tile is on a link, unless that's c
   expect summary(swarm) == (:extinct, "2 tiles are extinct. No peer or link has a copy.")
 }
 
+test "with two sources, the warning is about both of them leaving" {
+  var swarm = Swarm(2)
+  for id in [0, 1] { swarm.drop_picture(id) }
+  expect summary(swarm) == (:endangered, "36 tiles would be lost if the sources left now.")
+}
+
 test "with no peers at all, every tile is extinct" {
   expect summary(Swarm(0)) == (:extinct, "36 tiles are extinct. No peer or link has a copy.")
 }
