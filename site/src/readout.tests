@@ -41,6 +41,17 @@ test "with two sources, the warning is about both of them leaving" {
   expect summary(swarm) == (:endangered, "36 tiles would be lost if the sources left now.")
 }
 
+test "a verdict speaks of as many sources as there are" {
+  (sources, ticks) = (each(0..4), each(0, 100, 900))
+  var swarm = Swarm(4), rng = random.new(1)
+  for id in 1..4 { swarm.link(0, id) }
+  for id in 1..=sources { swarm.drop_picture(id) }
+  for _ in 0..ticks { swarm.tick(edit rng) }
+  (_, sentence) = summary(swarm)
+  expect sentence.contains("sources ") == (sources > 1)
+  expect sentence.contains("source ") == (sources == 1)
+}
+
 test "with no peers at all, every tile is extinct" {
   expect summary(Swarm(0)) == (:extinct, "36 tiles are extinct. No peer or link has a copy.")
 }
