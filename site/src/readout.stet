@@ -71,12 +71,14 @@ pub table Verdict.standing(self) -> Standing {
   :passed_on or :lives_on => :safe
 }
 
-pub fn Verdict.sentence(self) -> Text {
-  match self {
+pub fn Readout.sentence(self) -> Text {
+  (sources, are) = if @census.sources > 1 { ("sources", "are") } else { ("source", "is") }
+  match @verdict {
     :extinct(count) =>
       "{count.with_noun("tile is", "tiles are")} extinct. No peer or link has a copy."
-    :endangered(count) => "{count.with_noun("tile", "tiles")} would be lost if the source left now."
-    :passed_on => "Every tile has been passed on. The source is free to leave."
+    :endangered(count) =>
+      "{count.with_noun("tile", "tiles")} would be lost if the {sources} left now."
+    :passed_on => "Every tile has been passed on. The {sources} {are} free to leave."
     :lives_on => "The source has gone, and the picture lives on."
   }
 }

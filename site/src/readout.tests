@@ -2,8 +2,8 @@ import random
 import ./rules/swarm { Swarm }
 
 fn summary(swarm: Swarm) -> (Standing, Text) {
-  verdict = Readout.of(swarm.peers).verdict
-  (verdict.standing(), verdict.sentence())
+  readout = Readout.of(swarm.peers)
+  (readout.verdict.standing(), readout.sentence())
 }
 
 // A source that has sent all but one tile to its only neighbor.

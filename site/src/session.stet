@@ -53,7 +53,11 @@ pub fn hang_portrait(canvas: HTMLCanvasElement) { @portrait = canvas }
 pub fn choose_tool(chosen: Tool) { @hand = Hand { tool: chosen, at: @hand.at } }
 pub fn steer(motion: Motion) { @camera.follow(motion) }
 pub fn hover(x: F64, y: F64) { @hand.at = @camera.place_under(x, y) }
-pub fn press(x: F64, y: F64) { @hand.press(@watch.world, @camera.place_under(x, y) else return) }
+
+pub fn press(x: F64, y: F64) {
+  @hand.press(@watch.world, @camera.place_under(x, y) else return)
+}
+
 pub fn withdraw() { @hand = Hand { ..@hand, at: none, anchor: none } }
 
 pub fn stroke(x: F64, y: F64) {

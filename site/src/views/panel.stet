@@ -39,7 +39,7 @@ view Portrait(cells: [Cell], caption: Str) {
 }
 
 view Summary(latest: Readout) {
-  <p class="verdict" data-standing={latest.verdict.standing().name}>{latest.verdict.sentence()}</p>
+  <p class="verdict" data-standing={latest.verdict.standing().name}>{latest.sentence()}</p>
   <button class="primary" disabled={latest.census.sources == 0} on.click={session.remove_sources()}>
     <Icon name={icons.log_out}/>
     if latest.census.sources > 1 { "Remove the sources" } else { "Remove the source" }
