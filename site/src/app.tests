@@ -1,5 +1,5 @@
 import shading { Vec2, vec2 }
-import test_tabs { css, open_tab, wait }
+import test_tabs { BrowserTab, css, open_blank_tab, open_tab, wait }
 import extra/gestures { Motion }
 import ./draw/mosaics { slot_of }
 import ./draw/parcels { dock }
@@ -337,4 +337,19 @@ test "the swarm waits while the GPU is lost, and is drawn and goes on when it's 
   tab.click("Pause")
   wait(1s)
   expect viewer.copies() != dropped
+}
+
+fn expect_in_window(tab: BrowserTab, selector: Str, width: Int, height: Int) {
+  for box in tab.bounding_boxes(css(selector)) {
+    expect 0 <= box.x and box.x + box.width <= F64(width)
+    expect 0 <= box.y and box.y + box.height <= F64(height)
+  }
+}
+
+test "every tool is on the screen of a phone that's on its side" {
+  tab = open_blank_tab()
+  tab.add_touch_screen()
+  tab.resize(667, 375)
+  tab.visit("/")
+  expect_in_window(tab, "footer button", 667, 375)
 }
