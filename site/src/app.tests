@@ -3,6 +3,7 @@ import test_tabs { BrowserTab, css, open_blank_tab, open_tab, wait }
 import extra/gestures { Motion }
 import ./draw/mosaics { slot_of }
 import ./draw/parcels { dock }
+import ./hand { Tool }
 import ./rules/census { Census }
 import ./session
 import ./viewer { Viewer, is_blue, is_dark, is_yellow }
@@ -352,4 +353,30 @@ test "every tool is on the screen of a phone that's on its side" {
   tab.resize(667, 375)
   tab.visit("/")
   expect_in_window(tab, "footer button", 667, 375)
+}
+
+test "every control, hint and figure fits the window, and the stage keeps its size for each tool" {
+  set_time_limit(480s)
+  tab = open_blank_tab()
+  tab.add_gpu()
+  tab.add_touch_screen()
+  tab.resize(320, 568)
+  tab.set_frame_rate(10)
+  tab.visit("/")
+  wait(200ms)
+  tab.set_gpu_drawing(false)
+  upright = [(320, 568), (360, 640), (390, 844), (540, 720), (820, 1180)]
+  for (width, height) in upright
+      + upright.map(size => (size.1, size.0))
+      + [(600, 590), (1280, 720)] {
+    tab.resize(width, height)
+    stage = tab.bounding_box(css("#stage"))
+    expect stage.width * stage.height > F64(width * height) / 3
+    for tool in Tool.all {
+      tab.click(tool.label)
+      expect_in_window(tab, "button, .hint, .portrait, .verdict, #complete", width, height)
+      expect not tab.overflows_horizontally(css("footer, aside"))
+      expect tab.bounding_box(css("#stage")) == stage
+    }
+  }
 }
