@@ -34,20 +34,34 @@ figcaption { margin-top: 6px; font-size: 12px; }
   background: linear-gradient(45deg, var(--stroke)), linear-gradient(-45deg, var(--stroke)), #2b0710;
 }
 
-main > footer { grid-area: tools; display: grid; justify-items: center; gap: 6px; padding: 8px 12px; background: #050d1b; border-top: 1px solid #16283f; }
+main > footer { grid-area: tools; container-type: inline-size; display: grid; justify-items: center; gap: 6px; padding: 8px 12px; background: #050d1b; border-top: 1px solid #16283f; }
 main > footer .row { justify-content: center; }
-.hint { margin: 0; font-size: 12px; white-space: nowrap; }
+.hint { margin: 0; font-size: 12px; text-align: center; }
 .pace { --gap: 2px; }
+
+@container (max-width: 720px) {
+  .segmented svg { display: none; }
+  .segmented button { padding-inline: 9px; }
+}
+
+/* There's room for two lines, so that the stage doesn't move when a longer hint is shown. */
+@container (max-width: 460px) {
+  .segmented button { padding-inline: 6px; font-size: 13px; }
+  .hint { min-height: 2lh; font-size: 10px; line-height: 12px; }
+}
+
+@media (max-width: 820px), (max-height: 600px) {
+  main { grid-template-columns: 200px minmax(0, 1fr); }
+  aside { gap: 6px; padding: 8px 12px; font-size: 12px; }
+  aside h1 { margin: 0; font-size: 19px; }
+  aside hgroup p, figcaption { display: none; }
+  figure { width: min(100%, 100dvh - 205px); }
+  .portrait li { padding: 0; }
+  .portrait span { padding: 0 1px; font-size: 8px; line-height: 10px; }
+}
 
 @media (max-width: 820px) and (orientation: portrait) {
   main { grid-template: "panel" 200px "stage" minmax(0, 1fr) "tools" auto / minmax(0, 1fr); }
-  aside { display: grid; grid-template-columns: 132px minmax(0, 1fr); align-content: start; gap: 4px 12px; padding: 8px 12px; border: 0; font-size: 12px; }
-  aside hgroup { grid-column: 1 / -1; }
-  aside h1 { font-size: 19px; }
-  aside hgroup p, figcaption { display: none; }
-  .segmented svg { display: none; }
-  .segmented button { padding-inline: 9px; }
-  .hint { font-size: 10px; }
-  .portrait li { padding: 0; }
-  .portrait span { padding: 0 1px; font-size: 8px; line-height: 10px; }
+  aside { display: grid; grid-template-columns: 132px minmax(0, 1fr); align-content: start; gap: 4px 12px; border: 0; }
+  aside hgroup { grid-column: 1 / -1; margin-bottom: 6px; }
 }
