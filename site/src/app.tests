@@ -340,6 +340,17 @@ test "the swarm waits while the GPU is lost, and is drawn and goes on when it's 
   expect viewer.copies() != dropped
 }
 
+test "the keyboard alone can drop the picture on a peer" {
+  set_time_limit(480s)
+  var viewer = Viewer()
+  viewer.tab.press_in("Drop", "enter")
+  for _ in 0..5 { viewer.tab.press("shift+tab") }
+  expect viewer.tab.is_focused(css("#stage"))
+  viewer.move_cursor_to(viewer.twin.places[0])
+  viewer.tab.press("enter")
+  expect viewer.tab.is_visible("2 of {viewer.twin.places.size} peers complete")
+}
+
 fn expect_in_window(tab: BrowserTab, selector: Str, width: Int, height: Int) {
   for box in tab.bounding_boxes(css(selector)) {
     expect 0 <= box.x and box.x + box.width <= F64(width)

@@ -9,7 +9,8 @@ import ./session
 import ./world { World }
 
 // `twin` is made from the same seed as the page's world, so it says where things should be drawn.
-pub data Viewer { tab: BrowserTab, twin: World, camera: Camera }
+// `cursor` is the pixel that the arrow keys have reached.
+pub data Viewer { tab: BrowserTab, twin: World, camera: Camera, cursor: Vec2 }
 
 pub fn Viewer.new() -> Viewer {
   tab = open_blank_tab()
@@ -23,7 +24,7 @@ pub fn Viewer.new() -> Viewer {
   box = tab.bounding_box(css("#stage"))
   stage = vec2(F32(box.width.round()), F32(box.height.round()))
   twin = World(session.first_seed, stage.x / stage.y)
-  Viewer { tab, camera: Camera(stage, twin.size), twin }
+  Viewer { tab, camera: Camera(stage, twin.size), twin, cursor: stage / 2 }
 }
 
 // The GPU is slow in a test, so it only draws when someone looks.
@@ -107,6 +108,20 @@ pub fn Viewer.drag(self, tool: Str, from: Vec2, to: Vec2) {
 }
 
 pub fn Viewer.tap(self, tool: Str, place: Vec2) { @drag(tool, place, place) }
+
+// An arrow key moves the cursor 8 pixels, or 40 with Shift.
+pub fn Viewer.move_cursor_to(edit self, place: Vec2) {
+  (x, y) = @pixel_of(place)
+  arrows = [("left", vec2(-1, 0)), ("right", vec2(1, 0)), ("up", vec2(0, -1)), ("down", vec2(0, 1))]
+  for (held, step) in [("shift+", F32(40)), ("", F32(8))] {
+    for (arrow, direction) in arrows {
+      while (vec2(F32(x), F32(y)) - @cursor).dot(direction) > step / 2 {
+        @tab.press("{held}{arrow}")
+        @cursor += direction * step
+      }
+    }
+  }
+}
 
 // The middle of the longest link.
 pub fn Viewer.bridge(self) -> Vec2 {
