@@ -346,9 +346,70 @@ test "the keyboard alone can drop the picture on a peer" {
   viewer.tab.press_in("Drop", "enter")
   for _ in 0..5 { viewer.tab.press("shift+tab") }
   expect viewer.tab.is_focused(css("#stage"))
-  viewer.move_cursor_to(viewer.twin.places[0])
-  viewer.tab.press("enter")
+  viewer.enter_at(viewer.twin.places[0])
   expect viewer.tab.is_visible("2 of {viewer.twin.places.size} peers complete")
+}
+
+test "every tool works by the keyboard" {
+  set_time_limit(480s)
+  var viewer = Viewer()
+  (tab, places, size) = (viewer.tab, viewer.twin.places, viewer.twin.places.size)
+  tab.press_in("Pause", "enter")
+  for tool in Tool.all {
+    tab.press_in(tool.label, "enter")
+    tab.focus(css("#stage"))
+    match tool {
+      :look => {
+        viewer.enter_at(places[0])
+        viewer.move_cursor_to(places[1])
+        expect is_marked(viewer, places[0])
+      }
+      :link => {
+        viewer.enter_at(places[0])
+        tab.press("escape")
+        viewer.enter_at(places[1])
+        viewer.enter_at(vec2(0, 0))
+        expect tab.is_visible("1 of {size + 1} peers complete")
+        viewer.look()
+        expect viewer.color_at(places[1].mix(viewer.place_of_cursor(), 0.6)).g > 95
+      }
+      :throttle => {
+        viewer.enter_at(viewer.bridge())
+        viewer.move_cursor_to(places[0])
+        viewer.look()
+        expect viewer.color_at(viewer.bridge()).r > 200
+      }
+      :cut => {
+        viewer.enter_at(viewer.bridge())
+        viewer.look()
+        expect is_dark(viewer.color_at(viewer.bridge()))
+      }
+      :drop => {
+        viewer.enter_at(places[0])
+        expect tab.is_visible("2 of {size + 1} peers complete")
+      }
+      :remove => {
+        viewer.enter_at(places[0])
+        expect tab.is_visible("1 of {size} peers complete")
+      }
+    }
+  }
+}
+
+test "the keyboard zooms about its cursor, and pans when that's pushed past the stage's edge" {
+  set_time_limit(480s)
+  var viewer = Viewer()
+  (tab, source) = (viewer.tab, viewer.twin.places[viewer.source()])
+  tab.press_in("Remove", "enter")
+  tab.focus(css("#stage"))
+  viewer.move_cursor_to(source)
+  for _ in 0..6 { tab.press("+") }
+
+  // A thousand pixels each way only leads back to the source if the view has followed the cursor.
+  for _ in 0..25 { tab.press("shift+right") }
+  for _ in 0..25 { tab.press("shift+left") }
+  tab.press("enter")
+  expect tab.is_disabled("Remove the source")
 }
 
 fn expect_in_window(tab: BrowserTab, selector: Str, width: Int, height: Int) {

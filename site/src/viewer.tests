@@ -123,6 +123,15 @@ pub fn Viewer.move_cursor_to(edit self, place: Vec2) {
   }
 }
 
+pub fn Viewer.enter_at(edit self, place: Vec2) {
+  @move_cursor_to(place)
+  @tab.press("enter")
+}
+
+pub fn Viewer.place_of_cursor(self) -> Vec2 {
+  @camera.place_under(F64(@cursor.x), F64(@cursor.y)) else panic("the cursor is on the stage")
+}
+
 // The middle of the longest link.
 pub fn Viewer.bridge(self) -> Vec2 {
   places = @twin.places
