@@ -8,6 +8,11 @@ main { position: fixed; inset: 0; display: grid; grid-template: "panel stage" mi
 #stage { grid-area: stage; width: 100%; height: 100%; touch-action: none; }
 #stage { cursor: crosshair; }
 #stage[data-tool=look] { cursor: grab; }
+#stage:focus-visible { outline-offset: -3px; }
+.keyboard { grid-area: stage; display: none; position: relative; pointer-events: none; }
+#stage:focus-visible + .keyboard { display: block; }
+.cursor { position: absolute; width: 14px; height: 14px; translate: -50% -50%; border: 2px solid white; border-radius: 50%; box-shadow: 0 0 0 2px #050d1b; }
+#keys { position: absolute; inset: auto 0 8px; width: fit-content; margin: 0 auto; padding: 2px 10px; border-radius: 6px; font-size: 12px; background: #050d1bd0; }
 .no-gpu { grid-area: stage; place-self: center; }
 
 aside { grid-area: panel; display: flex; flex-direction: column; gap: 14px; padding: 20px; overflow-y: auto; background: #050d1b; border-right: 1px solid #16283f; }

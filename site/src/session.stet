@@ -16,6 +16,7 @@ import ./world { World }
 pub const first_seed = 1
 const hurried_pace = 4.0
 const ms_between_counts = 150.0
+const cursor_inset: F32 = 0.02
 
 // The first screen shows the picture already on its way.
 const head_start = 6 * ticks_per_second
@@ -74,6 +75,35 @@ pub fn lift(is_tap: Bool) {
     if is_tap { @hand.tap(edit world) }
     @hand.lift(edit world)
   })
+}
+
+// ## The keyboard, whose cursor stands in for the pointer
+
+// This is in fractions of the stage, so a resize can't take it out of sight.
+pub var cursor = vec2(0.5, 0.5)
+
+fn cursor_pixel() -> (F64, F64) { (F64(@cursor.x * @camera.stage.x), F64(@cursor.y * @camera.stage.y)) }
+
+// The cursor goes where a pan would have taken the view, which only follows at the stage's edge.
+pub fn steer_cursor(motion: Motion) {
+  wanted = @cursor - vec2(F32(motion.dx), F32(motion.dy)) / @camera.stage
+  @cursor = wanted.map(part => part.clamp(cursor_inset, 1 - cursor_inset))
+  (x, y) = cursor_pixel()
+  pan = ((@cursor - wanted) * @camera.stage).to_f64()
+  steer(Motion { x, y, dx: pan.x, dy: pan.y, scale: motion.scale })
+  hover(x, y)
+}
+
+// It's a tap, except that a link takes two presses: one at each end.
+pub fn press_cursor() {
+  (x, y) = cursor_pixel()
+  if @hand.anchor is none {
+    press(x, y)
+    if @hand.anchor is none { lift(true) }
+  } else {
+    hover(x, y)
+    lift(false)
+  }
 }
 
 // ## Each frame

@@ -115,7 +115,7 @@ pub fn Viewer.move_cursor_to(edit self, place: Vec2) {
   arrows = [("left", vec2(-1, 0)), ("right", vec2(1, 0)), ("up", vec2(0, -1)), ("down", vec2(0, 1))]
   for (held, step) in [("shift+", F32(40)), ("", F32(8))] {
     for (arrow, direction) in arrows {
-      while (vec2(F32(x), F32(y)) - @cursor).dot(direction) > step / 2 {
+      while (vec2(F32(x), F32(y)) - @cursor).dot(direction) > step - 4 {
         @tab.press("{held}{arrow}")
         @cursor += direction * step
       }

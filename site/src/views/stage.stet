@@ -1,4 +1,4 @@
-// The canvas, which turns the pointer's events into strokes of the hand and moves of the camera.
+// The canvas, which turns the pointer and the keys into strokes of the hand and moves of the camera.
 import browser
 import extra/gestures { Pointers }
 import ../session
@@ -36,10 +36,27 @@ fn cancel(event: PointerEvent) {
   session.withdraw()
 }
 
+fn press_key(event: KeyEvent) {
+  // A key in the middle of a drag would make the stroke jump to the cursor.
+  if @pointers.count() > 0 { return }
+
+  // An arrow moves by a tenth of this many pixels.
+  span = if event.shift { 400.0 } else { 80.0 }
+  match event.key {
+    "Enter" | " " => if not event.repeat { session.press_cursor() }
+    "Escape" => session.withdraw()
+    else => session.steer_cursor(gestures.key(event, span, span) else return)
+  }
+
+  event.prevent_default()
+}
+
 pub view Stage() {
   <canvas
     id="stage"
-    role="img"
+    role="application"
+    tabindex="0"
+    aria-describedby="keys"
     aria-label="Islands of peers, each a little mosaic of the tiles that it holds."
     data-tool={session.tool.name}
     on.mount={@canvas = element}
@@ -50,5 +67,13 @@ pub view Stage() {
     on.pointerleave={session.withdraw()}
     on.contextmenu={event.prevent_default()}
     on.wheel.prevent={session.steer(gestures.wheel(event, always_zooms: true))}
+    on.keydown={press_key(event)}
+    on.blur={if @pointers.count() == 0 { session.withdraw() }}
   ></canvas>
+  <div class="keyboard">
+    <div class="cursor" style.left="{session.cursor.x * 100}%" style.top="{session.cursor.y * 100}%"></div>
+    <p id="keys">
+      "Arrows move, faster with Shift. Enter taps, or starts and ends a link. + and - zoom."
+    </p>
+  </div>
 }
