@@ -82,7 +82,9 @@ pub fn lift(is_tap: Bool) {
 // This is in fractions of the stage, so a resize can't take it out of sight.
 pub var cursor = vec2(0.5, 0.5)
 
-fn cursor_pixel() -> (F64, F64) { (F64(@cursor.x * @camera.stage.x), F64(@cursor.y * @camera.stage.y)) }
+fn cursor_pixel() -> (F64, F64) {
+  (F64(@cursor.x * @camera.stage.x), F64(@cursor.y * @camera.stage.y))
+}
 
 // The cursor goes where a pan would have taken the view, which only follows at the stage's edge.
 pub fn steer_cursor(motion: Motion) {

@@ -79,6 +79,10 @@ pub spec fn is_landing(member: Peer, tile: Tile) -> Bool {
   any parcel in member.arriving { parcel.tile == tile and parcel.ticks_left == 0 }
 }
 
+pub spec fn landings_from(member: Peer, from: PeerId) -> Int {
+  member.arriving.count(parcel => parcel.from == from and parcel.ticks_left == 0)
+}
+
 pub spec fn is_crossing(member: Peer, from: PeerId, tile: Tile) -> Bool {
   any parcel in member.arriving {
     parcel.from == from and parcel.tile == tile and parcel.ticks_left > 0

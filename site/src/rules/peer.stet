@@ -1,5 +1,5 @@
 // One peer: the tiles that it holds, whom it favors, and how fast it sends.
-import ./fair_play { carries_on, expects, gains_what_landed, is_crossing }
+import ./fair_play { carries_on, expects, gains_what_landed, is_crossing, landings_from }
 import ./lane { Lane, Parcel, PeerId, Upload, blocks_per_tile, throttled_blocks_per_tick }
 import ./tiles { Tile }
 
@@ -98,7 +98,17 @@ pub fn Peer.send_blocks(edit self) {
 
   claim every k, was in old @lanes { carries_on(was, @lanes[k]) }
   claim every k, was in old @lanes { (was.upload is none) == (@lanes[k].upload is none) }
+  claim every k, was in old @lanes { @lanes[k] == Lane { ..was, upload: @lanes[k].upload } }
   claim identical(self, Peer { ..old self, lanes: @lanes })
+
+  // None of the limit goes to waste while an upload is unfinished, unless a throttle holds it back.
+  claim if blocks_in(@lanes) < blocks_in(old @lanes) + @limit {
+    every k, was in old @lanes {
+      was.upload is none
+        or @lanes[k].sent() == blocks_per_tile
+        or (was.is_throttled and @lanes[k].sent() > was.sent())
+    }
+  }
 
   // The lanes are in the order of their last turns, so a new upload can't hold up an older one.
   var unspent: Int = @limit
@@ -155,9 +165,7 @@ pub fn Peer.receive(edit self) {
 
   // Each parcel that lands is one gift from its sender.
   claim every k, was in old @lanes {
-    @lanes[k].gifts
-      == was.gifts
-        + (old @arriving).count(parcel => parcel.from == was.to and parcel.ticks_left == 0)
+    @lanes[k].gifts == was.gifts + landings_from(old self, was.to)
   }
 
   var crossing = List<Parcel>()

@@ -3,9 +3,9 @@ import random { Rng }
 import ./census { survives }
 import ./fair_play {
   carries_on, expects, freed, gains_what_landed, has_sent_in_full, is_crossing, is_fair_tick,
-  is_landing, is_on_its_way, keeps_lanes, keeps_limit, keeps_settings,
+  is_landing, is_on_its_way, keeps_lanes, keeps_limit, keeps_settings, landings_from,
 }
-import ./lane { Lane, Parcel, PeerId, Upload }
+import ./lane { Lane, Parcel, PeerId, Upload, blocks_per_tile }
 import ./peer { Peer, blocks_in }
 import ./tiles { Tile }
 import ./wiring { is_wired }
@@ -77,6 +77,15 @@ fn take_turn(edit peers: [Peer], id: PeerId, edit rng: Rng) {
     other == id or is_posted_to(was, peers[other], other, id, old peers[id].lanes)
   }
 
+  // Each parcel that lands is one gift, and nothing else changes what a neighbor has given.
+  claim every lane in peers[id].lanes {
+    any was in old peers[id].lanes {
+      was.to == lane.to and lane.gifts == was.gifts + landings_from(old peers[id], was.to)
+    }
+  }
+
+  claim take_request(sender: id) called
+
   // Only the last of these four steps sends any blocks, so that's where the limit is spent.
   spec before = peers[id]
   peers[id].receive()
@@ -90,7 +99,7 @@ fn take_turn(edit peers: [Peer], id: PeerId, edit rng: Rng) {
     posted.lanes[k] == Lane { ..freed(was), gifts: posted.lanes[k].gifts }
   }
 
-  if peers[id].has_room() { take_request(edit peers, id, rng.below(1_000_000)) }
+  take_request(edit peers, id, edit rng)
   spec asked = peers[id]
   prove is_reordered(posted, asked)
 
@@ -131,18 +140,21 @@ fn post_parcels(edit peers: [Peer], sender: PeerId) {
 
 // The peer has a new parcel for each tile that these lanes had finished for it, and no other news.
 spec fn is_posted_to(before: Peer, after: Peer, id: Int, sender: PeerId, lanes: [Lane]) -> Bool {
-  after.holds == before.holds and every tile: Tile {
-    is_landing(after, tile) == is_landing(before, tile) and every from: PeerId {
-      is_new = from == sender and has_sent_in_full(lanes, id, tile)
-      expects(after, from, tile) == (expects(before, from, tile) or is_new)
-        and is_crossing(after, from, tile) == (is_crossing(before, from, tile) or is_new)
+  posted = lanes.count(lane => lane.to == id and lane.sent() == blocks_per_tile)
+  after.arriving.size == before.arriving.size + posted
+    and after.holds == before.holds
+    and every tile: Tile {
+      is_landing(after, tile) == is_landing(before, tile) and every from: PeerId {
+        is_new = from == sender and has_sent_in_full(lanes, id, tile)
+        expects(after, from, tile) == (expects(before, from, tile) or is_new)
+          and is_crossing(after, from, tile) == (is_crossing(before, from, tile) or is_new)
+      }
     }
-  }
 }
 
 // The sender invites its favorite among the neighbors that are waiting, and that one asks for a
 // tile. Nobody asks before they're invited, so a request never rests on an old count.
-fn take_request(edit peers: [Peer], sender: PeerId, luck: Size) {
+fn take_request(edit peers: [Peer], sender: PeerId, edit rng: Rng) {
   proved require is_wired(peers) and sender < peers.size
   claim peers.size == old peers.size and is_wired(peers)
   claim every tile: Tile { survives(peers, tile) == survives(old peers, tile) }
@@ -155,10 +167,14 @@ fn take_request(edit peers: [Peer], sender: PeerId, luck: Size) {
     >= (old peers)[sender].lanes.sum(lane => lane.demand())
   claim is_reordered(old peers[sender], peers[sender])
 
-  // It takes a turn exactly when somebody is waiting.
-  claim (peers[sender].turns == old peers[sender].turns)
-    == every lane in old peers[sender].lanes { not is_waiting(old peers, sender, lane) }
+  // It takes a turn exactly when its uploads leave it room, and somebody is waiting.
+  spec before = old peers[sender]
+  claim (peers[sender].turns != before.turns)
+    == (before.lanes.sum(lane => lane.demand()) < before.limit
+      and any lane in before.lanes { is_waiting(old peers, sender, lane) })
 
+  if not peers[sender].has_room() { return }
+  luck = rng.below(1_000_000)
   k = peers[sender].favorite(waiting_lanes(peers, sender)) else return
 
   // Luck settles a tie, since peers that all settled it the same way would all fetch the same tile,
@@ -181,6 +197,7 @@ spec fn is_reordered(before: Peer, after: Peer) -> Bool {
 spec fn is_same_so_far(was: Lane, lane: Lane) -> Bool {
   lane.to == was.to
     and lane.is_throttled == was.is_throttled
+    and lane.gifts == was.gifts
     and lane.sent() == was.sent()
     and (was.upload is none or lane.upload == was.upload)
 }

@@ -70,10 +70,15 @@ test "a peer asks for the one tile that no other neighbor holds" {
   expect wishes(swarm.peers, newcomer, 1).is_empty()
 }
 
-test "luck chooses among the rarest tiles" (luck: Size) {
-  var peers = copy pair().peers
-  take_request(edit peers, 0, luck)
-  expect peers[0].lanes[0].is_sending(luck % 36)
+test "luck chooses among all of the rarest tiles" {
+  var rng = random.new(1), chosen = Set<Tile>()
+  for _ in 0..500 {
+    var peers = copy pair().peers
+    take_request(edit peers, 0, edit rng)
+    chosen.add(peers[0].lanes[0].upload?.tile else panic("its neighbor was waiting"))
+  }
+
+  expect chosen.size == 36
 }
 
 fn holder_of(tile: Tile) -> Peer {

@@ -1,4 +1,5 @@
-// The canvas, which turns the pointer and the keys into strokes of the hand and moves of the camera.
+// The canvas, which turns the pointer and the keys into strokes of the hand and moves of the
+// camera.
 import browser
 import extra/gestures { Pointers }
 import ../session
@@ -71,7 +72,11 @@ pub view Stage() {
     on.blur={if @pointers.count() == 0 { session.withdraw() }}
   ></canvas>
   <div class="keyboard">
-    <div class="cursor" style.left="{session.cursor.x * 100}%" style.top="{session.cursor.y * 100}%"></div>
+    <div
+      class="cursor"
+      style.left="{session.cursor.x * 100}%"
+      style.top="{session.cursor.y * 100}%"
+    ></div>
     <p id="keys">
       "Arrows move, faster with Shift. Enter taps, or starts and ends a link. + and - zoom."
     </p>
