@@ -13,19 +13,7 @@ pub type Verdict = extinct(Size) | endangered(Size) | passed_on | lives_on
 pub data Readout { census: Census, cells: List<Cell>, verdict: Verdict, crosses: TileBits }
 
 pub fn Readout.of(peers: [Peer]) -> Readout {
-  claim result.declares_extinction_in(peers)
-  claim every tile: Tile {
-    result.cells[tile].copies == copies_in(peers, tile)
-      and (result.cells[tile].standing == :endangered) == needs_sources(peers, tile)
-  }
-
-  claim match result.verdict {
-    :extinct(_) => true
-    :endangered(count) => 0 < count == result.cells.count(cell => cell.standing == :endangered)
-    :passed_on =>
-      result.cells.all(cell => cell.standing == :safe) and peers.any(member => member.is_source)
-    :lives_on => not peers.any(member => member.is_source)
-  }
+  claim result.declares_extinction_in(peers) and result.is_count_of(peers)
 
   counted = Census.of(peers)
   cells = List.filled_by(tiles.count, tile => Cell {
@@ -50,6 +38,25 @@ pub spec fn Readout.declares_extinction_in(self, peers: [Peer]) -> Bool {
         and @crosses.has(tile) == not survives(peers, tile)
     }
     and if @verdict is :extinct(count) { 0 < count == lost } else { lost == 0 }
+    and (@verdict.standing() == :extinct) == (lost > 0)
+}
+
+// The rest of what the panel shows, which trading makes stale.
+pub spec fn Readout.is_count_of(self, peers: [Peer]) -> Bool {
+  @cells.size == tiles.count
+    and @census.peers == peers.count(member => member.is_present)
+    and @census.complete == peers.count(member => every is_held in member.holds { is_held })
+    and @census.sources == peers.count(member => member.is_source)
+    and every tile: Tile {
+      @cells[tile].copies == copies_in(peers, tile)
+        and (@cells[tile].standing == :endangered) == needs_sources(peers, tile)
+    }
+    and match @verdict {
+      :extinct(_) => true
+      :endangered(count) => 0 < count == @cells.count(cell => cell.standing == :endangered)
+      :passed_on => @cells.all(cell => cell.standing == :safe) and @census.sources > 0
+      :lives_on => @census.sources == 0
+    }
 }
 
 fn standing_of(tile: Tile, counted: Census) -> Standing {

@@ -22,11 +22,11 @@ pub type World {
 
 // The picture starts on the peer that's nearest the middle.
 pub fn World.new(seed: Int, aspect: F32) -> World {
+  claim result.swarm.is_connected()
+
   var rng = random.new(seed)
   layout = islands.lay_out(aspect, edit rng)
-  var swarm = Swarm(layout.places.size)
-  for (a, b) in layout.links { swarm.link(a, b) }
-
+  swarm = Swarm.linked(layout.places.size, layout.links)
   var world = World { swarm, places: layout.places, size: layout.size, rng }
   if world.peer_near(layout.size / 2, layout.size.x) is some(id) { world.drop_picture(id) }
   world

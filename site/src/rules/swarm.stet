@@ -16,6 +16,21 @@ pub type Swarm { pub readonly peers: List<Peer> }
 
 pub fn Swarm.new(peer_count: Size) -> Swarm { Swarm { peers: List.filled(peer_count, Peer()) } }
 
+pub fn Swarm.linked(peer_count: Size, links: [(PeerId, PeerId)]) -> Swarm {
+  claim result.peers.size == peer_count
+  claim every link in links { link.0 == link.1 or result.are_linked(link.0, link.1) }
+
+  var swarm = Swarm(peer_count)
+  for done, (a, b) in links {
+    invariant swarm.peers.size == peer_count and swarm.peers.all(member => member.is_present)
+    invariant every link in links[..done] { link.0 == link.1 or swarm.are_linked(link.0, link.1) }
+
+    swarm.link(a, b)
+  }
+
+  swarm
+}
+
 pub fn Swarm.tick(edit self, edit rng: Rng) {
   claim is_fair_tick(old @peers, @peers)
 
@@ -149,6 +164,21 @@ pub data Link { a: PeerId, b: PeerId, is_throttled: Bool }
 
 pub spec fn Swarm.has(self, link: Link) -> Bool {
   link.a < link.b < @peers.size and @peers[link.a].has_link(link.b, link.is_throttled)
+}
+
+pub spec fn Swarm.are_linked(self, a: Int, b: Int) -> Bool {
+  0 <= a < @peers.size and any lane in @peers[a].lanes { lane.to == b }
+}
+
+// However the peers are split between two sides, some link joins the sides.
+pub spec fn Swarm.is_connected(self) -> Bool {
+  every sides: List<Bool> {
+    if sides.size == @peers.size and every a, member in @peers {
+      every lane in member.lanes { lane.to < sides.size and sides[a] == sides[lane.to] }
+    } {
+      every side in sides { side == sides[0] }
+    }
+  }
 }
 
 // Each link once, with its lower id first.
