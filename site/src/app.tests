@@ -340,6 +340,42 @@ test "the swarm waits while the GPU is lost, and is drawn and goes on when it's 
   expect viewer.copies() != dropped
 }
 
+test "two fingers only move the camera, and one uses the tool" {
+  set_time_limit(480s)
+  var viewer = Viewer()
+  (tab, stage, size) = (viewer.tab, css("#stage"), viewer.twin.places.size)
+  (x, y) = viewer.pixel_of(viewer.twin.places[viewer.source()])
+  tab.click("Remove")
+
+  // The pinch leaves the source under the first finger, which ends 100 pixels to the left.
+  tab.finger_down(stage, x, y)
+  tab.finger_down(stage, x + 100, y, finger: 2)
+  tab.finger_move(stage, x - 100, y)
+  tab.finger_move(stage, x + 200, y, finger: 2)
+  tab.finger_up(finger: 2)
+  tab.finger_up()
+  expect tab.is_visible("1 of {size} peers complete")
+
+  tab.finger_down(stage, x - 100, y)
+  tab.finger_up()
+  expect tab.is_visible("0 of {size - 1} peers complete")
+}
+
+test "a sea that has lost all of its peers is still drawn, and can be settled again" {
+  set_time_limit(480s)
+  viewer = Viewer()
+  for row in 0..=viewer.twin.size.y.to_int_clamped(0, 99) {
+    viewer.drag("Remove", vec2(0, F32(row)), vec2(viewer.twin.size.x, F32(row)))
+  }
+
+  expect viewer.tab.is_visible("0 of 0 peers complete")
+  viewer.look()
+  place = viewer.twin.places[viewer.source()]
+  expect is_dark(viewer.color_at(place + slot_of(sun_tile)))
+  for tool in ["Link", "Drop"] { viewer.tap(tool, place) }
+  expect viewer.tab.is_visible("1 of 1 peers complete")
+}
+
 test "the keyboard alone can drop the picture on a peer" {
   set_time_limit(480s)
   var viewer = Viewer()

@@ -72,7 +72,7 @@ pub fn Viewer.expect_extinct(self, lost: [Int]) {
 
 pub fn Viewer.source(self) -> Size { @twin.swarm.ids_where(member => member.is_source)[0] }
 
-fn Viewer.pixel_of(self, place: Vec2) -> (F64, F64) {
+pub fn Viewer.pixel_of(self, place: Vec2) -> (F64, F64) {
   sight = @camera.sight()
   pixel = (place - sight.top_left) / sight.size * @camera.stage
   (F64(pixel.x), F64(pixel.y))
