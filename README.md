@@ -6,26 +6,36 @@ Between 200 and 350 peers live on islands, and trade the 36 tiles of one picture
     stet prove
     stet test
 
+## Open questions
+The brief doesn't settle these. Each says what the page does today.
+- **Whose picture is dropped?** Drop gives a peer the one built-in painting. A file of the viewer's own can't be dropped on the page.
+- **Should a sea be kept?** New islands and a reload discard the viewer's links, cuts and newcomers without asking, and nothing can be undone.
+- **Should Link make a peer with no link?** It does when a tap or a drag starts on open water, even by just missing a peer. That one gets nothing until it's linked. It's also the only way to settle a sea that has no peers left.
+- **Should gifts outlast a link?** They're counted on the link, so cutting it and making it again forgets them.
+- **Should the viewer set a peer's limit, or clear the picture?** Every peer's limit is 8 blocks a tick. `Swarm.set_limit` and `Swarm.forget_picture` are proved, but only tests call them.
+
 ## What you can do
 - **Remove the source,** or any other peer. The panel counts each tile's copies, and dims those that only the source has.
 - **Link** any two peers, or drag out to sea for a new one. **Throttle** or **cut** links. The bridges matter most.
 - **Drop** the picture on another peer, which brings extinct tiles back.
-- Pan, zoom, pause, hurry, or ask for new islands.
+- Zoom, pan once you've zoomed in, pause, hurry, or ask for new islands.
+
+A drag does nothing while it's off the stage. With a keyboard, Tab to the stage. The arrows then move a cursor, faster with Shift, + and - zoom, and Enter or Space taps. A link takes a press at each end, and Escape gives it up.
 
 ## The rules
-A tile is sent in 120 blocks. In the tick after the last is sent, the link has a whole copy, called a parcel, which arrives even if its sender leaves. Cutting the link destroys it, and so does removing the peer that it's bound for. A tile that's only partly sent isn't a copy.
+A tile is sent in 120 blocks. In the tick after the last is sent, the link has a whole copy, called a parcel, which arrives even if its sender leaves. Cutting the link destroys it, and so does removing the peer that it's bound for. A tile that's only partly sent isn't a copy. A link goes when either of its peers leaves, so a parcel from a peer that has left can't be cut.
 
 The brief says that a request is for "a rarest missing tile that a neighbor can offer". Here that's the rarest that any of its neighbors holds, so a peer passes over a common tile while it waits its turn for a rarer one. A tile that's already on its way doesn't count as missing.
 
 ## What's proved
 **Sending**
 - A peer only ever uploads a tile that it holds.
-- In a whole tick, a peer sends no more than its limit over all of its links, and at most one block on a throttled link. It sends no less than its uploads could take of that limit, and no upload is dropped or set back.
-- In a tick, a peer gains just the tiles whose parcels have landed. A parcel sets out exactly when a neighbor has sent its last block, and trading never loses one.
+- In a whole tick, a peer sends no more than its limit over all of its links, and no more than the throttle allows on a throttled one. It leaves some of its limit unused only if each upload has been finished or is throttled, and no upload is dropped or set back. That the throttle is one block a tick is only tested.
+- In a tick, a peer gains just the tiles whose parcels have landed. One parcel sets out exactly when a neighbor has sent its last block, and trading never loses one.
 
 **Asking**
 - An upload starts only by a request, which is for a tile that the sender holds, and that the asker neither has nor has on its way from anyone. At that moment, no neighbor has another such tile that fewer of the asker's neighbors hold.
-- When a peer invites a request, it gets one if any neighbor is waiting, which means that their lane is idle and the peer holds one of that neighbor's rarest tiles. It picks one that has given it most, except on every fourth turn, which goes to one that it has left longest. Each parcel that lands is one gift. That it invites one whenever it has room is only tested.
+- In each tick, a peer takes a request exactly when its uploads leave some of its limit unused and a neighbor is waiting. That means that their lane is idle, and the peer holds one of that neighbor's rarest tiles. It picks one that has given it most, except on every fourth turn, which goes to one that it has left longest. Each parcel that lands is one gift, and trading changes gifts in no other way.
 
 **Extinction**
 - A tile's cell and its crosses mark it extinct, and its count is 0, exactly when no peer holds it and no link has a whole copy. The verdict gives the number of such tiles whenever there are any. This is so after every tick and every change that the viewer makes.
@@ -36,16 +46,16 @@ The brief says that a request is for "a rarest missing tile that a neighbor can 
 
 **Links and tools**
 - Every link joins two different peers that are present, once, and goes both ways with the same throttle.
-- A new layout's links connect all of its peers. That the swarm is given those links is only tested.
+- A new sea's links connect all of its peers.
 - Linking, cutting, throttling, dropping, removing and adding a peer each do what they say, and leave all else alone. A cut destroys the parcels on that link and no others.
 - Each tool keeps to its job. Look changes nothing, only Drop gives a tile, only Remove takes one that's held, and only Cut and Remove destroy a parcel or a link. That a gesture acts at all, and on the peer or link under it, is only tested.
 
 The proofs say nothing of a call that panics or never ends. Indexes and sums that aren't proved safe are checked at run time, such as that an id names a peer.
 
 ## What's only tested
-Besides what's named above: that everyone gets the picture in the end, how long a parcel takes to cross, the number of peers and their spacing, the camera, marking a peer, Pause, the pace of 30 ticks a second or 120 in a hurry, new islands, losing the GPU and getting it back, and all that's drawn. The page's tests read pixels from a GPU that's run in software, so they say nothing of its frame rate. Nothing tests touch, pinching or a phone's layout.
+Besides what's named above: that everyone gets the picture in the end, and that waiting for a rare tile never leaves a peer stuck, how long a parcel takes to cross, the number of peers and their spacing, the camera, the keyboard, touch and pinching, the layout in windows from 320 pixels wide, marking a peer, Pause, the pace of 30 ticks a second or 120 in a hurry, new islands, losing the GPU and getting it back, and all that's drawn. The page's tests read pixels from a GPU that's run in software, so they say nothing of its frame rate. Nothing has been tried on a real phone or GPU.
 
 ## The code
 In site/src, rules/ has the swarm in whole numbers, and rules/fair_play.stet states what a tick may do. world.stet gives the peers places, and hand.stet has the tools. readout.stet works out what the page says, and watch.stet keeps that true of the world. session.stet holds the page's state and runs each frame, draw/ has the shaders, and views/ has the markup.
 
-The page uses Stet's look, icons, tooltips and extra/gestures. It leaves out extra/zoomable, which scales markup, since the GPU has to draw the sea afresh at each zoom.
+The page uses Stet's look, icons, tooltips and extra/gestures. It leaves out extra/zoomable, which scales markup, since the GPU has to draw the sea afresh at each zoom. It leaves out widgets/shortcuts too, which is for a whole page's commands, since these keys only steer the stage while that has the focus.
