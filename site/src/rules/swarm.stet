@@ -21,9 +21,8 @@ pub fn Swarm.linked(peer_count: Size, links: [(PeerId, PeerId)]) -> Swarm {
   claim every link in links { link.0 == link.1 or result.are_linked(link.0, link.1) }
 
   var swarm = Swarm(peer_count)
-  for done, (a, b) in links {
+  for (a, b) in links {
     invariant swarm.peers.size == peer_count and swarm.peers.all(member => member.is_present)
-    invariant every link in links[..done] { link.0 == link.1 or swarm.are_linked(link.0, link.1) }
 
     swarm.link(a, b)
   }

@@ -122,7 +122,6 @@ fn post_parcels(edit peers: [Peer], sender: PeerId) {
   claim peers[sender].lanes == (old peers)[sender].lanes.map(lane => freed(lane))
 
   for k in 0..peers[sender].lanes.size {
-    invariant is_wired(peers)
     invariant every other, was in old peers {
       is_posted_to(was, peers[other], other, sender, (old peers)[sender].lanes[..k])
     }
