@@ -6,26 +6,33 @@ Between 200 and 350 peers live on islands, and trade the 36 tiles of one picture
     stet prove
     stet test
 
-## Open questions
-The brief doesn't settle these. Each says what the page does today.
-- **Whose picture is dropped?** Drop gives a peer the one built-in painting. A file of the viewer's own can't be dropped on the page.
-- **Should a sea be kept?** New islands and a reload discard the viewer's links, cuts and newcomers without asking, and nothing can be undone.
-- **Should Link make a peer with no link?** It does when a tap or a drag starts on open water, even by just missing a peer. That one gets nothing until it's linked. It's also the only way to settle a sea that has no peers left.
-- **Should gifts outlast a link?** They're counted on the link, so cutting it and making it again forgets them.
-- **Should the viewer set a peer's limit, or clear the picture?** Every peer's limit is 8 blocks a tick. `Swarm.set_limit` and `Swarm.forget_picture` are proved, but only tests call them.
-
 ## What you can do
 - **Remove the source,** or any other peer. The panel counts each tile's copies, and dims those that only the source has.
 - **Link** any two peers, or drag out to sea for a new one. **Throttle** or **cut** links. The bridges matter most.
 - **Drop** the picture on another peer, which brings extinct tiles back.
-- Zoom, pan once you've zoomed in, pause, hurry, or ask for new islands.
+- **Go back** by tapping or dragging on the chart. Unpause or change something there, and a new try begins.
+- **Start over** with the peers, links, throttles and sources that are on show.
+- Zoom, pan once you've zoomed in, pause, hurry, or ask for new islands, which forgets all tries.
 
-A drag does nothing while it's off the stage. With a keyboard, Tab to the stage. The arrows then move a cursor, faster with Shift, + and - zoom, and Enter or Space taps. A link takes a press at each end, and Escape gives it up.
+A drag does nothing while it's off the stage. With a keyboard, Tab to the stage. The arrows then move a cursor, faster with Shift, + and - zoom, and Enter or Space taps. A link takes a press at each end, and Escape gives it up. On the chart, the arrows step a second, Home goes to the earliest moment, and End to the latest state. So does stepping or dragging past the last moment.
 
 ## The rules
 A tile is sent in 120 blocks. In the tick after the last is sent, the link has a whole copy, called a parcel, which arrives even if its sender leaves. Cutting the link destroys it, and so does removing the peer that it's bound for. A tile that's only partly sent isn't a copy. A link goes when either of its peers leaves, so a parcel from a peer that has left can't be cut.
 
 The brief says that a request is for "a rarest missing tile that a neighbor can offer". Here that's the rarest that any of its neighbors holds, so a peer passes over a common tile while it waits its turn for a rarer one. A tile that's already on its way doesn't count as missing.
+
+## The timeline
+**The clock** counts whole seconds of 30 ticks since the picture came. It stops at the first whole second when nothing is being sent, crossing or able to be asked for, and goes on when a change gives the peers something to do. A second's *moment* is the world as the clock reached it, before any change made while it stood there.
+
+**The chart** draws all copies, and the copies of the rarest tile, at every moment of this try, and marks each second in which the viewer changed something. Its text gives the figures of the second on the clock. While the page is paused, or once that second has a change, it gives those of the world on show, as the panel does.
+
+**The results** are the first moment when a source is present and every tile has a copy outside the sources, and the first when there are peers and all are complete. As in the verdict, a parcel that's bound for a source isn't outside it. Only moments count, so a Drop that leaves nothing to trade while the clock is stopped brings no result.
+
+**Going back** pauses, and shows exactly the world that was. The camera and the tool stay. A mark on a peer who isn't there is dropped, and so is any gesture that's under way on the stage. The latest 300 seconds can be reached. A moment that has dropped out of reach stays so, even in a new try that's shorter.
+
+**A new try** begins when the viewer unpauses in the past, or changes the world there. It keeps the history up to that moment, and repeats the old try tick for tick until the first change in either. The try that was left turns faint, can't be visited, and replaces the one before it.
+
+**Start over** clears the tiles of all but the sources, and every upload, parcel, gift and turn. That's moment 0 of a new try, paused. The peers' luck starts over too, so on islands that haven't been changed, the first try repeats exactly.
 
 ## What's proved
 **Sending**
