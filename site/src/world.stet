@@ -4,8 +4,9 @@ import shading { Vec2 }
 import ./draw/shapes { segment }
 import ./islands
 import ./rules/fair_play { is_fair_tick }
-import ./rules/lane { PeerId }
+import ./rules/lane { PeerId, ticks_per_second }
 import ./rules/swarm { Link, Swarm }
+import ./rules/trading { has_nothing_to_trade }
 
 // Peers that stood any closer than this would overlap.
 const elbow_room = 0.85
@@ -37,6 +38,18 @@ pub fn World.tick(edit self) {
 
   @swarm.tick(edit @rng)
   @age += 1
+}
+
+// ## The clock
+
+pub fn World.second(self) -> Int { @age / ticks_per_second }
+
+pub fn World.is_on_the_second(self) -> Bool { @age % ticks_per_second == 0 }
+
+pub fn World.is_stopped(self) -> Bool {
+  claim result == (@age % 30 == 0 and has_nothing_to_trade(@swarm.peers))
+
+  @is_on_the_second() and @swarm.is_at_rest()
 }
 
 // ## Finding things

@@ -159,6 +159,8 @@ pub spec fn changes_only(a: PeerId, b: PeerId, before: [Peer], after: [Peer]) ->
 
 // ## Looking at it
 
+pub fn Swarm.is_at_rest(self) -> Bool { trading.is_at_rest(@peers) }
+
 pub data Link { a: PeerId, b: PeerId, is_throttled: Bool }
 
 pub spec fn Swarm.has(self, link: Link) -> Bool {

@@ -290,6 +290,31 @@ pub fn copies_near(peers: [Peer], id: PeerId, tile: Tile) -> Int {
   peers[id].lanes.count(lane => peers[lane.to].holds[tile])
 }
 
+// Whether nothing is being sent, crossing or able to be asked for.
+pub fn is_at_rest(peers: [Peer]) -> Bool {
+  proved require is_wired(peers)
+  claim result == has_nothing_to_trade(peers)
+
+  for id, member in peers {
+    if not member.arriving.is_empty() { return false }
+    for lane in member.lanes {
+      if lane.upload is not none or can_help(peers, lane.to, id) { return false }
+    }
+  }
+
+  true
+}
+
+// No tile is on its way, and no peer holds one that its neighbor doesn't.
+pub spec fn has_nothing_to_trade(peers: [Peer]) -> Bool {
+  every member in peers {
+    member.arriving.is_empty() and every lane in member.lanes {
+      lane.upload is none
+        and every tile: Tile { peers[lane.to].holds[tile] or not member.holds[tile] }
+    }
+  }
+}
+
 // ## The rule for requests, as the claims state it
 
 // The asker neither has the tile nor has it on the way from anyone.

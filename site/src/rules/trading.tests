@@ -176,7 +176,12 @@ test "whatever the viewer has done, each peer ends up with every tile that its n
 
   // Trading has ended once a whole tick changes nothing.
   var before = List<Peer>()
-  while replace(edit before, swarm.peers) != swarm.peers { run(edit swarm, 1) }
+  while replace(edit before, swarm.peers) != swarm.peers {
+    was_at_rest = swarm.is_at_rest()
+    run(edit swarm, 1)
+    expect was_at_rest == (swarm.peers == before)
+  }
+
   for link in swarm.links() {
     expect swarm.peers[link.a].holds == swarm.peers[link.b].holds
   }
