@@ -18,6 +18,7 @@ pub type World {
   pub readonly size: Vec2,
   pub readonly age: Int = 0,
   rng: Rng,
+  first_rng: Rng,
 }
   claim @places.size == @swarm.peers.size
 
@@ -28,7 +29,7 @@ pub fn World.new(seed: Int, aspect: F32) -> World {
   var rng = random.new(seed)
   layout = islands.lay_out(aspect, edit rng)
   swarm = Swarm.linked(layout.places.size, layout.links)
-  var world = World { swarm, places: layout.places, size: layout.size, rng }
+  var world = World { swarm, places: layout.places, size: layout.size, rng, first_rng: rng }
   if world.peer_near(layout.size / 2, layout.size.x) is some(id) { world.drop_picture(id) }
   world
 }
@@ -105,3 +106,10 @@ pub fn World.drop_picture(edit self, id: PeerId) { @swarm.drop_picture(id) }
 pub fn World.remove_peer(edit self, id: PeerId) { @swarm.remove_peer(id) }
 
 pub fn World.remove_sources(edit self) { @swarm.remove_sources() }
+
+// The luck starts over too, so that two tries differ only by what the viewer has changed.
+pub fn World.start_over(edit self) {
+  @swarm.start_over()
+  @rng = @first_rng
+  @age = 0
+}

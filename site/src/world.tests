@@ -32,3 +32,15 @@ test "the clock stops on the whole second after the last parcel lands, until the
   world.link(newcomer, row[1])
   expect not world.is_stopped()
 }
+
+test "starting over on islands that haven't been changed repeats the first try" {
+  var world = World(each(1, 2), 1.4)
+  var first = copy world
+  for _ in 0..12 * ticks_per_second { world.tick() }
+  world.start_over()
+  for _ in 0..5 * ticks_per_second {
+    expect world.swarm == first.swarm and world.age == first.age
+    world.tick()
+    first.tick()
+  }
+}

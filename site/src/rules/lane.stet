@@ -18,9 +18,11 @@ pub data Upload { tile: Tile, sent: Blocks = 0 }
 pub data Parcel { from: PeerId, tile: Tile, ticks_left: Size = crossing_ticks }
 
 // A lane belongs to the peer that sends on it. `gifts` counts the tiles that have come the other
-// way, and `last_turn` is the sender's turn on which it last served this neighbor.
+// way, and `last_turn` is the sender's turn on which it last served this neighbor. `rank` is
+// how many lanes the sender had when it opened this one.
 pub data Lane {
   to: PeerId,
+  rank: Int = 0,
   upload: Upload? = none,
   is_throttled: Bool = false,
   gifts: Int = 0,

@@ -194,10 +194,16 @@ pub fn Peer.become_source(edit self) {
   @holds = [true; tiles.count]
 }
 
-// Keeps only its links and its settings.
-pub fn Peer.forget_picture(edit self) {
-  lanes = @lanes.map(lane => Lane { to: lane.to, is_throttled: lane.is_throttled })
-  self = Peer { is_present: @is_present, limit: @limit, lanes }
+// Keeps only its links, its settings, and the picture if it's a source.
+pub fn Peer.start_over(edit self) {
+  claim @has_started_over(old self)
+
+  // Its turns have shuffled the lanes, and their order settles ties, so that has to go back too.
+  lanes = @lanes
+    .map(lane => Lane { to: lane.to, rank: lane.rank, is_throttled: lane.is_throttled })
+    .sorted_by(lane => (lane.rank, lane.to))
+  holds = [@is_source; tiles.count]
+  self = Peer { is_present: @is_present, is_source: @is_source, limit: @limit, holds, lanes }
 }
 
 pub fn Peer.leave(edit self) { self = Peer { is_present: false } }
@@ -205,7 +211,7 @@ pub fn Peer.leave(edit self) { self = Peer { is_present: false } }
 pub fn Peer.open_lane(edit self, neighbor: PeerId) {
   proved require @is_present
 
-  if @lane_to(neighbor) is none { @lanes.push(Lane { to: neighbor }) }
+  if @lane_to(neighbor) is none { @lanes.push(Lane { to: neighbor, rank: @lanes.size }) }
 }
 
 pub fn Peer.close_lane(edit self, neighbor: PeerId) {
@@ -245,12 +251,23 @@ pub spec fn Peer.has_set_limit(self, limit: Limit, before: Peer) -> Bool {
   self == Peer { ..before, limit }
 }
 
-// It has no tiles and owes no favors, but has the same links and limit.
-pub spec fn Peer.has_forgotten(self, before: Peer) -> Bool {
+// It has the same links and throttles, no tiles unless it's a source, and no upload, parcel, gift
+// or turn.
+pub spec fn Peer.has_started_over(self, before: Peer) -> Bool {
   @is_present == before.is_present
+    and @is_source == before.is_source
     and @limit == before.limit
-    and every tile: Tile { not @has_copy(tile) }
-    and @lanes == before.lanes.map(lane => Lane { to: lane.to, is_throttled: lane.is_throttled })
+    and every tile: Tile { @holds[tile] == before.is_source }
+    and @arriving.is_empty()
+    and @turns == 0
+    and @lanes.size == before.lanes.size
+    and every lane in before.lanes { @has_link(lane.to, lane.is_throttled) }
+    and every lane in @lanes {
+      before.has_link(lane.to, lane.is_throttled)
+        and lane.upload is none
+        and lane.gifts == 0
+        and lane.last_turn == 0
+    }
 }
 
 // It has gained an idle lane to this neighbor, unless it had one already.
@@ -261,7 +278,7 @@ pub spec fn Peer.has_opened(self, neighbor: PeerId, before: Peer) -> Bool {
     and if was_linked {
       @lanes == before.lanes
     } else {
-      @lanes == before.lanes + [Lane { to: neighbor }]
+      @lanes == before.lanes + [Lane { to: neighbor, rank: before.lanes.size }]
     }
 }
 

@@ -145,11 +145,14 @@ pub fn Swarm.drop_picture(edit self, id: PeerId) {
   if @peers[id].is_present { @peers[id].become_source() }
 }
 
-pub fn Swarm.forget_picture(edit self) {
-  claim @peers.size == old @peers.size
-  claim every id, was in old @peers { @peers[id].has_forgotten(was) }
+pub fn Swarm.start_over(edit self) {
+  claim have_started_over(old @peers, @peers)
 
-  for edit member in @peers { member.forget_picture() }
+  for edit member in @peers { member.start_over() }
+}
+
+pub spec fn have_started_over(before: [Peer], after: [Peer]) -> Bool {
+  after.size == before.size and every id, was in before { after[id].has_started_over(was) }
 }
 
 // Every peer but these two is just as it was.

@@ -1,3 +1,4 @@
+import random
 import ./census { Census }
 
 test "a link joins two different peers that are present, once" {
@@ -38,4 +39,17 @@ test "all of several sources are removed together, and nobody else" {
   swarm.remove_sources()
   expect swarm.ids_where(_ => true) == [2, 3]
   expect swarm.links() == [Link { a: 2, b: 3, is_throttled: false }]
+}
+
+test "starting over keeps the peers, links, throttles and sources, and nothing that was traded" {
+  var swarm = Swarm.linked(5, [(0, 1), (1, 2), (2, 0), (2, 3), (3, 4)]), rng = random.new(1)
+  for id in [0, 3] { swarm.drop_picture(id) }
+  swarm.set_throttle(1, 2, true)
+  swarm.remove_peer(4)
+  before = copy swarm
+  for _ in 0..200 { swarm.tick(edit rng) }
+  expect swarm.peers[2].lanes.any(lane => lane.gifts > 0) and swarm.peers[2].arriving.size > 0
+
+  swarm.start_over()
+  expect swarm == before
 }

@@ -123,7 +123,7 @@ type Meddling =
   | remove(Few)
   | join(Few, Few)
   | drop(Few)
-  | forget
+  | start_over
 
 fn small_swarm() -> Swarm {
   var swarm = Swarm(5)
@@ -144,7 +144,7 @@ fn meddle(edit swarm: Swarm, meddling: Meddling) {
       for id in [a, b] { swarm.link(newcomer, id) }
     }
     :drop(id) => swarm.drop_picture(id)
-    :forget => swarm.forget_picture()
+    :start_over => swarm.start_over()
   }
 }
 
