@@ -10,18 +10,17 @@ test "left alone, every peer has the whole picture within a minute and a half" {
   expect Census.of(world.swarm.peers).complete == world.places.size
 }
 
-// Just a source and the peers in a row after it, two units apart, with the ids that this returns.
-pub fn clear_for_row(edit world: World, size: Size) -> List<PeerId> {
-  for id in 0..world.places.size { world.remove_peer(id) }
-  row = List.filled_by(size, step => world.find_or_add_peer(vec2(F32(step) * 2, -5)))
-  for step in 1..size { world.link(row[step - 1], row[step]) }
-  world.drop_picture(row[0])
-  row
+// A sea with just a row of linked peers, two units apart. The first is the source.
+pub fn row_of(size: Size) -> World {
+  var swarm = Swarm(size)
+  for id in 1..size { swarm.link(id - 1, id) }
+  swarm.drop_picture(0)
+  places = List.filled_by(size, id => vec2(F32(id) * 2, 0))
+  World { swarm, places, size: vec2(20, 20), rng: random.new(1), first_rng: random.new(1) }
 }
 
 test "the clock stops on the whole second after the last parcel lands, until there's more to do" {
-  var world = World(1, 1.4)
-  row = clear_for_row(edit world, 2)
+  var world = row_of(2)
   while not world.swarm.is_at_rest() { world.tick() }
   expect world.second() == 18 and not world.is_stopped()
   while not world.is_stopped() { world.tick() }
@@ -29,7 +28,7 @@ test "the clock stops on the whole second after the last parcel lands, until the
 
   newcomer = world.find_or_add_peer(vec2(0, -9))
   expect world.is_stopped()
-  world.link(newcomer, row[1])
+  world.link(newcomer, 1)
   expect not world.is_stopped()
 }
 

@@ -1,0 +1,139 @@
+import shading { vec2 }
+import ./course { Goal }
+import ./rules/census { Census }
+import ./rules/swarm { Link }
+import ./world { row_of }
+
+const first_link = Link { a: 0, b: 1, is_throttled: false }
+
+fn play(edit timeline: Timeline, seconds: Int) {
+  timeline.resume()
+  for _ in 0..seconds * 30 { timeline.tick() }
+}
+
+// The time, all copies, and the copies of the rarest tile.
+fn shown(timeline: Timeline) -> (Int, Int, Int) {
+  figures = Figures.of(timeline.watch.readout)
+  (timeline.second(), figures.copies, figures.rarest)
+}
+
+fn results(course: Course?) -> List<Int> {
+  found = course else panic("there's no such try")
+  Goal.all.filter_map(goal => found.first_to_meet(goal)).map(second => Int(second))
+}
+
+fn finished_pair() -> Timeline {
+  var timeline = Timeline(row_of(2))
+  play(edit timeline, 20)
+  timeline
+}
+
+test "the pair trades for 19 seconds, and then the clock stops" {
+  var timeline = Timeline(row_of(2))
+  expect shown(timeline) == (0, 36, 1) and results(timeline.course) == []
+  play(edit timeline, 10)
+  expect shown(timeline) == (10, 55, 1)
+  play(edit timeline, 70)
+  expect shown(timeline) == (19, 72, 2) and results(timeline.course) == [19, 19]
+  expect timeline.faint is none
+}
+
+test "a throttle outlasts starting over, and costs the pair 126 seconds" {
+  var timeline = finished_pair()
+  timeline.change((edit world) => world.set_throttle(first_link, true))
+  timeline.start_over()
+  expect shown(timeline) == (0, 36, 1) and timeline.course.changes == []
+  play(edit timeline, 200)
+  expect timeline.watch.world.swarm.links()[0].is_throttled
+  expect timeline.course.moments[10].copies == 38
+  expect results(timeline.course) == [145, 145] and results(timeline.faint) == [19, 19]
+}
+
+test "removing the source in the past begins a new try, and going back before that undoes it" {
+  var timeline = finished_pair()
+  timeline.go_to(10)
+  timeline.change((edit world) => world.remove_sources())
+  extinct = copy timeline.watch.readout.census.extinct
+  expect extinct.size == 17 and shown(timeline) == (10, 19, 0)
+  expect timeline.watch.world.swarm.peers[1].arriving.size == 1
+  expect results(timeline.course) == [] and results(timeline.faint) == [19, 19]
+
+  play(edit timeline, 5)
+  expect timeline.second() == 11 and timeline.course.changes == [10]
+  timeline.go_to(10)
+  expect shown(timeline) == (10, 55, 1) and timeline.watch.readout.verdict == :endangered(17)
+  timeline.go_to(11)
+  expect timeline.watch.readout.census.extinct == extinct
+
+  timeline.go_to(10)
+  play(edit timeline, 20)
+  expect results(timeline.course) == [19, 19] and results(timeline.faint) == []
+  expect timeline.course.changes == []
+}
+
+test "with no source, starting over leaves every tile extinct until a Drop" {
+  var timeline = finished_pair()
+  timeline.change((edit world) => world.remove_sources())
+  expect timeline.watch.readout.verdict == :lives_on
+  timeline.start_over()
+  play(edit timeline, 5)
+  expect shown(timeline) == (0, 0, 0) and timeline.watch.readout.verdict == :extinct(36)
+  timeline.change((edit world) => world.drop_picture(1))
+  expect shown(timeline) == (0, 36, 1) and timeline.watch.readout.census.extinct == []
+}
+
+test "in a row of three, the source is free a second before all are complete" {
+  var timeline = Timeline(row_of(3))
+  play(edit timeline, 30)
+  expect timeline.course.moments[10].copies == 72 and shown(timeline) == (20, 108, 3)
+  expect results(timeline.course) == [19, 20]
+}
+
+test "a moment that's also the latest state isn't the past, until there's a change after it" {
+  var timeline = finished_pair()
+  timeline.go_to(19)
+  expect not timeline.is_in_the_past()
+  timeline.change((edit world) => world.cut(first_link))
+  expect timeline.faint is none
+  timeline.go_to(19)
+  expect timeline.is_in_the_past() and timeline.watch.world.swarm.links() == [first_link]
+  timeline.go_to(20)
+  expect not timeline.is_in_the_past() and timeline.watch.world.swarm.links() == []
+}
+
+test "starting over in the past keeps the links that are on show, and all of the try turns faint" {
+  var timeline = finished_pair()
+  timeline.change((edit world) => world.cut(first_link))
+  timeline.go_to(4)
+  timeline.start_over()
+  expect timeline.watch.world.swarm.links() == [first_link] and not timeline.is_in_the_past()
+  expect timeline.faint?.last_second() == some(19)
+}
+
+test "on a full sea that's kept going to 400 s, every second from 100 has the counts that it had" {
+  set_time_limit(240s)
+  var timeline = Timeline(World(1, 1.4)), counts = List<List<Int>>()
+  for second in 0..=400 {
+    counts.push(Census.of(timeline.watch.world.swarm.peers).copies)
+    if second % 100 == 30 {
+      timeline.change((edit world) => {
+        newcomer = world.find_or_add_peer(vec2(F32(second), -5))
+        world.link(0, newcomer)
+        world.set_throttle(Link { ..first_link, b: newcomer }, true)
+      })
+    }
+
+    if second < 400 { play(edit timeline, 1) }
+  }
+
+  expect timeline.course.moments.map(figures => figures.copies) == counts.map(all => all.sum())
+  for second in reverse 100..=400 {
+    timeline.go_to(second)
+    expect timeline.second() == second and timeline.watch.readout.census.copies == counts[second]
+  }
+
+  timeline.go_to(0)
+  expect timeline.second() == 100
+  play(edit timeline, 20)
+  expect timeline.earliest() == 100 and timeline.watch.readout.census.copies == counts[120]
+}
