@@ -137,3 +137,139 @@ test "on a full sea that's kept going to 400 s, every second from 100 has the co
   play(edit timeline, 20)
   expect timeline.earliest() == 100 and timeline.watch.readout.census.copies == counts[120]
 }
+
+// ## A slow model, which keeps only what the viewer did, and replays it from the start
+
+type Few = Int where 0 <= it < 4
+type Ticks = Int where 0 <= it <= 100
+type Second = Int where -1 <= it <= 12
+
+type Deed = link(Few, Few) | cut(Few, Few) | throttle(Few, Few, Bool) | remove(Few) | drop(Few)
+type Step = play(Ticks) | play_on | go_to(Second) | go_to_end | act(Deed) | start_over
+
+fn carry_out(edit world: World, deed: Deed) {
+  match deed {
+    :link(a, b) => world.link(a, b)
+    :cut(a, b) => world.cut(Link { ..first_link, a, b })
+    :throttle(a, b, is_on) => world.set_throttle(Link { ..first_link, a, b }, is_on)
+    :remove(id) => world.remove_peer(id)
+    :drop(id) => world.drop_picture(id)
+  }
+}
+
+// Each deed has the age at which it was done.
+data Story { start: World, deeds: List<(Int, Deed)> = [], age: Int = 0 }
+
+// The world as it reached each second, and its latest state.
+fn Story.replay(self) -> (List<World>, World) {
+  var world = copy @start, moments = List<World>()
+  for age in 0..=@age {
+    if age > 0 { world.tick() }
+    if age % 30 == 0 { moments.push(world) }
+    for (when, deed) in @deeds {
+      if when == age { carry_out(edit world, deed) }
+    }
+  }
+
+  (moments, world)
+}
+
+fn Story.expect_course(self, course: Course) {
+  counts = @replay().0.map(world => Census.of(world.swarm.peers))
+  expect course.moments.map(figures => (figures.copies, some(figures.rarest)))
+    == counts.map(census => (census.copies.sum(), census.copies.min()))
+  expect course.first_to_meet(:source_free)
+    == counts.find_where(census => census.sources > 0 and census.endangered.is_empty())
+  expect course.first_to_meet(:all_complete)
+    == counts.find_where(census => census.peers > 0 and census.complete == census.peers)
+  for second in 0..=@age / 30 + 9 {
+    expect course.changes.count(changed => changed == second)
+      == min(@deeds.count(((when, _)) => when / 30 == second), 1)
+  }
+}
+
+data Model { story: Story, left: Story? = none, visited: Int? = none }
+
+fn Model.shown(self) -> World {
+  (moments, latest) = @story.replay()
+  moments[@visited else return latest]
+}
+
+fn Model.leave_the_future(edit self) {
+  age = (@visited.take() else return) * 30
+  @left = @story
+  @story = Story { ..@story, deeds: @story.deeds.filter(((when, _)) => when < age), age }
+}
+
+fn Model.play(edit self, ticks: Int) {
+  @leave_the_future()
+  var world = @shown()
+  for _ in 0..ticks {
+    before = copy world.swarm
+    world.tick()
+
+    // With nothing to send, carry or ask for, a tick changes no peer.
+    if @story.age % 30 == 0 and world.swarm == before { return }
+    @story.age += 1
+  }
+}
+
+fn Model.go_to(edit self, second: Int) {
+  age = max(second, 0) * 30
+  has_future = age < @story.age or @story.deeds.any(((when, _)) => when >= age)
+  @visited = if has_future { age / 30 } else { none }
+}
+
+fn Model.act(edit self, deed: Deed) {
+  var world = @shown()
+  carry_out(edit world, deed)
+  if world.swarm == @shown().swarm { return }
+  @leave_the_future()
+  @story.deeds.push((@story.age, deed))
+}
+
+fn take_step(edit timeline: Timeline, edit model: Model, step: Step) {
+  match step {
+    :play(ticks) => {
+      timeline.resume()
+      for _ in 0..ticks { timeline.tick() }
+      model.play(ticks)
+    }
+    :play_on => {
+      play(edit timeline, 11)
+      model.play(330)
+    }
+    :go_to(second) => {
+      timeline.go_to(second)
+      model.go_to(second)
+    }
+    :go_to_end => {
+      timeline.go_to(timeline.course.last_second() + 1)
+      model.visited = none
+    }
+    :act(deed) => {
+      timeline.change((edit world) => carry_out(edit world, deed))
+      model.act(deed)
+    }
+    :start_over => {
+      timeline.start_over()
+      var start = model.shown()
+      start.start_over()
+      model = Model { story: Story { start }, left: model.story }
+    }
+  }
+}
+
+test "a timeline agrees with replaying what the viewer did" (steps: [Step; 14]) {
+  set_time_limit(120s)
+  var timeline = Timeline(row_of(4)), model = Model { story: Story { start: row_of(4) } }
+  for step in steps {
+    take_step(edit timeline, edit model, step)
+    (world, expected) = (timeline.watch.world, model.shown())
+    expect world.swarm == expected.swarm and world.age == expected.age
+    expect timeline.is_in_the_past() == (model.visited is not none)
+    model.story.expect_course(timeline.course)
+    expect (timeline.faint is none) == (model.left is none)
+    if model.left is some(left) and timeline.faint is some(faint) { left.expect_course(faint) }
+  }
+}
