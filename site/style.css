@@ -4,7 +4,8 @@
 :root { --font-size: 14px; }
 html, body { height: 100%; margin: 0; overflow: hidden; background: #071427; }
 
-main { position: fixed; inset: 0; display: grid; grid-template: "panel stage" minmax(0, 1fr) "panel tools" auto / 296px minmax(0, 1fr); background: #071427; }
+/* The timeline's height doesn't depend on what it says, so the stage never moves. */
+main { position: fixed; inset: 0; display: grid; grid-template: "panel stage" minmax(0, 1fr) "panel tools" auto "panel timeline" var(--timeline) / 296px minmax(0, 1fr); --timeline: clamp(124px, 23dvh, 200px); background: #071427; }
 #stage { grid-area: stage; width: 100%; height: 100%; touch-action: none; }
 #stage { cursor: crosshair; }
 #stage[data-tool=look] { cursor: grab; }
@@ -39,9 +40,8 @@ figcaption { margin-top: 6px; font-size: 12px; }
   background: linear-gradient(45deg, var(--stroke)), linear-gradient(-45deg, var(--stroke)), #2b0710;
 }
 
-main > footer { grid-area: tools; container-type: inline-size; display: grid; justify-items: center; gap: 6px; padding: 8px 12px; background: #050d1b; border-top: 1px solid #16283f; }
-main > footer .row { justify-content: center; }
-.hint { margin: 0; font-size: 12px; text-align: center; }
+main > footer { grid-area: tools; container-type: inline-size; display: flex; flex-wrap: wrap; align-items: center; justify-content: center; gap: 4px 8px; padding: 6px; background: #050d1b; border-top: 1px solid #16283f; }
+.hint { flex: 100%; margin: 0; font-size: 12px; text-align: center; }
 .pace { --gap: 2px; }
 
 @container (max-width: 720px) {
@@ -49,13 +49,27 @@ main > footer .row { justify-content: center; }
   .segmented button { padding-inline: 9px; }
 }
 
-/* There's room for two lines, so that the stage doesn't move when a longer hint is shown. */
-@container (max-width: 460px) {
-  .segmented button { padding-inline: 6px; font-size: 13px; }
-  .hint { min-height: 2lh; font-size: 10px; line-height: 12px; }
+/* The hint moves beside the pace, and has room for three lines so that a longer one doesn't move the stage. */
+@container (max-width: 560px) {
+  .segmented { flex: 100%; }
+  .segmented button { flex: auto; min-width: 0; min-height: 30px; padding: 0 4px; font-size: 13px; }
+  .pace button { width: 32px; min-width: 0; height: 33px; min-height: 0; }
+  .hint { flex: 1; align-content: center; height: 3lh; font-size: 10px; line-height: 11px; text-align: start; }
 }
 
-@media (max-width: 820px), (max-height: 600px) {
+.timeline { grid-area: timeline; container-type: inline-size; display: flex; flex-wrap: wrap; align-content: space-between; align-items: center; justify-content: space-between; padding: 6px 16px; background: #050d1b; border-top: 1px solid #16283f; font-size: 13px; font-variant-numeric: tabular-nums; white-space: nowrap; --copies: #7fd8ff; --rarest: #ffd670; --past: #c9a7ff; }
+.figures { display: flex; align-items: baseline; gap: 1.1em; margin: 0; }
+#clock { min-width: 2.3em; font: 400 2em/1.2 Georgia, serif; color: #fbeed2; }
+#copies { color: var(--copies); }
+#rarest { color: var(--rarest); }
+#copies::before, #rarest::before { content: ""; display: inline-block; width: 1em; height: 3px; margin-right: .4em; border-radius: 2px; vertical-align: middle; background: currentColor; }
+.results { display: grid; grid-template-columns: auto auto; gap: 0 1em; margin: 0; padding: 0; list-style: none; line-height: 1.2; }
+.results li { display: contents; }
+.result { grid-column: 1; color: #b9c6d8; }
+.result.met { color: #7fe0b0; }
+.last-result { color: #8595ab; }
+
+@media (max-width: 960px), (max-height: 600px) {
   main { grid-template-columns: 200px minmax(0, 1fr); }
   aside { gap: 6px; padding: 8px 12px; font-size: 12px; }
   aside h1 { margin: 0; font-size: 19px; }
@@ -63,10 +77,30 @@ main > footer .row { justify-content: center; }
   figure { width: min(100%, 100dvh - 205px); }
   .portrait li { padding: 0; }
   .portrait span { padding: 0 1px; font-size: 8px; line-height: 10px; }
+  .timeline { padding: 3px 8px; font-size: 11px; }
+}
+
+/* On a phone, the portrait stands beside the verdict. */
+@media (max-width: 820px) and (orientation: portrait), (max-width: 700px), (max-height: 520px) {
+  aside { display: grid; grid-template-columns: min(42%, var(--panel) - 36px) minmax(0, 1fr); align-content: start; gap: 4px 8px; padding: 4px 8px; }
+  aside hgroup { grid-column: 1 / -1; }
+  aside h1 { font-size: 17px; }
+  aside .stack { --gap: 4px; }
+  aside label { gap: 2px; }
+  aside button { min-height: 32px; padding: 0 2px; font-size: inherit; }
+  figure { width: 100%; }
+  .verdict { min-height: 2lh; padding-left: 6px; line-height: 1.2; }
 }
 
 @media (max-width: 820px) and (orientation: portrait) {
-  main { grid-template: "panel" 200px "stage" minmax(0, 1fr) "tools" auto / minmax(0, 1fr); }
-  aside { display: grid; grid-template-columns: 132px minmax(0, 1fr); align-content: start; gap: 4px 12px; border: 0; }
-  aside hgroup { grid-column: 1 / -1; margin-bottom: 6px; }
+  main { grid-template: "panel" var(--panel) "stage" minmax(0, 1fr) "tools" auto "timeline" var(--timeline) / minmax(0, 1fr); --panel: clamp(128px, 25dvh, 180px); --timeline: clamp(112px, 21dvh, 200px); }
+  aside { border: 0; }
+}
+
+/* On its side, the timeline goes under the panel, which leaves the sea its height. */
+@media (max-width: 700px) and (orientation: landscape), (max-height: 520px) and (orientation: landscape) {
+  main { grid-template: "panel stage" var(--panel) "timeline stage" minmax(0, 1fr) "timeline tools" auto / clamp(204px, 40vw, 320px) minmax(0, 1fr); --panel: 160px; }
+  aside { font-size: 11px; }
+  aside button svg { display: none; }
+  .timeline { border-right: 1px solid #16283f; font-size: 10px; }
 }

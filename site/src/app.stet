@@ -3,6 +3,7 @@ import browser
 import gpu
 import widgets/tooltips
 import ./session
+import ./views/chart { Chart }
 import ./views/panel { Panel }
 import ./views/stage { Stage }
 import ./views/toolbar { Toolbar }
@@ -34,6 +35,7 @@ view Page() {
     <Stage/>
     if @has_gpu == false { <p class="no-gpu">"This page needs WebGPU."</p> }
     <Toolbar/>
+    <Chart/>
     <tooltips.Tooltips/>
   </main>
 }

@@ -364,10 +364,7 @@ test "two fingers only move the camera, and one uses the tool" {
 test "a sea that has lost all of its peers is still drawn, and can be settled again" {
   set_time_limit(480s)
   viewer = Viewer()
-  for row in 0..=viewer.twin.size.y.to_int_clamped(0, 99) {
-    viewer.drag("Remove", vec2(0, F32(row)), vec2(viewer.twin.size.x, F32(row)))
-  }
-
+  viewer.remove_everyone()
   expect viewer.tab.is_visible("0 of 0 peers complete")
   viewer.look()
   place = viewer.twin.places[viewer.source()]
@@ -482,8 +479,13 @@ test "every control, hint and figure fits the window, and the stage keeps its si
     expect stage.width * stage.height > F64(width * height) / 3
     for tool in Tool.all {
       tab.click(tool.label)
-      expect_in_window(tab, "button, .hint, .portrait, .verdict, #complete", width, height)
-      expect not tab.overflows_horizontally(css("footer, aside"))
+      expect_in_window(
+        tab,
+        "button, .hint, .portrait, .timeline span, .verdict, #complete",
+        width,
+        height,
+      )
+      expect not tab.overflows_horizontally(css("footer, aside, .timeline"))
       expect tab.bounding_box(css("#stage")) == stage
     }
   }

@@ -10,7 +10,7 @@ import ./draw/scene { Scene }
 import ./hand { Hand, Tool }
 import ./readout { Readout }
 import ./rules/lane { ticks_per_second }
-import ./watch { Watch }
+import ./timeline { Timeline }
 import ./world { World }
 
 pub const first_seed = 1
@@ -22,7 +22,7 @@ const cursor_inset: F32 = 0.02
 const head_start = 6 * ticks_per_second
 
 // The world is made again when the stage's shape is known.
-var watch = Watch(World(first_seed, 1))
+var timeline = Timeline(World(first_seed, 1))
 var camera = Camera(vec2(1, 1), vec2(1, 1))
 var hand = Hand {}
 pub live tool = @hand.tool
@@ -31,20 +31,30 @@ var portrait: HTMLCanvasElement? = none
 pub var is_paused = false
 pub var is_hurried = false
 
-// The views read this in place of the world, which changes on every frame.
-pub live latest: Readout? = if @seas_made > 0 { @watch.readout } else { none }
+// The views read these in place of the world, which changes on every frame.
+pub live latest: Readout? = if @seas_made > 0 { @timeline.watch.readout } else { none }
+pub live second = @timeline.second()
+pub live figures = @timeline.figures(@is_paused)
+pub live course = @timeline.course
+pub live faint = @timeline.faint
 
 // The part of a tick that has passed since the last one.
 var unspent = 0.0
 
 pub fn make_sea() {
-  @watch = Watch(World(first_seed + @seas_made, @camera.stage.x / @camera.stage.y))
-  @camera = Camera(@camera.stage, @watch.world.size)
+  @timeline = Timeline(World(first_seed + @seas_made, @camera.stage.x / @camera.stage.y))
+  @camera = Camera(@camera.stage, @timeline.watch.world.size)
   @hand = Hand { tool: @hand.tool }
   @seas_made += 1
 }
 
-pub fn remove_sources() { @watch.change((edit world) => world.remove_sources()) }
+pub fn start_over() {
+  @timeline.start_over()
+  @is_paused = true
+  @unspent = 0.0
+}
+
+pub fn remove_sources() { @timeline.change((edit world) => world.remove_sources()) }
 pub fn toggle_pause() { @is_paused = not @is_paused }
 pub fn toggle_hurry() { @is_hurried = not @is_hurried }
 pub fn hang_portrait(canvas: HTMLCanvasElement) { @portrait = canvas }
@@ -56,7 +66,7 @@ pub fn steer(motion: Motion) { @camera.follow(motion) }
 pub fn hover(x: F64, y: F64) { @hand.at = @camera.place_under(x, y) }
 
 pub fn press(x: F64, y: F64) {
-  @hand.press(@watch.world, @camera.place_under(x, y) else return)
+  @hand.press(@timeline.watch.world, @camera.place_under(x, y) else return)
 }
 
 pub fn withdraw() { @hand = Hand { ..@hand, at: none, anchor: none } }
@@ -67,11 +77,11 @@ pub fn stroke(x: F64, y: F64) {
     return
   }
 
-  @watch.change((edit world) => @hand.stroke(edit world, to))
+  @timeline.change((edit world) => @hand.stroke(edit world, to))
 }
 
 pub fn lift(is_tap: Bool) {
-  @watch.change((edit world) => {
+  @timeline.change((edit world) => {
     if is_tap { @hand.tap(edit world) }
     @hand.lift(edit world)
   })
@@ -115,7 +125,7 @@ pub fn play(stage: HTMLCanvasElement) {
   measure(stage)
   if @seas_made == 0 {
     make_sea()
-    for _ in 0..head_start { @watch.tick() }
+    for _ in 0..head_start { @timeline.tick() }
   }
 
   picture = Painting.sail.texture()
@@ -128,19 +138,21 @@ pub fn play(stage: HTMLCanvasElement) {
     last_frame = now
     measure(stage)
     if now - counted_at >= ms_between_counts {
-      @watch.recount()
+      @timeline.recount()
       counted_at = now
     }
 
-    scene_at(now, picture).draw(stage, @watch.world)
+    scene_at(now, picture).draw(stage, @timeline.watch.world)
     if @portrait is some(canvas) { scene.draw_portrait(canvas, picture) }
   }
 }
 
 fn scene_at(now: F64, picture: Texture) -> Scene {
   marks = Marks {
-    extinct: @watch.readout.crosses,
-    picked: [@hand.selected, @hand.anchor, @hand.peer_under(@watch.world)].filter_map(id => id),
+    extinct: @timeline.watch.readout.crosses,
+    picked: [@hand.selected, @hand.anchor, @hand.peer_under(@timeline.watch.world)].filter_map(
+      id => id
+    ),
   }
 
   Scene {
@@ -162,7 +174,7 @@ fn advance(seconds: F64) {
   if @is_paused { return }
   @unspent += seconds * F64(ticks_per_second) * (if @is_hurried { hurried_pace } else { 1.0 })
   while @unspent >= 1 {
-    @watch.tick()
+    @timeline.tick()
     @unspent -= 1
   }
 }

@@ -32,6 +32,12 @@ pub fn Timeline.earliest(self) -> Int { @course.moments.size - @worlds.size }
 
 pub fn Timeline.is_in_the_past(self) -> Bool { @present is not none }
 
+// While a second goes by untouched, these are its moment's. Otherwise they're the panel's.
+pub fn Timeline.figures(self, is_paused: Bool) -> Figures {
+  is_passing = not is_paused and not @course.changes.has(@second())
+  if is_passing { @course.moments[@second()] } else { Figures.of(@watch.readout) }
+}
+
 pub fn Timeline.recount(edit self) { @watch.recount() }
 
 // A moment is noted by the tick that reaches it, so it can't depend on when the frames come.

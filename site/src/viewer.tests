@@ -37,6 +37,13 @@ pub fn Viewer.look(self) {
 // The panel's count of each tile.
 pub fn Viewer.copies(self) -> List<Text> { @tab.texts(css(".portrait li")) }
 
+// The time and both figures.
+pub fn Viewer.figures(self) -> List<Text> { @tab.texts(css(".figures span")) }
+
+pub fn Viewer.results(self) -> List<Text> { @tab.texts(css(".result")) }
+
+pub fn Viewer.last_results(self) -> List<Text> { @tab.texts(css(".last-result")) }
+
 // Pauses the page, and runs the twin up to the first tick that has the panel's counts.
 pub fn Viewer.pause(edit self) {
   @tab.click("Pause")
@@ -108,6 +115,12 @@ pub fn Viewer.drag(self, tool: Str, from: Vec2, to: Vec2) {
 }
 
 pub fn Viewer.tap(self, tool: Str, place: Vec2) { @drag(tool, place, place) }
+
+pub fn Viewer.remove_everyone(self) {
+  for row in 0..=@twin.size.y.to_int_clamped(0, 99) {
+    @drag("Remove", vec2(0, F32(row)), vec2(@twin.size.x, F32(row)))
+  }
+}
 
 // An arrow key moves the cursor 8 pixels, or 40 with Shift.
 pub fn Viewer.move_cursor_to(edit self, place: Vec2) {

@@ -5,10 +5,8 @@ import ../session
 
 pub view Toolbar() {
   <footer>
-    <div class="row">
-      <Tools/>
-      <Pace/>
-    </div>
+    <Tools/>
+    <Pace/>
     <p class="hint muted">{session.tool.hint}</p>
   </footer>
 }
@@ -50,6 +48,14 @@ view Pace() {
       on.click={session.toggle_hurry()}
     >
       <Icon name={icons.fast_forward}/>
+    </button>
+    <button
+      class="ghost icon"
+      aria-label="Start over"
+      data-tip="Start over"
+      on.click={session.start_over()}
+    >
+      <Icon name={icons.rotate_ccw}/>
     </button>
     <button
       class="ghost icon"
