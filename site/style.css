@@ -57,17 +57,49 @@ main > footer { grid-area: tools; container-type: inline-size; display: flex; fl
   .hint { flex: 1; align-content: center; height: 3lh; font-size: 10px; line-height: 11px; text-align: start; }
 }
 
-.timeline { grid-area: timeline; container-type: inline-size; display: flex; flex-wrap: wrap; align-content: space-between; align-items: center; justify-content: space-between; padding: 6px 16px; background: #050d1b; border-top: 1px solid #16283f; font-size: 13px; font-variant-numeric: tabular-nums; white-space: nowrap; --copies: #7fd8ff; --rarest: #ffd670; --past: #c9a7ff; }
-.figures { display: flex; align-items: baseline; gap: 1.1em; margin: 0; }
+.timeline { grid-area: timeline; container-type: inline-size; display: grid; grid-template: auto auto minmax(0, 1fr) / auto auto; align-items: center; justify-content: space-between; padding: 6px 16px; background: #050d1b; border-top: 1px solid #16283f; font-size: 13px; font-variant-numeric: tabular-nums; }
+.figures { display: flex; align-items: baseline; gap: 1.1em; margin: 0; white-space: nowrap; }
 #clock { min-width: 2.3em; font: 400 2em/1.2 Georgia, serif; color: #fbeed2; }
-#copies { color: var(--copies); }
-#rarest { color: var(--rarest); }
-#copies::before, #rarest::before { content: ""; display: inline-block; width: 1em; height: 3px; margin-right: .4em; border-radius: 2px; vertical-align: middle; background: currentColor; }
-.results { display: grid; grid-template-columns: auto auto; gap: 0 1em; margin: 0; padding: 0; list-style: none; line-height: 1.2; }
+.copies { color: #7fd8ff; }
+.rarest { color: #ffd670; }
+.figures :is(.copies, .rarest)::before { content: ""; display: inline-block; width: 1em; height: 3px; margin-right: .4em; border-radius: 2px; vertical-align: middle; background: currentColor; }
+.figures small { color: #ff8f7a; }
+.figures small::before, .change::before { content: ""; display: inline-block; width: 6px; height: 6px; margin: 0 6px 1px 0; rotate: 45deg; background: #ff8f7a; }
+.results { display: grid; grid-template-columns: auto auto; gap: 0 1em; margin: 0; padding: 0; list-style: none; line-height: 1.2; white-space: nowrap; }
 .results li { display: contents; }
 .result { grid-column: 1; color: #b9c6d8; }
 .result.met { color: #7fe0b0; }
 .last-result { color: #8595ab; }
+
+/* The margins hold the scales' labels. */
+#chart { grid-area: 3 / 1 / auto / -1; place-self: stretch; position: relative; margin: .7em 1.2em 1.4em 3.5em; font-size: .85em; background: linear-gradient(#071427, #0a2238); border-bottom: 1px solid #35587a; }
+#chart > *, .playhead > * { position: absolute; pointer-events: none; }
+#chart svg { inset: 0; width: 100%; height: 100%; overflow: visible; }
+#chart :is(line, polyline) { fill: none; stroke-linecap: round; stroke-linejoin: round; vector-effect: non-scaling-stroke; }
+#chart line { stroke: #7fd8ff12; }
+#chart polyline { stroke: currentColor; stroke-width: 2px; }
+#chart polygon { fill: currentColor; opacity: .3; mask-image: linear-gradient(black, #0002); }
+#chart .last-try { opacity: .45; }
+#chart .last-try polyline { stroke-width: 1.25px; }
+#chart .last-try polygon { display: none; }
+.copies-label, .second-label { line-height: 1; color: #8595ab; }
+.copies-label { right: calc(100% + .6em); translate: 0 50%; }
+.second-label { top: calc(100% + .4em); translate: -50%; }
+.change { inset-block: 0; border-left: 1px dotted #ff8f7a80; }
+.change::before { position: absolute; top: -3px; left: -3.5px; }
+.playhead { inset-block: 0; width: 1px; background: #fbeed260; }
+.playhead > * { left: 50%; width: 7px; height: 7px; border-radius: 50%; translate: -50% 50%; background: currentColor; box-shadow: 0 0 8px 2px; }
+
+@container (max-width: 640px) {
+  .figures small { display: none; }
+}
+
+@container (max-width: 440px) {
+  .figures, .results { grid-column: 1 / -1; }
+  .figures { gap: .7em; }
+  #clock { font-size: 1.6em; }
+  .results { justify-content: start; column-gap: .7em; }
+}
 
 @media (max-width: 960px), (max-height: 600px) {
   main { grid-template-columns: 200px minmax(0, 1fr); }
@@ -82,7 +114,7 @@ main > footer { grid-area: tools; container-type: inline-size; display: flex; fl
 
 /* On a phone, the portrait stands beside the verdict. */
 @media (max-width: 820px) and (orientation: portrait), (max-width: 700px), (max-height: 520px) {
-  aside { display: grid; grid-template-columns: min(42%, var(--panel) - 36px) minmax(0, 1fr); align-content: start; gap: 4px 8px; padding: 4px 8px; }
+  aside { display: grid; grid-template-columns: min(45%, var(--panel) - 36px) minmax(0, 1fr); align-content: start; gap: 4px 8px; padding: 4px 8px; }
   aside hgroup { grid-column: 1 / -1; }
   aside h1 { font-size: 17px; }
   aside .stack { --gap: 4px; }
@@ -99,8 +131,10 @@ main > footer { grid-area: tools; container-type: inline-size; display: flex; fl
 
 /* On its side, the timeline goes under the panel, which leaves the sea its height. */
 @media (max-width: 700px) and (orientation: landscape), (max-height: 520px) and (orientation: landscape) {
-  main { grid-template: "panel stage" var(--panel) "timeline stage" minmax(0, 1fr) "timeline tools" auto / clamp(204px, 40vw, 320px) minmax(0, 1fr); --panel: 160px; }
+  main { grid-template: "panel stage" var(--panel) "timeline stage" minmax(0, 1fr) "timeline tools" auto / min(46vw, 100vw - 270px, 340px) minmax(0, 1fr); --panel: 160px; }
   aside { font-size: 11px; }
+  aside label { font-size: 10px; }
+  .portrait span { padding: 0; }
   aside button svg { display: none; }
   .timeline { border-right: 1px solid #16283f; font-size: 10px; }
 }

@@ -1,5 +1,6 @@
 // The strip under the tools: the time, the chart of this try and the last, and their results.
 import ../course { Course, Goal }
+import ../scales { Scales }
 import ../session
 
 pub view Chart() {
@@ -7,12 +8,61 @@ pub view Chart() {
     if session.latest is not none {
       <p class="figures">
         <span id="clock">"{session.second} s"</span>
-        <span id="copies">{session.figures.copies.with_noun("copy", "copies")}</span>
-        <span id="rarest">"{session.figures.rarest} of the rarest"</span>
+        <span class="copies">{session.figures.copies.with_noun("copy", "copies")}</span>
+        <span class="rarest">"rarest: {session.figures.rarest}"</span>
+        if not session.course.changes.is_empty() { <small>"your changes"</small> }
       </p>
       <Results course={session.course} faint={session.faint}/>
+      <Plot course={session.course} faint={session.faint}/>
     }
   </section>
+}
+
+view Plot(course: Course, faint: Course?) {
+  live scales = Scales.fit(course, faint, session.figures)
+
+  <div id="chart">
+    <Axes scales={@scales}/>
+    <svg viewBox="0 0 100 100" preserveAspectRatio="none" aria-hidden="true">
+      for level in 1..=@scales.levels {
+        y = 100 - F64(level) * 100 / F64(@scales.levels)
+        <line x1="0" x2="100" y1={y} y2={y}/>
+      }
+      if faint is some(left) {
+        <g class="last-try"><Lines course={left} scales={@scales}/></g>
+      }
+      <g class="this-try"><Lines course={course} scales={@scales}/></g>
+    </svg>
+    for second in course.changes {
+      <div class="change" style.left="{@scales.across(second)}%"></div>
+    }
+    <div class="playhead" style.left="{@scales.across(session.second)}%">
+      <div class="copies" style.bottom="{@scales.up(session.figures.copies)}%"></div>
+      <div class="rarest" style.bottom="{@scales.up(session.figures.rarest)}%"></div>
+    </div>
+  </div>
+}
+
+view Axes(scales: Scales) {
+  for copies in scales.labeled_copies() {
+    <span class="copies-label" style.bottom="{scales.up(copies)}%">{copies.with_commas()}</span>
+  }
+  for second in scales.labeled_seconds() {
+    <span class="second-label" style.left="{scales.across(second)}%">"{second} s"</span>
+  }
+}
+
+view Lines(course: Course, scales: Scales) {
+  <Line name="copies" counts={course.moments.map(figures => figures.copies)} scales={scales}/>
+  <Line name="rarest" counts={course.moments.map(figures => figures.rarest)} scales={scales}/>
+}
+
+// The polygon is the wash of color between the line and the floor.
+view Line(name: Literal, counts: [Int], scales: Scales) {
+  points = scales.points(counts)
+
+  <polygon class={name} points="0,100 {points} {scales.across(counts.size - 1)},100"/>
+  <polyline class={name} points={points}/>
 }
 
 view Results(course: Course, faint: Course?) {

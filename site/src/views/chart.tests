@@ -32,32 +32,57 @@ fn Viewer.play(self, time: Duration) {
   wait(time)
 }
 
+// Reads the count at each second off one of the chart's lines, by the label at the top of the
+// scale.
+fn Viewer.counts_on(self, line: Str) -> List<Int> {
+  top = @tab.texts(css(".copies-label"))[3].replace(",", "").to_float() else panic("it's a number")
+  points = @tab.attribute(css(line), "points") else panic("a line has points")
+  points.words().list().map(point => {
+    height = 1 - (point.cut(',').1?.to_float() else panic("a point has a y")) / 100
+    if height == 0 {
+      0
+    } else {
+      ((top * 2).pow(height) / 2).round().to_int_clamped(0, 99_999)
+    }
+  })
+}
+
+// The pair's source sends two tiles a second, and each is a copy from the tick after.
+fn pair_copies() -> List<Int> {
+  List.filled_by(20, second => 36 + (second * 2 - 1).clamp(0, 36))
+}
+
 test "the pair is done at 19 s, with the same figures in a hurry, and at 145 s when throttled" {
   set_time_limit(480s)
   viewer = open_pair()
   wait(2s)
-  expect viewer.figures() == ["0 s", "36 copies", "1 of the rarest"]
+  expect viewer.figures() == ["0 s", "36 copies", "rarest: 1"]
   expect viewer.results() == no_results
   viewer.play(10800ms)
-  expect viewer.figures() == ["10 s", "55 copies", "1 of the rarest"]
+  expect viewer.figures() == ["10 s", "55 copies", "rarest: 1"]
   wait(70s)
-  expect viewer.figures() == ["19 s", "72 copies", "2 of the rarest"]
+  expect viewer.figures() == ["19 s", "72 copies", "rarest: 2"]
   expect viewer.results() == both_at(19)
+  expect viewer.counts_on(".this-try polyline.copies") == pair_copies()
+  expect viewer.counts_on(".this-try polyline.rarest") == List.filled(19, 1) + [2]
+  expect viewer.tab.texts(css("#chart span")) == ["0", "4", "32", "256", "0 s", "10 s", "20 s"]
 
   viewer.tab.click("Start over")
   viewer.tab.click("Hurry")
   viewer.play(2700ms)
-  expect viewer.figures() == ["10 s", "55 copies", "1 of the rarest"]
+  expect viewer.figures() == ["10 s", "55 copies", "rarest: 1"]
   wait(3s)
-  expect viewer.figures() == ["19 s", "72 copies", "2 of the rarest"]
+  expect viewer.figures() == ["19 s", "72 copies", "rarest: 2"]
   expect viewer.results() == both_at(19)
+  expect viewer.counts_on(".this-try polyline.copies") == pair_copies()
 
   viewer.tap("Throttle", link_place)
   viewer.tab.click("Start over")
   viewer.play(2700ms)
-  expect viewer.figures() == ["10 s", "38 copies", "1 of the rarest"]
+  expect viewer.figures() == ["10 s", "38 copies", "rarest: 1"]
   wait(40s)
   expect viewer.results() == both_at(145)
+  expect viewer.counts_on(".last-try polyline.copies") == pair_copies()
   expect viewer.last_results() == ["last try: 19 s", "last try: 19 s"]
 }
 
@@ -70,14 +95,15 @@ test "with no source, Start over leaves all extinct until a Drop, and New island
   viewer.tab.click("Start over")
   viewer.play(3s)
   expect viewer.tab.is_visible("36 tiles are extinct. No peer or link has a copy.")
-  expect viewer.figures() == ["0 s", "0 copies", "0 of the rarest"]
+  expect viewer.figures() == ["0 s", "0 copies", "rarest: 0"]
 
   viewer.tap("Drop", other_place)
   expect viewer.tab.count(css("[data-standing=extinct]")) == 0
-  expect viewer.figures() == ["0 s", "36 copies", "1 of the rarest"]
+  expect viewer.figures() == ["0 s", "36 copies", "rarest: 1"]
   expect viewer.last_results() == ["last try: 19 s", "last try: 19 s"]
+  expect viewer.tab.count(css(".change, .last-try")) == 2
   viewer.tab.click("New islands")
-  expect viewer.last_results() == []
+  expect viewer.last_results() == [] and viewer.tab.count(css(".change, .last-try")) == 0
 }
 
 test "the first screen opens at 6 s, and a pause brings the figures level with the panel" {
@@ -89,6 +115,6 @@ test "the first screen opens at 6 s, and a pause brings the figures level with t
   viewer.tab.click("Pause")
   wait(300ms)
   copies = viewer.copies().sum(count => count.to_int() else panic("it's a number"))
-  expect viewer.figures() == ["6 s", "{copies} copies", "1 of the rarest"]
+  expect viewer.figures() == ["6 s", "{copies} copies", "rarest: 1"]
   expect viewer.figures() != moment
 }
