@@ -1,7 +1,7 @@
 @import "stet/look";
 @palette { color: #f2b84b; gray: cool }
 
-:root { --font-size: 14px; }
+:root { --font-size: 14px; --past: #c9a7ff; }
 html, body { height: 100%; margin: 0; overflow: hidden; background: #071427; }
 
 /* The timeline's height doesn't depend on what it says, so the stage never moves. */
@@ -14,6 +14,8 @@ main { position: fixed; inset: 0; display: grid; grid-template: "panel stage" mi
 #stage:focus-visible + .keyboard { display: block; }
 .cursor { position: absolute; width: 14px; height: 14px; translate: -50% -50%; border: 2px solid white; border-radius: 50%; box-shadow: 0 0 0 2px #050d1b; }
 #keys { position: absolute; inset: auto 0 8px; width: fit-content; margin: 0 auto; padding: 2px 10px; border-radius: 6px; font-size: 12px; background: #050d1bd0; }
+.looking-back { grid-area: stage; container-type: inline-size; pointer-events: none; box-shadow: inset 0 0 0 2px var(--past), inset 0 0 36px #9a63ff70; }
+.looking-back p { width: fit-content; margin: 0 auto; padding: 1px 12px 2px; border-radius: 0 0 8px 8px; font-size: 12px; color: #1b0d38; background: var(--past); }
 .no-gpu { grid-area: stage; place-self: center; }
 
 aside { grid-area: panel; display: flex; flex-direction: column; gap: 14px; padding: 20px; overflow-y: auto; background: #050d1b; border-right: 1px solid #16283f; }
@@ -51,6 +53,7 @@ main > footer { grid-area: tools; container-type: inline-size; display: flex; fl
 
 /* The hint moves beside the pace, and has room for three lines so that a longer one doesn't move the stage. */
 @container (max-width: 560px) {
+  .looking-back span { display: none; }
   .segmented { flex: 100%; }
   .segmented button { flex: auto; min-width: 0; min-height: 30px; padding: 0 4px; font-size: 13px; }
   .pace button { width: 32px; min-width: 0; height: 33px; min-height: 0; }
@@ -71,8 +74,9 @@ main > footer { grid-area: tools; container-type: inline-size; display: flex; fl
 .result.met { color: #7fe0b0; }
 .last-result { color: #8595ab; }
 
-/* The margins hold the scales' labels. */
-#chart { grid-area: 3 / 1 / auto / -1; place-self: stretch; position: relative; margin: .7em 1.2em 1.4em 3.5em; font-size: .85em; background: linear-gradient(#071427, #0a2238); border-bottom: 1px solid #35587a; }
+/* The margins hold the scales' labels, and take taps too. */
+#chart { grid-area: 3 / 1 / auto / -1; place-self: stretch; position: relative; margin: .7em 1.2em 1.4em 3.5em; font-size: .85em; background: linear-gradient(#071427, #0a2238); border-bottom: 1px solid #35587a; cursor: ew-resize; touch-action: none; user-select: none; }
+#chart::before { content: ""; position: absolute; inset: -.7em -1.2em -1.4em -3.5em; }
 #chart > *, .playhead > * { position: absolute; pointer-events: none; }
 #chart svg { inset: 0; width: 100%; height: 100%; overflow: visible; }
 #chart :is(line, polyline) { fill: none; stroke-linecap: round; stroke-linejoin: round; vector-effect: non-scaling-stroke; }
@@ -89,6 +93,10 @@ main > footer { grid-area: tools; container-type: inline-size; display: flex; fl
 .change::before { position: absolute; top: -3px; left: -3.5px; }
 .playhead { inset-block: 0; width: 1px; background: #fbeed260; }
 .playhead > * { left: 50%; width: 7px; height: 7px; border-radius: 50%; translate: -50% 50%; background: currentColor; box-shadow: 0 0 8px 2px; }
+.out-of-reach { inset: 0 auto 0 0; overflow: hidden; margin: 0; line-height: 1.2; text-align: center; color: #b9c6d8; background: repeating-linear-gradient(-45deg, #050d1bb0 0 4px, #050d1b50 4px 8px); box-shadow: 1px 0 #8595ab; }
+.future { inset: 0; background: #1b0d3870; }
+.past #clock { color: var(--past); }
+.past .playhead { width: 2px; margin-left: -1px; background: var(--past); }
 
 @container (max-width: 640px) {
   .figures small { display: none; }

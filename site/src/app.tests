@@ -258,24 +258,18 @@ test "a drag past the stage's edge adds no peer out of sight, and removes none t
   expect tab.texts(css("#complete")) == swept
 }
 
-// Only a marked peer has a bright blue frame.
-fn is_marked(viewer: Viewer, place: Vec2) -> Bool {
-  viewer.look()
-  viewer.color_at(place + vec2(0, 0.335)).b > 180
-}
-
 test "a tap of Look marks a peer, until another is tapped" {
   set_time_limit(480s)
   viewer = Viewer()
   (one, other) = (viewer.twin.places[0], viewer.twin.places[5])
-  expect not is_marked(viewer, one)
+  expect not viewer.is_marked(one)
   viewer.tap("Look", one)
-  expect is_marked(viewer, one)
+  expect viewer.is_marked(one)
   viewer.point_at(other)
   viewer.tab.pointer_down()
   viewer.tab.pointer_up()
   viewer.tab.hover(css("h1"))
-  expect is_marked(viewer, other) and not is_marked(viewer, one)
+  expect viewer.is_marked(other) and not viewer.is_marked(one)
 }
 
 test "Pause stops trading, which otherwise runs 30 ticks a second, or 120 in a hurry" {
@@ -395,7 +389,7 @@ test "every tool works by the keyboard" {
       :look => {
         viewer.enter_at(places[0])
         viewer.move_cursor_to(places[1])
-        expect is_marked(viewer, places[0])
+        expect viewer.is_marked(places[0])
       }
       :link => {
         viewer.enter_at(places[0])

@@ -40,6 +40,22 @@ pub fn Hand.press(edit self, world: World, at: Vec2) {
   @anchor = if @tool == :link { @peer_under(world) } else { none }
 }
 
+// For when another moment is put on show. A newcomer's id may be past the end of its peers.
+pub fn Hand.enter(edit self, world: World) {
+  claim @tool == old @tool and @anchor is none
+  claim @selected
+    == if old @selected is some(id)
+        and id < world.swarm.peers.size
+        and world.swarm.peers[id].is_present {
+          some(id)
+        } else {
+          none
+        }
+
+  @anchor = none
+  if @selected is some(id) and world.swarm.peers.get(id)?.is_present != true { @selected = none }
+}
+
 // Follows the pointer while it's down.
 pub fn Hand.stroke(edit self, edit world: World, to: Vec2) {
   claim keeps_to_its_job(@tool, old world.swarm.peers, world.swarm.peers)

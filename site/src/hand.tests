@@ -123,3 +123,12 @@ test "a tap of Look marks a peer, and one on the sea clears the mark" {
   hand.tap(edit world)
   expect hand.selected is none
 }
+
+test "in another world, a mark lasts only if its peer is there, and a half-drawn link never does" {
+  var world = World(1, 1.4)
+  world.remove_peer(8)
+  (marked, expected) = each<(PeerId, PeerId?)>((7, some(7)), (8, none), (world.places.size, none))
+  var hand = Hand { tool: :link, anchor: 3, selected: marked }
+  hand.enter(world)
+  expect hand == Hand { tool: :link, selected: expected }
+}

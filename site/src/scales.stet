@@ -44,6 +44,11 @@ fn round_step(least: Int) -> Int {
 
 pub fn Scales.across(self, second: Int) -> F64 { F64(second) * 100 / F64(@seconds) }
 
+// The nearest second to a pointer, which may have been dragged past either end.
+pub fn Scales.second_at(self, percent: F64) -> Int {
+  (percent / 100 * F64(@seconds)).round().to_int_clamped(0, @seconds)
+}
+
 pub fn Scales.up(self, copies: Int) -> F64 {
   if copies == 0 { 0.0 } else { (1 + F64(copies).log2()) * 100 / F64(@levels) }
 }

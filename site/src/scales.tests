@@ -31,6 +31,7 @@ test "both tries and the world on show fit, from 0, with a few labels" (
   (course, faint) = (level_course(seconds.0, copies[0]), level_course(seconds.1, copies[1]))
   scales = Scales.fit(course, faint, figures_with(copies[2]))
   expect scales.across(0) == 0.0 and scales.across(max(seconds.0, seconds.1)) < 100
+  expect scales.second_at(scales.across(seconds.0)) == seconds.0
   for count in copies { expect 0 <= scales.up(count) <= 100 }
   expect 2 <= scales.labeled_seconds().size <= 6
 }

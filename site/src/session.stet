@@ -37,6 +37,11 @@ pub live second = @timeline.second()
 pub live figures = @timeline.figures(@is_paused)
 pub live course = @timeline.course
 pub live faint = @timeline.faint
+pub live earliest = @timeline.earliest()
+pub live is_in_the_past = @timeline.is_in_the_past()
+
+// A gesture that began in one moment mustn't end in another.
+var is_gesture_dropped = false
 
 // The part of a tick that has passed since the last one.
 var unspent = 0.0
@@ -48,16 +53,33 @@ pub fn make_sea() {
   @seas_made += 1
 }
 
-pub fn start_over() {
-  @timeline.start_over()
-  @is_paused = true
-  @unspent = 0.0
-}
-
 pub fn remove_sources() { @timeline.change((edit world) => world.remove_sources()) }
-pub fn toggle_pause() { @is_paused = not @is_paused }
 pub fn toggle_hurry() { @is_hurried = not @is_hurried }
 pub fn hang_portrait(canvas: HTMLCanvasElement) { @portrait = canvas }
+
+// ## Time
+
+pub fn toggle_pause() {
+  @is_paused = not @is_paused
+  if not @is_paused { @timeline.resume() }
+}
+
+pub fn go_to(wanted: Int) {
+  @timeline.go_to(wanted)
+  arrive()
+}
+
+pub fn start_over() {
+  @timeline.start_over()
+  arrive()
+}
+
+fn arrive() {
+  @is_paused = true
+  @unspent = 0.0
+  @hand.enter(@timeline.watch.world)
+  @is_gesture_dropped = true
+}
 
 // ## The pointer, whose x and y are pixels of the stage
 
@@ -66,12 +88,14 @@ pub fn steer(motion: Motion) { @camera.follow(motion) }
 pub fn hover(x: F64, y: F64) { @hand.at = @camera.place_under(x, y) }
 
 pub fn press(x: F64, y: F64) {
+  @is_gesture_dropped = false
   @hand.press(@timeline.watch.world, @camera.place_under(x, y) else return)
 }
 
 pub fn withdraw() { @hand = Hand { ..@hand, at: none, anchor: none } }
 
 pub fn stroke(x: F64, y: F64) {
+  if @is_gesture_dropped { return }
   to = @camera.place_under(x, y) else {
     @hand.at = none
     return
@@ -81,6 +105,7 @@ pub fn stroke(x: F64, y: F64) {
 }
 
 pub fn lift(is_tap: Bool) {
+  if @is_gesture_dropped { return }
   @timeline.change((edit world) => {
     if is_tap { @hand.tap(edit world) }
     @hand.lift(edit world)

@@ -44,6 +44,19 @@ pub fn Viewer.results(self) -> List<Text> { @tab.texts(css(".result")) }
 
 pub fn Viewer.last_results(self) -> List<Text> { @tab.texts(css(".last-result")) }
 
+// Goes to a moment by the keyboard.
+pub fn Viewer.go_to(self, second: Int) {
+  @tab.press_in(css("#chart"), "home")
+  for _ in 0..second { @tab.press("right") }
+  expect @figures()[0] == "{second} s"
+}
+
+// Only a marked peer has a bright blue frame.
+pub fn Viewer.is_marked(self, place: Vec2) -> Bool {
+  @look()
+  @color_at(place + vec2(0, 0.335)).b > 180
+}
+
 // Pauses the page, and runs the twin up to the first tick that has the panel's counts.
 pub fn Viewer.pause(edit self) {
   @tab.click("Pause")

@@ -4,7 +4,7 @@ import ../scales { Scales }
 import ../session
 
 pub view Chart() {
-  <section class="timeline" aria-label="Timeline">
+  <section class="timeline" class.past={session.is_in_the_past} aria-label="Timeline">
     if session.latest is not none {
       <p class="figures">
         <span id="clock">"{session.second} s"</span>
@@ -18,10 +18,53 @@ pub view Chart() {
   </section>
 }
 
+fn press_key(event: KeyEvent) {
+  if event.alt or event.ctrl or event.meta { return }
+  match event.key {
+    "ArrowLeft" | "ArrowDown" => session.go_to(session.second - 1)
+    "ArrowRight" | "ArrowUp" => session.go_to(session.second + 1)
+    "Home" => session.go_to(session.earliest)
+    "End" => session.go_to(session.course.last_second() + 1)
+    else => return
+  }
+
+  event.prevent_default()
+}
+
 view Plot(course: Course, faint: Course?) {
   live scales = Scales.fit(course, faint, session.figures)
+  var dragging_pointer: Int? = none
 
-  <div id="chart">
+  fn follow(event: PointerEvent) {
+    if @dragging_pointer != event.id { return }
+    session.go_to(@scales.second_at(event.x / event.width * 100))
+  }
+
+  fn press(event: PointerEvent) {
+    if event.button != 0 { return }
+    @dragging_pointer = event.id
+    follow(event)
+  }
+
+  fn lift(event: PointerEvent) {
+    if @dragging_pointer == event.id { @dragging_pointer = none }
+  }
+
+  <div
+    id="chart"
+    role="slider"
+    tabindex="0"
+    aria-label="Moment on show"
+    aria-valuemin={session.earliest}
+    aria-valuemax={course.last_second()}
+    aria-valuenow={session.second}
+    aria-valuetext="{session.second} s{if session.is_in_the_past { ", in the past" } else { "" }}"
+    on.pointerdown={press(event)}
+    on.pointermove={follow(event)}
+    on.pointerup={lift(event)}
+    on.pointercancel={lift(event)}
+    on.keydown={press_key(event)}
+  >
     <Axes scales={@scales}/>
     <svg viewBox="0 0 100 100" preserveAspectRatio="none" aria-hidden="true">
       for level in 1..=@scales.levels {
@@ -33,6 +76,14 @@ view Plot(course: Course, faint: Course?) {
       }
       <g class="this-try"><Lines course={course} scales={@scales}/></g>
     </svg>
+    if session.earliest > 0 {
+      <p class="out-of-reach" style.width="{@scales.across(session.earliest)}%">
+        "Out of reach before {session.earliest} s"
+      </p>
+    }
+    if session.is_in_the_past {
+      <div class="future" style.left="{@scales.across(session.second)}%"></div>
+    }
     for second in course.changes {
       <div class="change" style.left="{@scales.across(second)}%"></div>
     }

@@ -1,12 +1,9 @@
-import shading { vec2 }
+import shading { Vec2, vec2 }
 import test_tabs { css, wait }
-import ../viewer { Viewer }
+import ../draw/mosaics { slot_of }
+import ../viewer { Viewer, is_dark, is_red, is_yellow }
 
 with test_tabs
-
-const source_place = vec2(6, 8)
-const other_place = vec2(16, 8)
-const link_place = vec2(11, 8)
 
 const no_results: List<Text> = ["Source free: not yet", "All complete: not yet"]
 
@@ -14,14 +11,22 @@ fn both_at(second: Int) -> List<Text> {
   ["Source free at {second} s", "All complete at {second} s"]
 }
 
+// A newcomer lines up where a peer has left, so the pair stands in two of the old places.
+fn Viewer.source_place(self) -> Vec2 { @twin.places[0] }
+
+fn Viewer.other_place(self) -> Vec2 { @twin.places[100] }
+
+fn Viewer.throttle_link_to(self, place: Vec2) { @tap("Throttle", @source_place().mix(place, 0.5)) }
+
 // A source and one other peer, right after Start over.
 fn open_pair() -> Viewer {
   viewer = Viewer()
   viewer.remove_everyone()
-  viewer.tap("Link", source_place)
-  viewer.drag("Link", source_place, other_place)
-  viewer.tap("Drop", source_place)
+  viewer.tap("Link", viewer.source_place())
+  viewer.drag("Link", viewer.source_place(), viewer.other_place())
+  viewer.tap("Drop", viewer.source_place())
   viewer.tab.click("Start over")
+  viewer.tab.set_frame_rate(4)
   viewer
 }
 
@@ -76,7 +81,7 @@ test "the pair is done at 19 s, with the same figures in a hurry, and at 145 s w
   expect viewer.results() == both_at(19)
   expect viewer.counts_on(".this-try polyline.copies") == pair_copies()
 
-  viewer.tap("Throttle", link_place)
+  viewer.throttle_link_to(viewer.other_place())
   viewer.tab.click("Start over")
   viewer.play(2700ms)
   expect viewer.figures() == ["10 s", "38 copies", "rarest: 1"]
@@ -97,7 +102,7 @@ test "with no source, Start over leaves all extinct until a Drop, and New island
   expect viewer.tab.is_visible("36 tiles are extinct. No peer or link has a copy.")
   expect viewer.figures() == ["0 s", "0 copies", "rarest: 0"]
 
-  viewer.tap("Drop", other_place)
+  viewer.tap("Drop", viewer.other_place())
   expect viewer.tab.count(css("[data-standing=extinct]")) == 0
   expect viewer.figures() == ["0 s", "36 copies", "rarest: 1"]
   expect viewer.last_results() == ["last try: 19 s", "last try: 19 s"]
@@ -117,4 +122,147 @@ test "the first screen opens at 6 s, and a pause brings the figures level with t
   copies = viewer.copies().sum(count => count.to_int() else panic("it's a number"))
   expect viewer.figures() == ["6 s", "{copies} copies", "rarest: 1"]
   expect viewer.figures() != moment
+}
+
+// ## Going back
+
+fn Viewer.crosses_on(self, place: Vec2) -> List<Bool> {
+  @tab.set_frame_rate(10)
+  @look()
+  List.filled_by(36, tile => is_red(@color_at(place + slot_of(tile))))
+}
+
+test "removing the source in the past begins a new try, and so does unpausing before that" {
+  set_time_limit(480s)
+  viewer = open_pair()
+  tab = viewer.tab
+  viewer.play(20s)
+  viewer.go_to(10)
+  expect tab.is_visible("Looking back at 10 s.")
+  tab.click("Remove the source")
+  expect not tab.is_visible("Looking back at 10 s.")
+  expect tab.is_visible("17 tiles are extinct. No peer or link has a copy.")
+  expect viewer.figures() == ["10 s", "19 copies", "rarest: 0"] and viewer.results() == no_results
+  expect viewer.last_results() == ["last try: 19 s", "last try: 19 s"]
+  expect tab.attribute(css(".change"), "style") == "left: 50%;"
+  extinct = viewer.copies().map(count => count == "0")
+
+  viewer.play(3s)
+  expect viewer.figures()[0] == "11 s"
+  tab.press_in(css("#chart"), "left")
+  expect viewer.figures() == ["10 s", "55 copies", "rarest: 1"]
+  expect tab.is_enabled("Remove the source")
+    and not viewer.crosses_on(viewer.other_place()).has(true)
+  tab.press("right")
+  expect viewer.crosses_on(viewer.other_place()) == extinct
+
+  tab.press("left")
+  viewer.play(10s)
+  expect viewer.results() == both_at(19) and tab.count(css(".change")) == 0
+  expect viewer.last_results() == ["last try: not yet", "last try: not yet"]
+}
+
+test "looking back loses nothing, and playing on from there repeats what happened" {
+  set_time_limit(480s)
+  var viewer = Viewer()
+  (tab, size) = (viewer.tab, viewer.twin.places.size)
+  tab.click("Hurry")
+  wait(20s)
+  results = viewer.results()
+  expect tab.count(css(".result.met")) == 2
+  viewer.go_to(20)
+  counts = viewer.copies()
+  viewer.go_to(0)
+  expect viewer.copies() == List.filled(36, "1") and tab.is_visible("1 of {size} peers complete")
+
+  viewer.go_to(3)
+  viewer.tap("Look", viewer.twin.places[viewer.source()])
+  viewer.tap("Drop", viewer.twin.places[viewer.source()])
+  viewer.tap("Cut", vec2(-0.3, -0.3))
+  viewer.zoom_in()
+  tab.press_in(css("#chart"), "end")
+  expect tab.is_visible("{size} of {size} peers complete") and viewer.last_results() == []
+  expect tab.attribute("Cut", "aria-pressed") == "true"
+  viewer.look()
+  expect is_yellow(viewer.color_at(viewer.twin.places[viewer.source()] + slot_of(16)))
+
+  // This time there's no hurry, and the frames come at another rate.
+  viewer.go_to(3)
+  tab.click("Hurry")
+  tab.set_frame_rate(7)
+  viewer.play(80s)
+  expect viewer.results() == results
+  viewer.go_to(20)
+  expect viewer.copies() == counts
+}
+
+test "a newcomer, its link and its mark are gone before it came, and the first two come back" {
+  set_time_limit(480s)
+  viewer = Viewer()
+  (tab, size, shore) = (viewer.tab, viewer.twin.places.size, viewer.twin.places[0])
+  place = vec2(0, 0)
+  wait(6s)
+  viewer.drag("Link", shore, place)
+  viewer.tap("Look", place)
+  wait(3s)
+  expect viewer.is_marked(place)
+
+  viewer.go_to(8)
+  expect tab.is_visible("1 of {size} peers complete") and not viewer.is_marked(place)
+  expect is_dark(viewer.color_at(shore.mix(place, 0.5)))
+  viewer.go_to(14)
+  expect tab.is_visible("1 of {size + 1} peers complete") and not viewer.is_marked(place)
+  expect viewer.color_at(shore.mix(place, 0.5)).g > 95
+}
+
+test "a mouse or a finger drags through the moments, and drops a link that's half drawn" {
+  set_time_limit(480s)
+  viewer = Viewer()
+  (tab, chart, size) = (viewer.tab, css("#chart"), viewer.twin.places.size)
+  wait(4s)
+  per_second = tab.bounding_box(chart).width / 20
+  tab.point_at(chart, per_second * 2, 20.0)
+  expect viewer.figures()[0] == "10 s"
+  tab.pointer_down()
+  expect viewer.figures()[0] == "2 s" and tab.attribute("Pause", "aria-pressed") == "true"
+  for (seconds, time) in [(7.4, "7 s"), (-3.0, "0 s"), (15.0, "10 s"), (4.6, "5 s")] {
+    tab.point_at(chart, per_second * seconds, -60.0)
+    expect viewer.figures()[0] == time
+    expect tab.count(css(".looking-back")) == if time == "10 s" { 0 } else { 1 }
+  }
+
+  tab.pointer_up()
+  tab.point_at(chart, per_second * 8, 20.0)
+  expect viewer.figures()[0] == "5 s"
+
+  tab.click("Link")
+  ((x, y), (sea_x, sea_y)) = (viewer.pixel_of(viewer.twin.places[0]), viewer.pixel_of(vec2(0, 0)))
+  tab.finger_down(css("#stage"), x, y)
+  tab.finger_down(chart, per_second * 3, 20.0, finger: 2)
+  tab.finger_move(chart, per_second * 9, 20.0, finger: 2)
+  tab.finger_move(css("#stage"), sea_x, sea_y)
+  tab.finger_up()
+  tab.finger_up(finger: 2)
+  expect tab.is_visible("Looking back at 9 s.") and tab.is_visible("1 of {size} peers complete")
+}
+
+test "a try of 400 s is drawn from 0, and shows that it can be reached from 100" {
+  set_time_limit(480s)
+  viewer = open_pair()
+  tab = viewer.tab
+  viewer.throttle_link_to(viewer.other_place())
+  tab.click("Hurry")
+  viewer.play(34s)
+  for place in [viewer.twin.places[12], viewer.twin.places[200]] {
+    viewer.drag("Link", viewer.source_place(), place)
+    viewer.throttle_link_to(place)
+    wait(33s)
+  }
+
+  expect viewer.figures()[0] == "400 s"
+  expect viewer.counts_on(".this-try polyline.copies").size == 401
+  expect tab.is_visible("Out of reach before 100 s")
+  tab.press_in(css("#chart"), "home")
+  tab.press("left")
+  expect viewer.figures() == ["100 s", "60 copies", "rarest: 1"]
 }

@@ -71,6 +71,14 @@ pub view Stage() {
     on.keydown={press_key(event)}
     on.blur={if @pointers.count() == 0 { session.withdraw() }}
   ></canvas>
+  if session.is_in_the_past {
+    <div class="looking-back">
+      <p>
+        <b>"Looking back at {session.second} s."</b>
+        <span>" Unpause or change something to try again from here."</span>
+      </p>
+    </div>
+  }
   <div class="keyboard">
     <div
       class="cursor"
