@@ -75,8 +75,8 @@ main > footer { grid-area: tools; container-type: inline-size; display: flex; fl
 .last-result { color: #8595ab; }
 
 /* The margins hold the scales' labels, and take taps too. */
-#chart { grid-area: 3 / 1 / auto / -1; place-self: stretch; position: relative; margin: .7em 1.2em 1.4em 3.5em; font-size: .85em; background: linear-gradient(#071427, #0a2238); border-bottom: 1px solid #35587a; cursor: ew-resize; touch-action: none; user-select: none; }
-#chart::before { content: ""; position: absolute; inset: -.7em -1.2em -1.4em -3.5em; }
+#chart { grid-area: 3 / 1 / auto / -1; place-self: stretch; position: relative; margin: 1em 1.2em 1.4em 3.5em; font-size: .85em; background: linear-gradient(#071427, #0a2238); border-bottom: 1px solid #35587a; cursor: ew-resize; touch-action: none; user-select: none; }
+#chart::before { content: ""; position: absolute; inset: -1em -1.2em -1.4em -3.5em; }
 #chart > *, .playhead > * { position: absolute; pointer-events: none; }
 #chart svg { inset: 0; width: 100%; height: 100%; overflow: visible; }
 #chart :is(line, polyline) { fill: none; stroke-linecap: round; stroke-linejoin: round; vector-effect: non-scaling-stroke; }
@@ -94,7 +94,7 @@ main > footer { grid-area: tools; container-type: inline-size; display: flex; fl
 .playhead { inset-block: 0; width: 1px; background: #fbeed260; }
 .playhead > * { left: 50%; width: 7px; height: 7px; border-radius: 50%; translate: -50% 50%; background: currentColor; box-shadow: 0 0 8px 2px; }
 .out-of-reach { inset: 0 auto 0 0; overflow: hidden; margin: 0; line-height: 1.2; text-align: center; color: #b9c6d8; background: repeating-linear-gradient(-45deg, #050d1bb0 0 4px, #050d1b50 4px 8px); box-shadow: 1px 0 #8595ab; }
-.future { inset: 0; background: #1b0d3870; }
+.future { inset: 0; background: #9a63ff28; }
 .past #clock { color: var(--past); }
 .past .playhead { width: 2px; margin-left: -1px; background: var(--past); }
 

@@ -66,6 +66,9 @@ view Plot(course: Course, faint: Course?) {
     on.keydown={press_key(event)}
   >
     <Axes scales={@scales}/>
+    if session.is_in_the_past {
+      <div class="future" style.left="{@scales.across(session.second)}%"></div>
+    }
     <svg viewBox="0 0 100 100" preserveAspectRatio="none" aria-hidden="true">
       for level in 1..=@scales.levels {
         y = 100 - F64(level) * 100 / F64(@scales.levels)
@@ -80,9 +83,6 @@ view Plot(course: Course, faint: Course?) {
       <p class="out-of-reach" style.width="{@scales.across(session.earliest)}%">
         "Out of reach before {session.earliest} s"
       </p>
-    }
-    if session.is_in_the_past {
-      <div class="future" style.left="{@scales.across(session.second)}%"></div>
     }
     for second in course.changes {
       <div class="change" style.left="{@scales.across(second)}%"></div>
