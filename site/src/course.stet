@@ -8,6 +8,12 @@ import ./rules/tiles { Tile }
 pub data Figures { copies: Int, rarest: Int, is_source_free: Bool, is_all_complete: Bool }
 
 pub fn Figures.of(readout: Readout) -> Figures {
+  claim every peers: List<Peer> {
+    if readout.is_count_of(peers) and readout.declares_extinction_in(peers) {
+      result.are_true_of(peers)
+    }
+  }
+
   counts = readout.cells.map(cell => cell.copies)
   Figures {
     copies: counts.sum(),

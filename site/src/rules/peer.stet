@@ -52,6 +52,11 @@ pub fn Peer.lane_to(self, neighbor: PeerId) -> Size? {
 // Whether its uploads leave some of its limit unused, as one on a throttled link does.
 pub fn Peer.has_room(self) -> Bool { @lanes.sum(lane => lane.demand()) < @limit }
 
+// Whether it's sending a tile, or has one crossing toward it.
+pub fn Peer.is_busy(self) -> Bool {
+  not @arriving.is_empty() or @lanes.any(lane => lane.upload is not none)
+}
+
 pub fn Peer.is_kind_turn(self) -> Bool { @turns % turns_per_kindness == turns_per_kindness - 1 }
 
 // Which of these lanes to serve next. It's the one whose neighbor has given most, and among equals

@@ -295,10 +295,10 @@ pub fn is_at_rest(peers: [Peer]) -> Bool {
   proved require is_wired(peers)
   claim result == has_nothing_to_trade(peers)
 
+  if peers.any(member => member.is_busy()) { return false }
   for id, member in peers {
-    if not member.arriving.is_empty() { return false }
     for lane in member.lanes {
-      if lane.upload is not none or can_help(peers, lane.to, id) { return false }
+      if can_help(peers, lane.to, id) { return false }
     }
   }
 
