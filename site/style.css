@@ -75,7 +75,8 @@ main > footer { grid-area: tools; container-type: inline-size; display: flex; fl
 .last-result { color: #8595ab; }
 
 /* The margins hold the scales' labels, and take taps too. */
-#chart { grid-area: 3 / 1 / auto / -1; place-self: stretch; position: relative; margin: 1em 1.2em 1.4em 3.5em; font-size: .85em; background: linear-gradient(#071427, #0a2238); border-bottom: 1px solid #35587a; cursor: ew-resize; touch-action: none; user-select: none; }
+#chart { grid-area: 3 / 1 / auto / -1; place-self: stretch; position: relative; min-height: 0; margin: 1em 1.2em 1.4em 3.5em; font-size: .85em; background: linear-gradient(#071427, #0a2238); border-bottom: 1px solid #35587a; cursor: ew-resize; touch-action: none; user-select: none; }
+#chart:focus-visible { outline-width: 1px; outline-offset: 0; }
 #chart::before { content: ""; position: absolute; inset: -1em -1.2em -1.4em -3.5em; }
 #chart > *, .playhead > * { position: absolute; pointer-events: none; }
 #chart svg { inset: 0; width: 100%; height: 100%; overflow: visible; }
@@ -86,14 +87,15 @@ main > footer { grid-area: tools; container-type: inline-size; display: flex; fl
 #chart .last-try { opacity: .45; }
 #chart .last-try polyline { stroke-width: 1.25px; }
 #chart .last-try polygon { display: none; }
-.copies-label, .second-label { line-height: 1; color: #8595ab; }
+.copies-label, .second-label { line-height: 1; white-space: nowrap; color: #8595ab; }
 .copies-label { right: calc(100% + .6em); translate: 0 50%; }
 .second-label { top: calc(100% + .4em); translate: -50%; }
 .change { inset-block: 0; border-left: 1px dotted #ff8f7a80; }
 .change::before { position: absolute; top: -3px; left: -3.5px; }
 .playhead { inset-block: 0; width: 1px; background: #fbeed260; }
 .playhead > * { left: 50%; width: 7px; height: 7px; border-radius: 50%; translate: -50% 50%; background: currentColor; box-shadow: 0 0 8px 2px; }
-.out-of-reach { inset: 0 auto 0 0; overflow: hidden; margin: 0; line-height: 1.2; text-align: center; color: #b9c6d8; background: repeating-linear-gradient(-45deg, #050d1bb0 0 4px, #050d1b50 4px 8px); box-shadow: 1px 0 #8595ab; }
+.out-of-reach { inset: 0 auto 0 0; background: repeating-linear-gradient(-45deg, #8595ab40 0 1px, #050d1b 1px 6px); box-shadow: 1px 0 #8595ab; }
+#chart p { z-index: 1; bottom: .5em; margin: 0 .5em; padding: 0 .3em; border-radius: 3px; line-height: 1.2; white-space: nowrap; color: #b9c6d8; background: #050d1bc0; }
 .future { inset: 0; background: #9a63ff28; }
 .past #clock { color: var(--past); }
 .past .playhead { width: 2px; margin-left: -1px; background: var(--past); }
@@ -109,7 +111,7 @@ main > footer { grid-area: tools; container-type: inline-size; display: flex; fl
   .results { justify-content: start; column-gap: .7em; }
 }
 
-@media (max-width: 960px), (max-height: 600px) {
+@media (max-width: 960px), (max-height: 620px) {
   main { grid-template-columns: 200px minmax(0, 1fr); }
   aside { gap: 6px; padding: 8px 12px; font-size: 12px; }
   aside h1 { margin: 0; font-size: 19px; }
@@ -133,7 +135,7 @@ main > footer { grid-area: tools; container-type: inline-size; display: flex; fl
 }
 
 @media (max-width: 820px) and (orientation: portrait) {
-  main { grid-template: "panel" var(--panel) "stage" minmax(0, 1fr) "tools" auto "timeline" var(--timeline) / minmax(0, 1fr); --panel: clamp(128px, 25dvh, 180px); --timeline: clamp(112px, 21dvh, 200px); }
+  main { grid-template: "panel" var(--panel) "stage" minmax(0, 1fr) "tools" auto "timeline" var(--timeline) / minmax(0, 1fr); --panel: clamp(128px, 25dvh, 180px); --timeline: clamp(118px, 22dvh, 200px); }
   aside { border: 0; }
 }
 

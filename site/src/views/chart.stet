@@ -63,9 +63,15 @@ view Plot(course: Course, faint: Course?) {
     on.pointermove={follow(event)}
     on.pointerup={lift(event)}
     on.pointercancel={lift(event)}
+    on.contextmenu={event.prevent_default()}
     on.keydown={press_key(event)}
   >
     <Axes scales={@scales}/>
+    if session.earliest > 0 {
+      edge = @scales.across(session.earliest)
+      <div class="out-of-reach" style.width="{edge}%"></div>
+      <p style.left="min({edge}%, 100% - 12.5em)">"Out of reach before {session.earliest} s"</p>
+    }
     if session.is_in_the_past {
       <div class="future" style.left="{@scales.across(session.second)}%"></div>
     }
@@ -79,11 +85,6 @@ view Plot(course: Course, faint: Course?) {
       }
       <g class="this-try"><Lines course={course} scales={@scales}/></g>
     </svg>
-    if session.earliest > 0 {
-      <p class="out-of-reach" style.width="{@scales.across(session.earliest)}%">
-        "Out of reach before {session.earliest} s"
-      </p>
-    }
     for second in course.changes {
       <div class="change" style.left="{@scales.across(second)}%"></div>
     }

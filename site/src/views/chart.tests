@@ -1,5 +1,5 @@
 import shading { Vec2, vec2 }
-import test_tabs { css, wait }
+import test_tabs { BrowserTab, css, open_blank_tab, wait }
 import ../draw/mosaics { slot_of }
 import ../viewer { Viewer, is_dark, is_red, is_yellow }
 
@@ -265,4 +265,49 @@ test "a try of 400 s is drawn from 0, and shows that it can be reached from 100"
   tab.press_in(css("#chart"), "home")
   tab.press("left")
   expect viewer.figures() == ["100 s", "60 copies", "rarest: 1"]
+}
+
+// ## The layout
+
+// Returns the part's area, if all of these are inside it.
+fn area_of(tab: BrowserTab, part: Str, contents: Str) -> F64 {
+  outer = tab.bounding_box(css(part))
+  for box in tab.bounding_boxes(css("{part} :is({contents})")) {
+    expect outer.x <= box.x and box.x + box.width <= outer.x + outer.width
+    expect outer.y <= box.y and box.y + box.height <= outer.y + outer.height
+  }
+
+  outer.width * outer.height
+}
+
+test "with two tries and the longest verdict, nothing is cut off, and the sea is the largest part" {
+  set_time_limit(480s)
+  tab = open_blank_tab()
+  tab.add_gpu()
+  tab.add_touch_screen()
+  tab.resize(320, 568)
+  tab.set_frame_rate(4)
+  tab.visit("/")
+  wait(500ms)
+  tab.set_gpu_drawing(false)
+  stage = tab.bounding_box(css("#stage"))
+  for control in ["Start over", "Hurry", "Pause"] { tab.click(control) }
+  wait(12s)
+  tab.press_in(css("#chart"), "left")
+  expect tab.is_visible("Every tile has been passed on. The source is free to leave.")
+  expect tab.bounding_box(css("#stage")) == stage
+
+  upright = [
+    (320, 480), (320, 568), (390, 844), (521, 701), (600, 610), (601, 961), (621, 961), (821, 900),
+  ]
+  for (width, height) in upright + upright.map(size => (size.1, size.0)) {
+    tab.resize(width, height)
+    box = tab.bounding_box(css("#stage"))
+    sea = box.width * box.height
+    expect area_of(tab, "main", "aside, footer, .timeline") == F64(width * height)
+    expect sea > area_of(tab, "aside", "button, .verdict, .portrait, progress")
+    expect sea > area_of(tab, "footer", "button, .hint")
+    expect sea > area_of(tab, ".timeline", "span, #chart")
+    expect tab.bounding_box(css("#chart")).height >= 36
+  }
 }
