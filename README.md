@@ -28,7 +28,7 @@ The brief says that a request is for "a rarest missing tile that a neighbor can 
 
 **The results** are the first moment when a source is present and every tile has a copy outside the sources, and the first when there are peers and all are complete. As in the verdict, a parcel that's bound for a source isn't outside it. Only moments count, so a Drop that leaves nothing to trade while the clock is stopped brings no result.
 
-**Going back** pauses, and shows exactly the world that was. The camera and the tool stay. A mark on a peer who isn't there is dropped, and so is any gesture that's under way on the stage. The latest 300 seconds can be reached. A moment that has dropped out of reach stays so, even in a new try that's shorter.
+**Going back** pauses, and shows exactly the world that was. The camera and the tool stay. A mark on a peer who isn't there is dropped, and so is any gesture that's under way on the stage. The latest 300 seconds can be reached, which takes about 20 MB on a full sea. A moment that has dropped out of reach stays so, even in a new try that's shorter.
 
 **A new try** begins when the viewer unpauses in the past, or changes the world there. It keeps the history up to that moment, and repeats the old try tick for tick until the first change in either. The try that was left turns faint, can't be visited, and replaces the one before it.
 
@@ -45,8 +45,8 @@ The brief says that a request is for "a rarest missing tile that a neighbor can 
 - In each tick, a peer takes a request exactly when its uploads leave some of its limit unused and a neighbor is waiting. That means that their lane is idle, and the peer holds one of that neighbor's rarest tiles. It picks one that has given it most, except on every fourth turn, which goes to one that it has left longest. Each parcel that lands is one gift, and trading changes gifts in no other way.
 
 **Extinction**
-- A tile's cell and its crosses mark it extinct, and its count is 0, exactly when no peer holds it and no link has a whole copy. The verdict gives the number of such tiles whenever there are any. This is so after every tick and every change that the viewer makes.
-- Trading never loses a tile's last copy, and never brings an extinct tile back. No tool but Remove loses one either, since a parcel's sender holds that tile for as long as it stays.
+- A tile's cell and its crosses mark it extinct, and its count is 0, exactly when no peer holds it and no link has a whole copy. The verdict gives the number of such tiles whenever there are any. This is so after every tick and every change that the viewer makes, in every moment and every try.
+- Trading never loses a tile's last copy, and never brings an extinct tile back. No tool but Remove loses one either, since a parcel's sender holds that tile for as long as it stays. Start over isn't a tool, and loses them all if there's no source.
 - The other figures are right when they're counted: the copies of each tile, in peers and on links, the tiles that need the sources, and the peers that are present or complete. While trading runs, the page counts only about six times a second.
 - Removing the sources removes them all and nobody else, and loses just the tiles that a count at that moment would warn of.
 - These proofs end at the values that the views and shaders are given. The verdict's wording, the markup and the pixels are only tested.
@@ -57,12 +57,22 @@ The brief says that a request is for "a rarest missing tile that a neighbor can 
 - Linking, cutting, throttling, dropping, removing and adding a peer each do what they say, and leave all else alone. A cut destroys the parcels on that link and no others.
 - Each tool keeps to its job. Look changes nothing, only Drop gives a tile, only Remove takes one that's held, and only Cut and Remove destroy a parcel or a link. That a gesture acts at all, and on the peer or link under it, is only tested.
 
+**The timeline**
+- The clock is stopped exactly when it's on a whole second, no tile is being sent or crossing, and no peer holds one that its neighbor doesn't. Otherwise a tick is the one that's proved above, and depends on nothing but the world on show, whose luck is part of it.
+- Each second has a moment, which is the world as the tick that reached it left it. No later tick, change or visit alters it. It stays in reach until the try is over 300 seconds past it, or a new try begins before it.
+- Going to a second shows exactly that moment, or the earliest in reach, or the latest state if it's beyond the last. It leaves both tries and the latest state as they were.
+- A moment's two figures, and whether it meets each goal, are true of its world. A result is the first moment that meets its goal, and there's none only if no moment does.
+- Playing or changing the world leaves a try exactly when the past is on show. The try that was left becomes the faint one, and the new one keeps just the moments and the marks that led there. A gesture that leaves the swarm as it was alters nothing, and any other marks its second. That the gesture's change is then carried out is only tested.
+- Start over keeps the peers, links, throttles and sources that are on show, and leaves no other tile, and no upload, parcel, gift or turn. That's the only moment of the new try, and the old one becomes the faint one. That it resets the luck is only tested.
+- In another moment, the tool stays, a link that was half drawn has no anchor, and a mark stays exactly if its peer is there.
+- These proofs end at the timeline's own calls. Which of them each control makes, and the chart's scales, lines and wording, are only tested.
+
 The proofs say nothing of a call that panics or never ends. Indexes and sums that aren't proved safe are checked at run time, such as that an id names a peer.
 
 ## What's only tested
-Besides what's named above: that everyone gets the picture in the end, and that waiting for a rare tile never leaves a peer stuck, how long a parcel takes to cross, the number of peers and their spacing, the camera, the keyboard, touch and pinching, the layout in windows from 320 pixels wide, marking a peer, Pause, the pace of 30 ticks a second or 120 in a hurry, new islands, losing the GPU and getting it back, and all that's drawn. The page's tests read pixels from a GPU that's run in software, so they say nothing of its frame rate. Nothing has been tried on a real phone or GPU.
+Besides what's named above: that a whole try repeats tick for tick, which is compared with a model that replays what the viewer did, that everyone gets the picture in the end, and that waiting for a rare tile never leaves a peer stuck, how long a parcel takes to cross, the number of peers and their spacing, the camera, the keyboard, touch and pinching, the layout in windows from 320 pixels wide, marking a peer, Pause, the pace of 30 ticks a second or 120 in a hurry, new islands, losing the GPU and getting it back, and all that's drawn. The page's tests read pixels from a GPU that's run in software, so they say nothing of its frame rate. Nothing has been tried on a real phone or GPU.
 
 ## The code
-In site/src, rules/ has the swarm in whole numbers, and rules/fair_play.stet states what a tick may do. world.stet gives the peers places, and hand.stet has the tools. readout.stet works out what the page says, and watch.stet keeps that true of the world. session.stet holds the page's state and runs each frame, draw/ has the shaders, and views/ has the markup.
+In site/src, rules/ has the swarm in whole numbers, and rules/fair_play.stet states what a tick may do. world.stet gives the peers places, and hand.stet has the tools. readout.stet works out what the page says, and watch.stet keeps that true of the world. timeline.stet keeps the moments and the tries, course.stet has a try's figures and results, and scales.stet places them on the chart. session.stet holds the page's state and runs each frame, draw/ has the shaders, and views/ has the markup.
 
-The page uses Stet's look, icons, tooltips and extra/gestures. It leaves out extra/zoomable, which scales markup, since the GPU has to draw the sea afresh at each zoom. It leaves out widgets/shortcuts too, which is for a whole page's commands, since these keys only steer the stage while that has the focus.
+The page uses Stet's look, icons, tooltips and extra/gestures. It leaves out extra/zoomable, which scales markup, since the GPU has to draw the sea afresh at each zoom. It leaves out widgets/shortcuts too, which is for a whole page's commands, since these keys only steer the stage while that has the focus. The timeline leaves out extra/undo, which steps through edits one at a time, since a moment is reached by its second. Stet has no part for charts, and widgets/range_slider has two thumbs and a track of its own, so the chart is plain SVG.
