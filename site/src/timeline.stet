@@ -169,6 +169,7 @@ pub spec fn Timeline.moment(self, second: Int) -> World { @worlds[second - @earl
 
 pub spec fn Timeline.latest(self) -> World { @present?.value else @watch.world }
 
+// A claim can't call what edits its argument, so this ticks a copy.
 pub fn ticked(world: World) -> World {
   var next = copy world
   next.tick()

@@ -36,6 +36,7 @@ pub fn World.new(seed: Int, aspect: F32) -> World {
 
 pub fn World.tick(edit self) {
   claim is_fair_tick(old @swarm.peers, @swarm.peers)
+  claim @age == old @age + 1
 
   @swarm.tick(edit @rng)
   @age += 1
