@@ -24,8 +24,9 @@ pub type Timeline {
     second = @course.moments.size - @worlds.size + k
     world.age == second * 30 and @course.moments[second].are_true_of(world.swarm.peers)
   }
-  // No second has gone by without a moment, and no change is marked beyond the last.
+  // No second has gone by without a moment.
   claim 0 <= (@present?.age else @watch.world.age) - @course.last_second() * 30 < 30
+  // Until a tick or a marked change follows the last moment, that's the latest state too.
   claim if not @course.changes.has(@course.last_second()) {
     latest = @present?.value else @watch.world
     latest.age % 30 > 0 or identical(latest, @worlds[@worlds.size - 1].value)

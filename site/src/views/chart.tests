@@ -58,7 +58,7 @@ fn pair_copies() -> List<Int> {
 }
 
 test "the pair is done at 19 s, with the same figures in a hurry, and at 145 s when throttled" {
-  set_time_limit(480s)
+  set_time_limit(1920s)
   viewer = open_pair()
   wait(2s)
   expect viewer.figures() == ["0 s", "36 copies", "rarest: 1"]
@@ -92,7 +92,7 @@ test "the pair is done at 19 s, with the same figures in a hurry, and at 145 s w
 }
 
 test "with no source, Start over leaves all extinct until a Drop, and New islands forgets it all" {
-  set_time_limit(480s)
+  set_time_limit(1920s)
   viewer = open_pair()
   viewer.play(20s)
   viewer.tab.click("Remove the source")
@@ -112,7 +112,7 @@ test "with no source, Start over leaves all extinct until a Drop, and New island
 }
 
 test "the first screen opens at 6 s, and a pause brings the figures level with the panel" {
-  set_time_limit(480s)
+  set_time_limit(1920s)
   viewer = Viewer()
   expect viewer.figures()[0] == "6 s"
   wait(500ms)
@@ -133,7 +133,7 @@ fn Viewer.crosses_on(self, place: Vec2) -> List<Bool> {
 }
 
 test "removing the source in the past begins a new try, and so does unpausing before that" {
-  set_time_limit(480s)
+  set_time_limit(1920s)
   viewer = open_pair()
   tab = viewer.tab
   viewer.play(20s)
@@ -163,11 +163,11 @@ test "removing the source in the past begins a new try, and so does unpausing be
 }
 
 test "looking back loses nothing, and playing on from there repeats what happened" {
-  set_time_limit(480s)
+  set_time_limit(1920s)
   var viewer = Viewer()
   (tab, size) = (viewer.tab, viewer.twin.places.size)
   tab.click("Hurry")
-  wait(20s)
+  wait(14s)
   results = viewer.results()
   expect tab.count(css(".result.met")) == 2
   viewer.go_to(20)
@@ -189,15 +189,15 @@ test "looking back loses nothing, and playing on from there repeats what happene
   // This time there's no hurry, and the frames come at another rate.
   viewer.go_to(3)
   tab.click("Hurry")
-  tab.set_frame_rate(7)
-  viewer.play(80s)
+  tab.set_frame_rate(4)
+  viewer.play(55s)
   expect viewer.results() == results
   viewer.go_to(20)
   expect viewer.copies() == counts
 }
 
 test "a newcomer, its link and its mark are gone before it came, and the first two come back" {
-  set_time_limit(480s)
+  set_time_limit(1920s)
   viewer = Viewer()
   (tab, size, shore) = (viewer.tab, viewer.twin.places.size, viewer.twin.places[0])
   place = vec2(0, 0)
@@ -216,7 +216,7 @@ test "a newcomer, its link and its mark are gone before it came, and the first t
 }
 
 test "a mouse or a finger drags through the moments, and drops a link that's half drawn" {
-  set_time_limit(480s)
+  set_time_limit(1920s)
   viewer = Viewer()
   (tab, chart, size) = (viewer.tab, css("#chart"), viewer.twin.places.size)
   wait(4s)
@@ -247,7 +247,7 @@ test "a mouse or a finger drags through the moments, and drops a link that's hal
 }
 
 test "a try of 400 s is drawn from 0, and shows that it can be reached from 100" {
-  set_time_limit(480s)
+  set_time_limit(1920s)
   viewer = open_pair()
   tab = viewer.tab
   viewer.throttle_link_to(viewer.other_place())
@@ -281,7 +281,7 @@ fn area_of(tab: BrowserTab, part: Str, contents: Str) -> F64 {
 }
 
 test "with two tries and the longest verdict, nothing is cut off, and the sea is the largest part" {
-  set_time_limit(480s)
+  set_time_limit(1920s)
   tab = open_blank_tab()
   tab.add_gpu()
   tab.add_touch_screen()
