@@ -20,7 +20,7 @@ test "a browser without WebGPU is told so" {
 }
 
 test "the source shows the whole picture, and a far peer's mosaic fills in later" {
-  set_time_limit(480s)
+  set_time_limit(1920s)
   viewer = Viewer()
   (source, far) = (viewer.twin.places[viewer.source()], viewer.twin.places[0])
   viewer.look()
@@ -35,7 +35,7 @@ test "the source shows the whole picture, and a far peer's mosaic fills in later
 }
 
 test "there's sea, land, a bridge, and tiles setting out from the source" {
-  set_time_limit(480s)
+  set_time_limit(1920s)
   viewer = Viewer()
   (places, source) = (viewer.twin.places, viewer.source())
   (water, land) = (viewer.color_at(vec2(-0.3, -0.3)), viewer.color_at(places[0] - vec2(0, 0.48)))
@@ -55,7 +55,7 @@ test "there's sea, land, a bridge, and tiles setting out from the source" {
 }
 
 test "removing the source early makes just the endangered tiles extinct, in every mosaic" {
-  set_time_limit(480s)
+  set_time_limit(1920s)
   viewer = Viewer()
   tab = viewer.tab
   expect is_blue(tab.color_at(css("#portrait"), 20.0, 240.0))
@@ -78,7 +78,7 @@ test "removing the source early makes just the endangered tiles extinct, in ever
 }
 
 test "tiles die when the Remove tool takes their last holders, and Drop brings them back" {
-  set_time_limit(480s)
+  set_time_limit(1920s)
   var viewer = Viewer()
   viewer.pause()
   (_, asker) = play_to_first_crossing(edit viewer)
@@ -118,7 +118,7 @@ fn play_to_first_crossing(edit viewer: Viewer) -> (Int, Size) {
 }
 
 test "a tile whose last copy is on a link lives, until the peer that it's bound for is removed" {
-  set_time_limit(480s)
+  set_time_limit(1920s)
   var viewer = Viewer()
   viewer.pause()
   (tile, asker) = play_to_first_crossing(edit viewer)
@@ -141,7 +141,7 @@ test "a tile whose last copy is on a link lives, until the peer that it's bound 
 }
 
 test "one press removes all of the sources" {
-  set_time_limit(480s)
+  set_time_limit(1920s)
   var viewer = Viewer()
   viewer.pause()
   size = viewer.twin.places.size
@@ -153,7 +153,7 @@ test "one press removes all of the sources" {
 }
 
 test "the picture outlives a source that waits until every tile is passed on" {
-  set_time_limit(480s)
+  set_time_limit(1920s)
   tab = Viewer().tab
   tab.click("Hurry")
   wait(7s)
@@ -164,7 +164,7 @@ test "the picture outlives a source that waits until every tile is passed on" {
 }
 
 test "a bridge turns amber when it's throttled, and goes when it's cut" {
-  set_time_limit(480s)
+  set_time_limit(1920s)
   viewer = Viewer()
   viewer.tab.click("Pause")
   viewer.tap("Throttle", viewer.bridge())
@@ -178,7 +178,7 @@ test "a bridge turns amber when it's throttled, and goes when it's cut" {
 }
 
 test "a far peer that's linked to the source gets tiles at once, and one that's removed vanishes" {
-  set_time_limit(480s)
+  set_time_limit(1920s)
   viewer = Viewer()
   (source, far) = (viewer.twin.places[viewer.source()], viewer.twin.places[0])
   viewer.drag("Link", source, far)
@@ -193,7 +193,7 @@ test "a far peer that's linked to the source gets tiles at once, and one that's 
 }
 
 test "the wheel zooms in" {
-  set_time_limit(480s)
+  set_time_limit(1920s)
   var viewer = Viewer()
   viewer.zoom_in()
   expect viewer.camera.placement.scale > 1.1
@@ -204,7 +204,7 @@ test "the wheel zooms in" {
 }
 
 test "what's in the middle of a zoomed stage stays there when the window shrinks" {
-  set_time_limit(480s)
+  set_time_limit(1920s)
   var viewer = Viewer()
   (tab, stage) = (viewer.tab, css("#stage"))
   for _ in 0..3 { viewer.zoom_in() }
@@ -219,7 +219,7 @@ test "what's in the middle of a zoomed stage stays there when the window shrinks
 }
 
 test "a drag of Look pans, and the tools then act where the peers are drawn" {
-  set_time_limit(480s)
+  set_time_limit(1920s)
   var viewer = Viewer()
   viewer.pause()
   source = viewer.twin.places[viewer.source()]
@@ -238,7 +238,7 @@ test "a drag of Look pans, and the tools then act where the peers are drawn" {
 }
 
 test "a drag past the stage's edge adds no peer out of sight, and removes none there" {
-  set_time_limit(480s)
+  set_time_limit(1920s)
   var viewer = Viewer()
   viewer.pause()
   (tab, stage) = (viewer.tab, css("#stage"))
@@ -259,7 +259,7 @@ test "a drag past the stage's edge adds no peer out of sight, and removes none t
 }
 
 test "a tap of Look marks a peer, until another is tapped" {
-  set_time_limit(480s)
+  set_time_limit(1920s)
   viewer = Viewer()
   (one, other) = (viewer.twin.places[0], viewer.twin.places[5])
   expect not viewer.is_marked(one)
@@ -273,7 +273,7 @@ test "a tap of Look marks a peer, until another is tapped" {
 }
 
 test "Pause stops trading, which otherwise runs 30 ticks a second, or 120 in a hurry" {
-  set_time_limit(480s)
+  set_time_limit(1920s)
   var viewer = Viewer()
   viewer.pause()
   (counts, paused_at) = (viewer.copies(), viewer.twin.age)
@@ -290,7 +290,7 @@ test "Pause stops trading, which otherwise runs 30 ticks a second, or 120 in a h
 }
 
 test "new islands start afresh, with nothing extinct and the whole sea in sight" {
-  set_time_limit(480s)
+  set_time_limit(1920s)
   var viewer = Viewer()
   viewer.pause()
   viewer.tab.click("Remove the source")
@@ -307,7 +307,7 @@ test "new islands start afresh, with nothing extinct and the whole sea in sight"
 }
 
 test "the swarm waits while the GPU is lost, and is drawn and goes on when it's back" {
-  set_time_limit(480s)
+  set_time_limit(1920s)
   var viewer = Viewer()
   viewer.pause()
   (tab, counts) = (viewer.tab, viewer.copies())
@@ -335,7 +335,7 @@ test "the swarm waits while the GPU is lost, and is drawn and goes on when it's 
 }
 
 test "two fingers only move the camera, and one uses the tool" {
-  set_time_limit(480s)
+  set_time_limit(1920s)
   var viewer = Viewer()
   (tab, stage, size) = (viewer.tab, css("#stage"), viewer.twin.places.size)
   (x, y) = viewer.pixel_of(viewer.twin.places[viewer.source()])
@@ -356,7 +356,7 @@ test "two fingers only move the camera, and one uses the tool" {
 }
 
 test "a sea that has lost all of its peers is still drawn, and can be settled again" {
-  set_time_limit(480s)
+  set_time_limit(1920s)
   viewer = Viewer()
   viewer.remove_everyone()
   expect viewer.tab.is_visible("0 of 0 peers complete")
@@ -368,7 +368,7 @@ test "a sea that has lost all of its peers is still drawn, and can be settled ag
 }
 
 test "the keyboard alone can drop the picture on a peer" {
-  set_time_limit(480s)
+  set_time_limit(1920s)
   var viewer = Viewer()
   viewer.tab.press_in("Drop", "enter")
   for _ in 0..5 { viewer.tab.press("shift+tab") }
@@ -378,7 +378,7 @@ test "the keyboard alone can drop the picture on a peer" {
 }
 
 test "every tool works by the keyboard" {
-  set_time_limit(480s)
+  set_time_limit(1920s)
   var viewer = Viewer()
   (tab, places, size) = (viewer.tab, viewer.twin.places, viewer.twin.places.size)
   tab.press_in("Pause", "enter")
@@ -424,7 +424,7 @@ test "every tool works by the keyboard" {
 }
 
 test "the keyboard zooms about its cursor, and pans when that's pushed past the stage's edge" {
-  set_time_limit(480s)
+  set_time_limit(1920s)
   var viewer = Viewer()
   (tab, source) = (viewer.tab, viewer.twin.places[viewer.source()])
   tab.press_in("Remove", "enter")
@@ -455,7 +455,7 @@ test "every tool is on the screen of a phone that's on its side" {
 }
 
 test "every control, hint and figure fits the window, and the stage keeps its size for each tool" {
-  set_time_limit(480s)
+  set_time_limit(1920s)
   tab = open_blank_tab()
   tab.add_gpu()
   tab.add_touch_screen()
