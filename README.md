@@ -6,20 +6,33 @@ Between 200 and 350 peers live on islands, and trade the 36 tiles of one picture
     stet prove
     stet test
 
+## A question for the owner
+Should a starred tile beat a rarer one? The brief says that each request is for a rarest tile, and the ticket for the star doesn't lift that. So the star only wins among a peer's rarest tiles, where luck used to decide.
+
 ## What you can do
 - **Remove the source,** or any other peer. The panel counts each tile's copies, and dims those that only the source has.
 - **Link** any two peers, or drag out to sea for a new one. **Throttle** or **cut** links. The bridges matter most.
 - **Drop** the picture on another peer, which brings extinct tiles back.
+- **Star** a tile by tapping it in the panel's picture, whatever the tool. Peers want it first, and each that holds it has a pink ring. Tap another to move the star, or the same one to take it off.
 - **Go back** by tapping or dragging on the chart. Unpause or change something there, and a new try begins.
-- **Start over** with the peers, links, throttles and sources that are on show.
-- Zoom, pan once you've zoomed in, pause, hurry, or ask for new islands, which forgets all tries.
+- **Start over** with the peers, links, throttles, sources and star that are on show.
+- Zoom, pan once you've zoomed in, pause, hurry, or ask for new islands, which forgets all tries and the star.
 
-A drag does nothing while it's off the stage. With a keyboard, Tab to the stage. The arrows then move a cursor, faster with Shift, + and - zoom, and Enter or Space taps. A link takes a press at each end, and Escape gives it up. On the chart, the arrows step a second, Home goes to the earliest moment, and End to the latest state. So does stepping or dragging past the last moment.
+A drag does nothing while it's off the stage. With a keyboard, Tab to the stage. The arrows then move a cursor, faster with Shift, + and - zoom, and Enter or Space taps. A link takes a press at each end, and Escape gives it up. The panel's picture is one Tab stop, where the arrows move from tile to tile, and Enter or Space taps. On the chart, the arrows step a second, Home goes to the earliest moment, and End to the latest state. So does stepping or dragging past the last moment.
 
 ## The rules
 A tile is sent in 120 blocks. In the tick after the last is sent, the link has a whole copy, called a parcel, which arrives even if its sender leaves. Cutting the link destroys it, and so does removing the peer that it's bound for. A tile that's only partly sent isn't a copy. A link goes when either of its peers leaves, so a parcel from a peer that has left can't be cut.
 
 The brief says that a request is for "a rarest missing tile that a neighbor can offer". Here that's the rarest that any of its neighbors holds, so a peer passes over a common tile while it waits its turn for a rarer one. A tile that's already on its way doesn't count as missing.
+
+## The star
+At most one tile is starred. It can be any tile, even an extinct one, and a fresh page has none.
+
+**A peer's choice** is among those of its rarest tiles that the neighbor whose turn it takes can send. If the starred tile is one of them, it asks for that, and otherwise luck decides. The star doesn't change whom a sender serves, and uploads that are under way carry on. Starring alone gives no peer a tile and takes none away, and a sea that never has a star trades just as it did before there were stars.
+
+**A peer has a ring** exactly when it holds the starred tile, so a parcel that's still crossing earns none.
+
+**The star is part of the world.** Setting, moving or taking it off is a change like any other, which is marked on the chart, and begins a new try in the past. Each moment has the star that it had then.
 
 ## The timeline
 **The clock** counts whole seconds of 30 ticks since the picture came. It stops at the first whole second when nothing is being sent, crossing or able to be asked for, and goes on when a change gives the peers something to do. A second's *moment* is the world as the clock reached it, before any change made while it stood there.
@@ -32,7 +45,7 @@ The brief says that a request is for "a rarest missing tile that a neighbor can 
 
 **A new try** begins when the viewer unpauses in the past, or changes the world there. It keeps the history up to that moment, and repeats the old try tick for tick until the first change in either. The try that was left turns faint, can't be visited, and replaces the one before it.
 
-**Start over** clears the tiles of all but the sources, and every upload, parcel, gift and turn. That's moment 0 of a new try, paused. The peers' luck starts over too, so on islands that haven't been changed, the first try repeats exactly.
+**Start over** clears the tiles of all but the sources, and every upload, parcel, gift and turn. That's moment 0 of a new try, paused. The peers' luck starts over too, so on islands that haven't been changed and have no star, the first try repeats exactly.
 
 ## What's proved
 **Sending**
