@@ -43,3 +43,31 @@ test "starting over on islands that haven't been changed repeats the first try" 
     first.tick()
   }
 }
+
+// One number for who is sending which tile to whom, in every tick.
+fn fingerprint(edit world: World, seconds: Int) -> Int {
+  var sum = 0
+  for _ in 0..seconds * ticks_per_second {
+    world.tick()
+    for id, member in world.swarm.peers {
+      for lane in member.lanes {
+        upload = lane.upload else continue
+        for part in [Int(id), Int(lane.to), Int(upload.tile), Int(upload.sent)] {
+          sum = (sum * 1009 + part) % 1_000_000_007
+        }
+      }
+    }
+  }
+
+  sum
+}
+
+// These numbers were recorded before tiles could be starred.
+test "with no star, a sea trades as it always has, tick for tick" {
+  set_time_limit(120s)
+  var world = World(1, 1.4)
+  expect fingerprint(edit world, 15) == 601_096_416
+  for link in world.swarm.links()[..200] { world.set_throttle(link, true) }
+  world.drop_picture(0)
+  expect fingerprint(edit world, 45) == 982_825_175
+}
