@@ -6,6 +6,7 @@ import ./islands
 import ./rules/fair_play { is_fair_tick }
 import ./rules/lane { PeerId, ticks_per_second }
 import ./rules/swarm { Link, Swarm }
+import ./rules/tiles { Tile }
 import ./rules/trading { has_nothing_to_trade }
 
 // Peers that stood any closer than this would overlap.
@@ -107,6 +108,8 @@ pub fn World.drop_picture(edit self, id: PeerId) { @swarm.drop_picture(id) }
 pub fn World.remove_peer(edit self, id: PeerId) { @swarm.remove_peer(id) }
 
 pub fn World.remove_sources(edit self) { @swarm.remove_sources() }
+
+pub fn World.toggle_star(edit self, tile: Tile) { @swarm.toggle_star(tile) }
 
 // The luck starts over too, so that two tries differ only by what the viewer has changed.
 pub fn World.start_over(edit self) {

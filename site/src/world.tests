@@ -44,6 +44,21 @@ test "starting over on islands that haven't been changed repeats the first try" 
   }
 }
 
+// How many ticks the tile takes to reach every peer.
+fn ticks_to_spread(take world: World, tile: Tile) -> Int {
+  var sea = world
+  while not sea.swarm.peers.all(member => member.holds[tile]) { sea.tick() }
+  sea.age
+}
+
+test "a star hurries its tile across a full sea" {
+  set_time_limit(120s)
+  (plain, tile) = (World(each(1, 2), 1.4), each<Tile>(2, 8, 35))
+  var starred = copy plain
+  starred.toggle_star(tile)
+  expect ticks_to_spread(starred, tile) < ticks_to_spread(plain, tile)
+}
+
 // One number for who is sending which tile to whom, in every tick.
 fn fingerprint(edit world: World, seconds: Int) -> Int {
   var sum = 0

@@ -9,8 +9,9 @@ import ./trading
 import ./wiring { is_wired, parcels_match_senders }
 
 // A peer that has left keeps its position in the list, so that no other's id changes. Its id is
-// never used again, since its parcels may still be crossing.
-pub type Swarm { pub readonly peers: List<Peer> }
+// never used again, since its parcels may still be crossing. `star` is the tile that the viewer
+// wants hurried along.
+pub type Swarm { pub readonly peers: List<Peer>, pub readonly star: Tile? = none }
   claim is_wired(@peers)
   claim parcels_match_senders(@peers)
 
@@ -34,7 +35,7 @@ pub fn Swarm.tick(edit self, edit rng: Rng) {
   claim is_fair_tick(old @peers, @peers)
 
   spec before = @peers
-  trading.tick(edit @peers, edit rng)
+  trading.tick(edit @peers, @star, edit rng)
   prove every id, member in @peers {
     every parcel in member.arriving {
       expects(member, parcel.from, parcel.tile)
@@ -145,6 +146,14 @@ pub fn Swarm.drop_picture(edit self, id: PeerId) {
   if @peers[id].is_present { @peers[id].become_source() }
 }
 
+// Stars the tile in place of any other, or takes the star off if it has it already.
+pub fn Swarm.toggle_star(edit self, tile: Tile) {
+  claim @star == if old @star == some(tile) { none } else { some(tile) }
+  claim identical(@peers, old @peers)
+
+  @star = if @star == tile { none } else { tile }
+}
+
 pub fn Swarm.start_over(edit self) {
   claim have_started_over(old @peers, @peers)
 
@@ -163,6 +172,16 @@ pub spec fn changes_only(a: PeerId, b: PeerId, before: [Peer], after: [Peer]) ->
 // ## Looking at it
 
 pub fn Swarm.is_at_rest(self) -> Bool { trading.is_at_rest(@peers) }
+
+// The peers that hold the starred tile. One that's only expecting it isn't among them.
+pub fn Swarm.star_holders(self) -> List<PeerId> {
+  claim every id: PeerId {
+    result.has(id) == (id < @peers.size and @star is some(starred) and @peers[id].holds[starred])
+  }
+
+  tile = @star else return []
+  @ids_where(member => member.holds[tile])
+}
 
 pub data Link { a: PeerId, b: PeerId, is_throttled: Bool }
 

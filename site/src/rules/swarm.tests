@@ -53,3 +53,18 @@ test "starting over keeps the peers, links, throttles and sources, and nothing t
   swarm.start_over()
   expect swarm == before
 }
+
+test "the star is set, moved and taken off, and no peer gains or loses by it" {
+  var swarm = Swarm.linked(3, [(0, 1), (1, 2)]), rng = random.new(1)
+  swarm.drop_picture(0)
+  for _ in 0..100 { swarm.tick(edit rng) }
+  before = copy swarm
+  expect swarm.star is none and swarm.star_holders() == []
+  for tile in [0, 35] {
+    swarm.toggle_star(tile)
+    expect swarm.star == some(tile) and swarm.peers == before.peers
+  }
+
+  swarm.toggle_star(35)
+  expect swarm == before
+}

@@ -10,7 +10,7 @@ import ./peer { Peer, blocks_in }
 import ./tiles { Tile }
 import ./wiring { is_wired }
 
-pub fn tick(edit peers: [Peer], edit rng: Rng) {
+pub fn tick(edit peers: [Peer], star: Tile?, edit rng: Rng) {
   proved require is_wired(peers)
   claim is_wired(peers)
 
@@ -53,12 +53,12 @@ pub fn tick(edit peers: [Peer], edit rng: Rng) {
       }
     }
 
-    take_turn(edit peers, id, edit rng)
+    take_turn(edit peers, id, star, edit rng)
   }
 }
 
 // One peer's part of a tick. It changes no other peer, except to send it parcels.
-fn take_turn(edit peers: [Peer], id: PeerId, edit rng: Rng) {
+fn take_turn(edit peers: [Peer], id: PeerId, star: Tile?, edit rng: Rng) {
   proved require is_wired(peers) and id < peers.size
   claim is_wired(peers)
   claim every tile: Tile { survives(peers, tile) == survives(old peers, tile) }
@@ -99,7 +99,7 @@ fn take_turn(edit peers: [Peer], id: PeerId, edit rng: Rng) {
     posted.lanes[k] == Lane { ..freed(was), gifts: posted.lanes[k].gifts }
   }
 
-  take_request(edit peers, id, edit rng)
+  take_request(edit peers, id, star, edit rng)
   spec asked = peers[id]
   prove is_reordered(posted, asked)
 
@@ -153,7 +153,7 @@ spec fn is_posted_to(before: Peer, after: Peer, id: Int, sender: PeerId, lanes: 
 
 // The sender invites its favorite among the neighbors that are waiting, and that one asks for a
 // tile. Nobody asks before they're invited, so a request never rests on an old count.
-fn take_request(edit peers: [Peer], sender: PeerId, edit rng: Rng) {
+fn take_request(edit peers: [Peer], sender: PeerId, star: Tile?, edit rng: Rng) {
   proved require is_wired(peers) and sender < peers.size
   claim peers.size == old peers.size and is_wired(peers)
   claim every tile: Tile { survives(peers, tile) == survives(old peers, tile) }
@@ -176,10 +176,12 @@ fn take_request(edit peers: [Peer], sender: PeerId, edit rng: Rng) {
   luck = rng.below(1_000_000)
   k = peers[sender].favorite(waiting_lanes(peers, sender)) else return
 
-  // Luck settles a tie, since peers that all settled it the same way would all fetch the same tile,
-  // and have nothing to trade.
+  // The star only settles a tie, so a rarer tile still comes first. Luck settles any other, since
+  // peers that all settled it the same way would all fetch the same tile, and have nothing to
+  // trade.
   tied = wishes(peers, peers[sender].lanes[k].to, sender)
-  grant(edit peers, sender, k, tied[luck % tied.size])
+  tile = if star is some(starred) and tied.has(starred) { starred } else { tied[luck % tied.size] }
+  grant(edit peers, sender, k, tile)
 }
 
 // Starting an upload moves its lane to the back, and sends nothing yet.

@@ -74,7 +74,7 @@ test "luck chooses among all of the rarest tiles" {
   var rng = random.new(1), chosen = Set<Tile>()
   for _ in 0..500 {
     var peers = copy pair().peers
-    take_request(edit peers, 0, edit rng)
+    take_request(edit peers, 0, none, edit rng)
     chosen.add(peers[0].lanes[0].upload?.tile else panic("its neighbor was waiting"))
   }
 
@@ -88,17 +88,41 @@ fn holder_of(tile: Tile) -> Peer {
   member
 }
 
-test "a peer asks for its scarcest tile first, even if it's offered a common one sooner" {
+test "a peer asks for its scarcest tile first, even if a common one is offered sooner or starred" {
+  star = each<Tile?>(none, 5)
   var peers: List<Peer> = [holder_of(5), holder_of(5), holder_of(9), Peer()], rng = random.new(1)
   for neighbor in 0..3 {
     peers[neighbor].open_lane(3)
     peers[3].open_lane(neighbor)
   }
 
-  tick(edit peers, edit rng)
+  tick(edit peers, star, edit rng)
   expect peers[..3].map(member => member.lanes[0].upload?.tile) == [none, none, some(9)]
-  tick(edit peers, edit rng)
+  tick(edit peers, star, edit rng)
   expect peers[..3].map(member => member.lanes[0].upload?.tile) == [some(5), none, some(9)]
+}
+
+test "a peer asks for the starred tile when it's one of its rarest, and only once" (tile: Tile) {
+  var swarm = pair()
+  swarm.toggle_star(tile)
+  run(edit swarm, 1)
+  expect swarm.peers[0].lanes[0].is_sending(tile)
+  run(edit swarm, 15)
+  expect swarm.peers[1].arriving.map(parcel => parcel.tile) == [tile]
+  expect swarm.peers[0].lanes[0].upload is some(next) and next.tile != tile
+}
+
+test "a sender that holds both the starred tile and a rarer one is asked for the rarer" {
+  var peers: List<Peer> = [Peer(), holder_of(5), Peer()], rng = random.new(1)
+  peers[0].become_source()
+  for neighbor in 0..2 {
+    peers[neighbor].open_lane(2)
+    peers[2].open_lane(neighbor)
+  }
+
+  tick(edit peers, 5, edit rng)
+  expect peers[0].lanes[0].upload is some(upload) and upload.tile != 5
+  expect peers[1].lanes[0].upload is none
 }
 
 test "sixteen peers that share finish in far less time than the source alone would need" {
@@ -123,6 +147,7 @@ type Meddling =
   | remove(Few)
   | join(Few, Few)
   | drop(Few)
+  | star(Tile)
   | start_over
 
 fn small_swarm() -> Swarm {
@@ -144,6 +169,7 @@ fn meddle(edit swarm: Swarm, meddling: Meddling) {
       for id in [a, b] { swarm.link(newcomer, id) }
     }
     :drop(id) => swarm.drop_picture(id)
+    :star(tile) => swarm.toggle_star(tile)
     :start_over => swarm.start_over()
   }
 }
