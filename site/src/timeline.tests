@@ -2,6 +2,7 @@ import shading { vec2 }
 import ./course { Goal }
 import ./rules/census { Census }
 import ./rules/swarm { Link }
+import ./rules/tiles { Tile }
 import ./world { row_of }
 
 const first_link = Link { a: 0, b: 1, is_throttled: false }
@@ -138,13 +139,131 @@ test "on a full sea that's kept going to 400 s, every second from 100 has the co
   expect timeline.earliest() == 100 and timeline.watch.readout.census.copies == counts[120]
 }
 
+// ## The star
+
+fn star(edit timeline: Timeline, tile: Tile) {
+  timeline.change((edit world) => world.toggle_star(tile))
+}
+
+fn copies_of(timeline: Timeline, tile: Tile) -> Int { timeline.watch.readout.census.copies[tile] }
+
+fn ringed(timeline: Timeline) -> List<Int> {
+  timeline.watch.world.swarm.star_holders().map(id => Int(id))
+}
+
+test "the pair trades its starred tile first, and that one outlives a source that leaves at 1 s" {
+  tile: Tile = each(0..36)
+  var timeline = Timeline(row_of(2))
+  star(edit timeline, tile)
+  play(edit timeline, 1)
+  expect shown(timeline) == (1, 37, 1) and copies_of(timeline, tile) == 2
+  expect ringed(timeline) == [0]
+  play(edit timeline, 1)
+  expect ringed(timeline) == [0, 1]
+  play(edit timeline, 20)
+  expect results(timeline.course) == [19, 19]
+
+  timeline.go_to(1)
+  timeline.change((edit world) => world.remove_sources())
+  expect timeline.watch.readout.verdict == :extinct(35) and copies_of(timeline, tile) == 1
+  expect ringed(timeline) == []
+  play(edit timeline, 5)
+  expect timeline.second() == 2 and ringed(timeline) == [1]
+}
+
+test "a star in the past begins a new try, and only the moments after it have the star" {
+  var timeline = finished_pair()
+  timeline.go_to(10)
+  single = copy timeline.watch.readout.census.endangered
+  expect single.size == 17
+  tile = single[each(0..17)]
+  star(edit timeline, tile)
+  expect shown(timeline) == (10, 55, 1) and timeline.course.changes == [10]
+  expect results(timeline.course) == [] and results(timeline.faint) == [19, 19]
+
+  play(edit timeline, 20)
+  for second in [9, 10] {
+    timeline.go_to(second)
+    expect timeline.watch.world.swarm.star is none and ringed(timeline) == []
+  }
+
+  timeline.go_to(11)
+  expect timeline.watch.world.swarm.star == some(tile)
+  expect shown(timeline) == (11, 57, 1) and copies_of(timeline, tile) == 2
+}
+
+test "when the star moves, the upload that's under way carries on, and the new tile comes next" {
+  var timeline = Timeline(row_of(2)), counts = List<(Int, Int)>()
+  timeline.change((edit world) => world.set_throttle(first_link, true))
+  star(edit timeline, 0)
+  for _ in 0..each(60, 75, 89) { timeline.tick() }
+  star(edit timeline, 35)
+  play(edit timeline, 8)
+  for second in [4, 5, 8, 9] {
+    timeline.go_to(second)
+    counts.push((copies_of(timeline, 0), copies_of(timeline, 35)))
+  }
+
+  expect counts == [(1, 1), (2, 1), (2, 1), (2, 2)] and timeline.course.changes == [0, 2]
+}
+
+test "in a row of three, the starred tile is a copy a second before it earns a ring" {
+  tile: Tile = each(0..36)
+  var timeline = Timeline(row_of(3))
+  star(edit timeline, tile)
+  for expected in [(2, 1), (3, 2), (3, 3)] {
+    play(edit timeline, 1)
+    expect (copies_of(timeline, tile), Int(ringed(timeline).size)) == expected
+  }
+
+  play(edit timeline, 30)
+  expect results(timeline.course) == [19, 20]
+}
+
+test "an extinct tile can be starred, which doesn't start the clock" {
+  tile: Tile = each(0..36)
+  var timeline = Timeline(row_of(2))
+  timeline.change((edit world) => world.remove_sources())
+  star(edit timeline, tile)
+  play(edit timeline, 3)
+  expect timeline.watch.world.swarm.star == some(tile)
+  expect shown(timeline) == (0, 0, 0) and ringed(timeline) == []
+  timeline.change((edit world) => world.drop_picture(1))
+  expect ringed(timeline) == [1]
+  star(edit timeline, tile)
+  expect timeline.watch.world.swarm.star is none and ringed(timeline) == []
+}
+
+test "starting over keeps the star that's on show, which may not be the latest" {
+  (second, expected) = each<(Int, Tile?)>((0, none), (1, 7), (3, 8))
+  var timeline = Timeline(row_of(2))
+  for tile in [7, 8] {
+    star(edit timeline, tile)
+    play(edit timeline, 2)
+  }
+
+  timeline.go_to(second)
+  timeline.start_over()
+  expect timeline.watch.world.swarm.star == expected and timeline.course.changes == []
+  play(edit timeline, 1)
+  timeline.go_to(0)
+  expect timeline.watch.world.swarm.star == expected
+}
+
 // ## A slow model, which keeps only what the viewer did, and replays it from the start
 
 type Few = Int where 0 <= it < 4
 type Ticks = Int where 0 <= it <= 100
 type Second = Int where -1 <= it <= 12
 
-type Deed = link(Few, Few) | cut(Few, Few) | throttle(Few, Few, Bool) | remove(Few) | drop(Few)
+type Deed =
+  | link(Few, Few)
+  | cut(Few, Few)
+  | throttle(Few, Few, Bool)
+  | remove(Few)
+  | drop(Few)
+  | star(Few)
+
 type Step = play(Ticks) | play_on | go_to(Second) | go_to_end | act(Deed) | start_over
 
 fn carry_out(edit world: World, deed: Deed) {
@@ -154,6 +273,7 @@ fn carry_out(edit world: World, deed: Deed) {
     :throttle(a, b, is_on) => world.set_throttle(Link { ..first_link, a, b }, is_on)
     :remove(id) => world.remove_peer(id)
     :drop(id) => world.drop_picture(id)
+    :star(tile) => world.toggle_star(tile)
   }
 }
 
@@ -188,11 +308,27 @@ fn Story.expect_course(self, course: Course) {
   }
 }
 
+// The star as the viewer left it before this age, worked out from the taps alone.
+fn Story.star_before(self, age: Int) -> Tile? {
+  var starred = @start.swarm.star
+  for (when, deed) in @deeds {
+    if when < age and deed is :star(tile) {
+      starred = if starred == tile { none } else { tile }
+    }
+  }
+
+  starred
+}
+
 data Model { story: Story, left: Story? = none, visited: Int? = none }
 
 fn Model.shown(self) -> World {
   (moments, latest) = @story.replay()
   moments[@visited else return latest]
+}
+
+fn Model.star(self) -> Tile? {
+  @story.star_before(if @visited is some(second) { second * 30 } else { @story.age + 1 })
 }
 
 fn Model.leave_the_future(edit self) {
@@ -255,6 +391,7 @@ fn take_step(edit timeline: Timeline, edit model: Model, step: Step) {
       timeline.start_over()
       var start = model.shown()
       start.start_over()
+      expect start.swarm.star == model.star()
       model = Model { story: Story { start }, left: model.story }
     }
   }
@@ -267,6 +404,7 @@ test "a timeline agrees with replaying what the viewer did" (steps: [Step; 14]) 
     take_step(edit timeline, edit model, step)
     (world, expected) = (timeline.watch.world, model.shown())
     expect world.swarm == expected.swarm and world.age == expected.age
+    expect world.swarm.star == model.star()
     expect timeline.is_in_the_past() == (model.visited is not none)
     model.story.expect_course(timeline.course)
     expect (timeline.faint is none) == (model.left is none)
