@@ -1,7 +1,7 @@
 @import "stet/look";
 @palette { color: #f2b84b; gray: cool }
 
-:root { --font-size: 14px; --past: #c9a7ff; }
+:root { --font-size: 14px; --past: #c9a7ff; --star: #7cff59; }
 html, body { height: 100%; margin: 0; overflow: hidden; background: #071427; }
 
 /* The timeline's height doesn't depend on what it says, so the stage never moves. */
@@ -32,15 +32,21 @@ figcaption { margin-top: 6px; font-size: 12px; }
 
 .portrait { position: relative; aspect-ratio: 1; overflow: hidden; border-radius: 8px; }
 .portrait > * { position: absolute; inset: 0; width: 100%; height: 100%; }
-.portrait ol { display: grid; grid-template: repeat(6, 1fr) / repeat(6, 1fr); margin: 0; padding: 0; list-style: none; }
-.portrait li { display: flex; align-items: end; justify-content: end; min-width: 0; margin: 0; padding: 2px; box-shadow: inset 0 0 0 .5px #050d1b; transition: background-color .4s; }
-.portrait span { padding: 0 3px; border-radius: 3px; font-size: 10px; line-height: 13px; white-space: nowrap; color: white; background: #050d1bb0; }
+.portrait ol { display: grid; grid-template: repeat(6, 1fr) / repeat(6, 1fr); margin: 0; padding: 0; list-style: none; outline: none; cursor: pointer; touch-action: manipulation; user-select: none; }
+.portrait li { position: relative; display: flex; align-items: end; justify-content: end; min-width: 0; margin: 0; padding: 2px; box-shadow: inset 0 0 0 .5px #050d1b; transition: background-color .4s; }
+.portrait span { position: relative; padding: 0 3px; border-radius: 3px; font-size: 10px; line-height: 13px; white-space: nowrap; color: white; background: #050d1bb0; }
 .portrait [data-standing=endangered] { background-color: #050d1b80; }
 .portrait [data-standing=endangered] span { color: #201500; background: var(--tone); }
 .portrait [data-standing=extinct] {
   --stroke: transparent 48%, var(--tone) 49% 51%, transparent 52%;
   background: linear-gradient(45deg, var(--stroke)), linear-gradient(-45deg, var(--stroke)), #2b0710;
 }
+
+/* The star stands above the count, and between the cross's upper arms. */
+.portrait [aria-selected=true] { box-shadow: inset 0 0 0 1px var(--star), inset 0 0 0 2px #050d1b; }
+.portrait svg { position: absolute; top: .5px; left: 25%; width: 50%; height: min(50%, 100% - 8.5px); fill: var(--star); stroke: #050d1b; }
+.portrait [data-standing=extinct] svg { height: 40%; stroke: none; }
+.portrait ol:focus-visible .current { z-index: 1; outline: 2px solid white; outline-offset: -2px; }
 
 main > footer { grid-area: tools; container-type: inline-size; display: flex; flex-wrap: wrap; align-items: center; justify-content: center; gap: 4px 8px; padding: 6px; background: #050d1b; border-top: 1px solid #16283f; }
 .hint { flex: 100%; margin: 0; font-size: 12px; text-align: center; }
@@ -115,7 +121,7 @@ main > footer { grid-area: tools; container-type: inline-size; display: flex; fl
   main { grid-template-columns: 200px minmax(0, 1fr); }
   aside { gap: 6px; padding: 8px 12px; font-size: 12px; }
   aside h1 { margin: 0; font-size: 19px; }
-  aside hgroup p, figcaption { display: none; }
+  aside hgroup p, figcaption span { display: none; }
   figure { width: min(100%, 100dvh - 205px); }
   .portrait li { padding: 0; }
   .portrait span { padding: 0 1px; font-size: 8px; line-height: 10px; }
@@ -124,13 +130,14 @@ main > footer { grid-area: tools; container-type: inline-size; display: flex; fl
 
 /* On a phone, the portrait stands beside the verdict. */
 @media (max-width: 820px) and (orientation: portrait), (max-width: 700px), (max-height: 520px) {
-  aside { display: grid; grid-template-columns: min(45%, var(--panel) - 36px) minmax(0, 1fr); align-content: start; gap: 4px 8px; padding: 4px 8px; }
+  aside { display: grid; grid-template-columns: min(45%, var(--panel) - 36px) minmax(0, 1fr); align-content: start; gap: 2px 8px; padding: 2px 8px; }
   aside hgroup { grid-column: 1 / -1; }
   aside h1 { font-size: 17px; }
   aside .stack { --gap: 4px; }
   aside label { gap: 2px; }
   aside button { min-height: 32px; padding: 0 2px; font-size: inherit; }
   figure { width: 100%; }
+  figcaption { margin: 1px 0 0; font-size: 10px; line-height: 10px; white-space: nowrap; }
   .verdict { min-height: 2lh; padding-left: 6px; line-height: 1.2; }
 }
 

@@ -475,7 +475,7 @@ test "every control, hint and figure fits the window, and the stage keeps its si
       tab.click(tool.label)
       expect_in_window(
         tab,
-        "button, .hint, .portrait, .timeline span, .verdict, #complete",
+        "button, .hint, .portrait, figcaption, .timeline span, .verdict, #complete",
         width,
         height,
       )

@@ -10,6 +10,7 @@ import ./draw/scene { Scene }
 import ./hand { Hand, Tool }
 import ./readout { Readout }
 import ./rules/lane { ticks_per_second }
+import ./rules/tiles { Tile }
 import ./timeline { Timeline }
 import ./world { World }
 
@@ -33,6 +34,7 @@ pub var is_hurried = false
 
 // The views read these in place of the world, which changes on every frame.
 pub live latest: Readout? = if @seas_made > 0 { @timeline.watch.readout } else { none }
+pub live star = @timeline.watch.world.swarm.star
 pub live second = @timeline.second()
 pub live figures = @timeline.figures(@is_paused)
 pub live course = @timeline.course
@@ -54,6 +56,7 @@ pub fn make_sea() {
 }
 
 pub fn remove_sources() { @timeline.change((edit world) => world.remove_sources()) }
+pub fn toggle_star(tile: Tile) { @timeline.change((edit world) => world.toggle_star(tile)) }
 pub fn toggle_hurry() { @is_hurried = not @is_hurried }
 pub fn hang_portrait(canvas: HTMLCanvasElement) { @portrait = canvas }
 

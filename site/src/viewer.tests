@@ -37,6 +37,18 @@ pub fn Viewer.look(self) {
 // The panel's count of each tile.
 pub fn Viewer.copies(self) -> List<Text> { @tab.texts(css(".portrait li")) }
 
+pub fn cell_at(tile: Int) -> Text { css(".portrait li:nth-child({tile + 1})") }
+
+// The tile whose cell shows the star.
+pub fn Viewer.star(self) -> Int? {
+  stars = @tab.count(css(".portrait svg"))
+  expect stars <= 1 and @tab.count(css(".portrait [aria-selected=true]:has(svg)")) == stars
+  expect @tab.count(css(".portrait [aria-selected=true]")) == stars
+  if stars == 0 { return none }
+  id = @tab.attribute(css(".portrait li:has(svg)"), "id") else panic("a cell has an id")
+  id.strip_prefix("tile-")?.to_int()
+}
+
 // The time and both figures.
 pub fn Viewer.figures(self) -> List<Text> { @tab.texts(css(".figures span")) }
 
@@ -83,8 +95,7 @@ pub fn Viewer.expect_extinct(self, lost: [Int]) {
   expect @tab.count(css(".verdict[data-standing=extinct]")) == min(lost.size, 1)
   @look()
   for tile, count in @copies() {
-    cell = css(".portrait li:nth-child({tile + 1})")
-    expect (@tab.attribute(cell, "data-standing") == "extinct") == lost.has(tile)
+    expect (@tab.attribute(cell_at(tile), "data-standing") == "extinct") == lost.has(tile)
     expect (count == "0") == lost.has(tile)
     expect is_red(@color_at(@twin.places[0] + slot_of(tile))) == lost.has(tile)
   }

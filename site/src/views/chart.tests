@@ -305,7 +305,7 @@ test "with two tries and the longest verdict, nothing is cut off, and the sea is
     box = tab.bounding_box(css("#stage"))
     sea = box.width * box.height
     expect area_of(tab, "main", "aside, footer, .timeline") == F64(width * height)
-    expect sea > area_of(tab, "aside", "button, .verdict, .portrait, progress")
+    expect sea > area_of(tab, "aside", "button, .verdict, .portrait, figcaption, progress")
     expect sea > area_of(tab, "footer", "button, .hint")
     expect sea > area_of(tab, ".timeline", "span, #chart")
     expect tab.bounding_box(css("#chart")).height >= 36

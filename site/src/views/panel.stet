@@ -1,7 +1,9 @@
 // The panel beside the stage: the whole picture, and how each of its tiles is doing.
 import browser
 import icons { Icon }
+import extra/data_table/cells { move_for }
 import ../readout { Cell, Readout }
+import ../rules/tiles { Tile, per_side }
 import ../session
 
 pub view Panel() {
@@ -13,13 +15,31 @@ pub view Panel() {
       </p>
     </hgroup>
     if session.latest is some(latest) {
-      <Portrait cells={latest.cells} caption="Copies of each tile"/>
+      <Portrait cells={latest.cells}/>
       <div class="stack"><Summary latest={latest}/></div>
     }
   </aside>
 }
 
-view Portrait(cells: [Cell], caption: Str) {
+view Portrait(cells: [Cell]) {
+  // The tile that the keyboard is on.
+  var cursor: Tile = 0
+
+  fn tap(tile: Tile) {
+    @cursor = tile
+    session.toggle_star(tile)
+  }
+
+  fn press_key(event: KeyEvent) {
+    if event.alt or event.ctrl or event.meta { return }
+    match event.key {
+      "Enter" | " " => if not event.repeat { tap(@cursor) }
+      else => @cursor = tile_after(@cursor, event.key) else return
+    }
+
+    event.prevent_default()
+  }
+
   <figure>
     <div class="portrait">
       <canvas
@@ -28,14 +48,52 @@ view Portrait(cells: [Cell], caption: Str) {
         aria-label="The whole picture"
         on.mount={session.hang_portrait(element)}
       ></canvas>
-      <ol aria-label={caption}>
+      <ol
+        role="listbox"
+        tabindex="0"
+        aria-label="Starred tile"
+        aria-activedescendant="tile-{@cursor}"
+        on.keydown={press_key(event)}
+      >
         for cell in cells {
-          <li data-standing={cell.standing.name}><span>{cell.copies}</span></li>
+          <TileCell cell={cell} is_current={cell.tile == @cursor} on.tap={tap(cell.tile)}/>
         }
       </ol>
     </div>
-    <figcaption class="muted">{caption}</figcaption>
+    <figcaption class="muted">
+      <span>"Copies of each tile. "</span>"Tap a tile to star it."
+    </figcaption>
   </figure>
+}
+
+view TileCell(cell: Cell, is_current: Bool, on.tap) {
+  live is_starred = session.star == cell.tile
+  place = place_of(cell.tile)
+
+  <li
+    id="tile-{cell.tile}"
+    role="option"
+    aria-selected={@is_starred}
+    aria-label="Row {place.line + 1}, column {place.column + 1}"
+    aria-describedby="copies-{cell.tile}"
+    data-standing={cell.standing.name}
+    class.current={is_current}
+    on.click={on.tap()}
+  >
+    if @is_starred { <Icon name={icons.star}/> }
+    <span id="copies-{cell.tile}">{cell.copies}</span>
+  </li>
+}
+
+fn place_of(tile: Tile) -> cells.Cell {
+  cells.Cell { line: tile / per_side, column: tile % per_side }
+}
+
+// Where a key takes the cursor, if it's one that moves it.
+fn tile_after(tile: Tile, key: Str) -> Tile? {
+  move = try move_for(key, false, false)
+  place = place_of(tile).after(move, place_of(tiles.count - 1), per_side)
+  place.line * per_side + place.column
 }
 
 view Summary(latest: Readout) {
