@@ -12,10 +12,10 @@ import ./world { World }
 // `cursor` is the pixel that the arrow keys have reached.
 pub data Viewer { tab: BrowserTab, twin: World, camera: Camera, cursor: Vec2 }
 
-pub fn Viewer.new() -> Viewer {
+pub fn Viewer.new(width: Int = 1280, height: Int = 860, pixel_ratio: F64 = 1.0) -> Viewer {
   tab = open_blank_tab()
   tab.add_gpu()
-  tab.resize(1280, 860)
+  tab.resize(width, height, pixel_ratio: pixel_ratio)
   tab.set_frame_rate(10)
   tab.visit("/")
   wait(200ms)
@@ -144,6 +144,34 @@ pub fn Viewer.remove_everyone(self) {
   for row in 0..=@twin.size.y.to_int_clamped(0, 99) {
     @drag("Remove", vec2(0, F32(row)), vec2(@twin.size.x, F32(row)))
   }
+}
+
+// A newcomer lines up where a peer has left, so the pair stands in two of the old places.
+pub fn Viewer.source_place(self) -> Vec2 { @twin.places[0] }
+
+pub fn Viewer.other_place(self) -> Vec2 { @twin.places[100] }
+
+pub fn Viewer.throttle_link_to(self, place: Vec2) {
+  @tap("Throttle", @source_place().mix(place, 0.5))
+}
+
+// A source and one other peer, right after Start over.
+pub fn open_pair() -> Viewer {
+  viewer = Viewer()
+  viewer.remove_everyone()
+  viewer.tap("Link", viewer.source_place())
+  viewer.drag("Link", viewer.source_place(), viewer.other_place())
+  viewer.tap("Drop", viewer.source_place())
+  viewer.tab.click("Start over")
+  viewer.tab.set_frame_rate(4)
+  viewer
+}
+
+// Unpauses, and waits.
+pub fn Viewer.play(self, time: Duration) {
+  expect @tab.attribute("Pause", "aria-pressed") == "true"
+  @tab.click("Pause")
+  wait(time)
 }
 
 // An arrow key moves the cursor 8 pixels, or 40 with Shift.

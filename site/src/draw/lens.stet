@@ -8,8 +8,9 @@ pub const amber = rgb(1, 0.33, 0.04)
 pub const red = rgb(1, 0.04, 0.07)
 pub const ice = rgb(0.45, 0.85, 1)
 
-// `pixel` is the width of one of the screen's pixels, in the world's units.
-pub data Lens { pixel: F32, seconds: F32 }
+// `pixel` is the width of one of the screen's pixels, in the world's units. A phone has several of
+// those to a `css_pixel`.
+pub data Lens { pixel: F32, css_pixel: F32, seconds: F32 }
 
 // A tile's column and row.
 pub fn cell_of(tile: Int) -> Vec2 { vec2(F32(tile % tiles.per_side), F32(tile / tiles.per_side)) }

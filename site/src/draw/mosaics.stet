@@ -8,6 +8,7 @@ import ../rules/tile_bits { TileBits }
 import ../rules/tiles
 import ../world { World }
 import ./lens { Lens, cell_of, gold, ice, picture_color, red }
+import ./rings
 import ./shapes { coverage, paint, square }
 
 // These are in the world's units.
@@ -21,7 +22,7 @@ const empty_slot = rgb(0.014, 0.024, 0.042)
 // What the mosaics point out to the viewer.
 pub data Marks { extinct: TileBits, picked: List<PeerId> }
 
-data Mosaic { at: Vec2, held: TileBits, frame: Rgb, halo: F32, is_complete: Bool }
+data Mosaic { at: Vec2, held: TileBits, frame: Rgb, halo: F32, is_complete: Bool, has_ring: Bool }
 
 // The middle of a tile's slot, from the middle of its mosaic.
 pub fn slot_of(tile: Int) -> Vec2 { (cell_of(tile) + 0.5) * tile_side - side / 2 }
@@ -30,7 +31,7 @@ pub fn draw(edit pass: RenderPass, world: World, marks: Marks, picture: Texture,
   var mosaics = List<Mosaic>()
   for id, member in world.swarm.peers {
     if member.is_present {
-      mosaics.push(Mosaic.of(member, world.places[id], marks.picked.has(id)))
+      mosaics.push(Mosaic.of(member, world.places[id], marks.picked.has(id), world.swarm.star))
     }
   }
 
@@ -51,12 +52,19 @@ table frame_for(is_picked: Bool, is_source: Bool, is_complete: Bool) -> (Rgb, F3
   _    | _    | _    => (rgb(0.05, 0.11, 0.16), 0)
 }
 
-fn Mosaic.of(member: Peer, at: Vec2, is_picked: Bool) -> Mosaic {
+fn Mosaic.of(member: Peer, at: Vec2, is_picked: Bool, star: tiles.Tile?) -> Mosaic {
   claim every tile: tiles.Tile { result.held.has(tile) == member.holds[tile] }
 
   is_complete = member.tile_count() == tiles.count
   (frame, halo) = frame_for(is_picked, member.is_source, is_complete)
-  Mosaic { at, held: TileBits.of(tile => member.holds[tile]), frame, halo, is_complete }
+  Mosaic {
+    at,
+    held: TileBits.of(tile => member.holds[tile]),
+    frame,
+    halo,
+    is_complete,
+    has_ring: member.holds_star(star),
+  }
 }
 
 fn Mosaic.color_at(self, at: Vec2, extinct: TileBits, picture: Texture, lens: Lens) -> Rgba {
@@ -70,9 +78,10 @@ fn Mosaic.color_at(self, at: Vec2, extinct: TileBits, picture: Texture, lens: Le
     pixel_size: lens.pixel,
   )
 
-  // Outside the frame there's a shadow, or else a halo.
+  // Outside the frame there's a shadow, or else a halo. Either lets the peer's ring show through.
   inside = coverage(edge, lens.pixel)
-  aura = exp(-max(edge, 0) * (30 - @halo * 22)) * 0.55 * smoothstep(0.95, 0.4, at.length())
+  var aura = exp(-max(edge, 0) * (30 - @halo * 22)) * 0.55 * smoothstep(0.95, 0.4, at.length())
+  if @has_ring { aura *= 1 - rings.coverage_at(at, lens) }
   black.mix(@frame, @halo).mix(color, inside).with_alpha(max(inside, aura))
 }
 

@@ -9,6 +9,7 @@ import ./links
 import ./mosaics { Marks }
 import ./parcels
 import ./pointer
+import ./rings
 import ./sea
 
 // All that a frame shows besides the world. `lead` is the part of a tick since the last one.
@@ -23,11 +24,17 @@ pub data Scene {
 
 pub fn Scene.draw(self, canvas: HTMLCanvasElement, world: World) {
   var frame = Frame(canvas)
-  lens = Lens { pixel: @sight.size.y / F32(frame.height), seconds: @seconds }
+  lens = Lens {
+    pixel: @sight.size.y / F32(frame.height),
+    css_pixel: @sight.size.y / F32(max(canvas.client_height, 1)),
+    seconds: @seconds,
+  }
+
   heights = sea.survey(edit frame, world, @sight)
   frame.render_to_screen(black, (edit pass) => {
     pass.camera = @sight
     sea.draw(edit pass, heights, lens)
+    rings.draw(edit pass, world, lens)
     links.draw(edit pass, world, lens)
     pointer.draw(edit pass, world, @hand, lens)
     mosaics.draw(edit pass, world, @marks, @picture, lens)

@@ -45,6 +45,8 @@ pub fn Peer.new() -> Peer { Peer {} }
 
 pub fn Peer.tile_count(self) -> Int { @holds.count(is_held => is_held) }
 
+pub fn Peer.holds_star(self, star: Tile?) -> Bool { star is some(tile) and @holds[tile] }
+
 pub fn Peer.lane_to(self, neighbor: PeerId) -> Size? {
   @lanes.find_where(lane => lane.to == neighbor)
 }

@@ -179,8 +179,7 @@ pub fn Swarm.star_holders(self) -> List<PeerId> {
     result.has(id) == (id < @peers.size and @star is some(starred) and @peers[id].holds[starred])
   }
 
-  tile = @star else return []
-  @ids_where(member => member.holds[tile])
+  @ids_where(member => member.holds_star(@star))
 }
 
 pub data Link { a: PeerId, b: PeerId, is_throttled: Bool }

@@ -1,7 +1,7 @@
 import shading { Vec2, vec2 }
 import test_tabs { BrowserTab, css, open_blank_tab, wait }
 import ../draw/mosaics { slot_of }
-import ../viewer { Viewer, is_dark, is_red, is_yellow }
+import ../viewer { Viewer, is_dark, is_red, is_yellow, open_pair }
 
 with test_tabs
 
@@ -9,32 +9,6 @@ const no_results: List<Text> = ["Source free: not yet", "All complete: not yet"]
 
 fn both_at(second: Int) -> List<Text> {
   ["Source free at {second} s", "All complete at {second} s"]
-}
-
-// A newcomer lines up where a peer has left, so the pair stands in two of the old places.
-fn Viewer.source_place(self) -> Vec2 { @twin.places[0] }
-
-fn Viewer.other_place(self) -> Vec2 { @twin.places[100] }
-
-fn Viewer.throttle_link_to(self, place: Vec2) { @tap("Throttle", @source_place().mix(place, 0.5)) }
-
-// A source and one other peer, right after Start over.
-fn open_pair() -> Viewer {
-  viewer = Viewer()
-  viewer.remove_everyone()
-  viewer.tap("Link", viewer.source_place())
-  viewer.drag("Link", viewer.source_place(), viewer.other_place())
-  viewer.tap("Drop", viewer.source_place())
-  viewer.tab.click("Start over")
-  viewer.tab.set_frame_rate(4)
-  viewer
-}
-
-// Unpauses, and waits.
-fn Viewer.play(self, time: Duration) {
-  expect @tab.attribute("Pause", "aria-pressed") == "true"
-  @tab.click("Pause")
-  wait(time)
 }
 
 // Reads the count at each second off one of the chart's lines, by the label at the top of the
