@@ -60,6 +60,7 @@ pub fn Hand.enter(edit self, world: World) {
 pub fn Hand.stroke(edit self, edit world: World, to: Vec2) {
   claim keeps_to_its_job(@tool, old world.swarm.peers, world.swarm.peers)
   claim @tool == :remove or loses_no_tile(old world.swarm.peers, world.swarm.peers)
+  claim world.swarm.star == old world.swarm.star
 
   from = @at else to
   @at = to
@@ -74,6 +75,7 @@ pub fn Hand.stroke(edit self, edit world: World, to: Vec2) {
 pub fn Hand.tap(edit self, edit world: World) {
   claim keeps_to_its_job(@tool, old world.swarm.peers, world.swarm.peers)
   claim @tool == :remove or loses_no_tile(old world.swarm.peers, world.swarm.peers)
+  claim world.swarm.star == old world.swarm.star
 
   (id, link) = (@peer_under(world), @link_under(world))
   match @tool {
@@ -90,6 +92,7 @@ pub fn Hand.tap(edit self, edit world: World) {
 pub fn Hand.lift(edit self, edit world: World) {
   claim keeps_to_its_job(@tool, old world.swarm.peers, world.swarm.peers)
   claim @tool == :remove or loses_no_tile(old world.swarm.peers, world.swarm.peers)
+  claim world.swarm.star == old world.swarm.star
 
   anchor = @anchor.take()
   if @tool != :link { return }

@@ -157,6 +157,7 @@ pub fn Timeline.change(edit self, apply: fn(edit World)) {
 
 pub fn Timeline.start_over(edit self) {
   claim have_started_over(old @watch.world.swarm.peers, @watch.world.swarm.peers)
+  claim @watch.world.swarm.star == old @watch.world.swarm.star
   claim @begins_with(@watch.world) and @faint == some(old @course)
 
   var world = copy @watch.world

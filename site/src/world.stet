@@ -26,6 +26,7 @@ pub type World {
 // The picture starts on the peer that's nearest the middle.
 pub fn World.new(seed: Int, aspect: F32) -> World {
   claim result.swarm.is_connected()
+  claim result.swarm.star is none
 
   var rng = random.new(seed)
   layout = islands.lay_out(aspect, edit rng)
@@ -38,6 +39,7 @@ pub fn World.new(seed: Int, aspect: F32) -> World {
 pub fn World.tick(edit self) {
   claim is_fair_tick(old @swarm.peers, @swarm.peers)
   claim @age == old @age + 1
+  claim @swarm.star == old @swarm.star
 
   @swarm.tick(edit @rng)
   @age += 1

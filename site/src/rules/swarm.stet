@@ -33,6 +33,8 @@ pub fn Swarm.linked(peer_count: Size, links: [(PeerId, PeerId)]) -> Swarm {
 
 pub fn Swarm.tick(edit self, edit rng: Rng) {
   claim is_fair_tick(old @peers, @peers)
+  claim @star == old @star
+  claim before trading.tick(star: heeded) { heeded == old @star }
 
   spec before = @peers
   trading.tick(edit @peers, @star, edit rng)
@@ -48,6 +50,7 @@ pub fn Swarm.tick(edit self, edit rng: Rng) {
 
 pub fn Swarm.add_peer(edit self) -> PeerId {
   claim @peers == old @peers + [Peer()] and result == old @peers.size
+  claim @star == old @star
 
   @peers.push(Peer())
   @peers.size - 1
@@ -57,6 +60,7 @@ pub fn Swarm.add_peer(edit self) -> PeerId {
 pub fn Swarm.remove_peer(edit self, id: PeerId) {
   claim @peers.size == old @peers.size and not @peers[id].is_present
   claim every other, was in old @peers { other == id or @peers[other].has_dropped(id, was) }
+  claim @star == old @star
 
   for edit other in @peers { other.close_lane(id) }
 
@@ -66,6 +70,7 @@ pub fn Swarm.remove_peer(edit self, id: PeerId) {
 pub fn Swarm.remove_sources(edit self) {
   spec before = old @peers
   claim has_lost_sources(@peers, before, before.size)
+  claim @star == old @star
 
   // The census's warning comes true: just the tiles that it called endangered are lost.
   claim every tile: Tile {
@@ -97,6 +102,7 @@ pub spec fn has_lost_sources(after: [Peer], before: [Peer], end: Int) -> Bool {
 pub fn Swarm.link(edit self, a: PeerId, b: PeerId) {
   spec before = old @peers
   claim changes_only(a, b, before, @peers)
+  claim @star == old @star
   claim if a != b and before[a].is_present and before[b].is_present {
     @peers[a].has_opened(b, before[a]) and @peers[b].has_opened(a, before[b])
   } else {
@@ -112,6 +118,7 @@ pub fn Swarm.link(edit self, a: PeerId, b: PeerId) {
 pub fn Swarm.cut(edit self, a: PeerId, b: PeerId) {
   claim changes_only(a, b, old @peers, @peers)
   claim @peers[a].is_cut_from(b, old @peers[a]) and @peers[b].is_cut_from(a, old @peers[b])
+  claim @star == old @star
   claim if old @peers[a].is_present and old @peers[b].is_present {
     loses_no_tile(old @peers, @peers)
   }
@@ -126,6 +133,7 @@ pub fn Swarm.set_throttle(edit self, a: PeerId, b: PeerId, is_throttled: Bool) {
   claim changes_only(a, b, old @peers, @peers)
   claim @peers[a].has_set_throttle(b, is_throttled, old @peers[a])
   claim @peers[b].has_set_throttle(a, is_throttled, old @peers[b])
+  claim @star == old @star
 
   @peers[a].set_throttle(b, is_throttled)
   @peers[b].set_throttle(a, is_throttled)
@@ -134,6 +142,7 @@ pub fn Swarm.set_throttle(edit self, a: PeerId, b: PeerId, is_throttled: Bool) {
 pub fn Swarm.set_limit(edit self, id: PeerId, limit: Limit) {
   claim changes_only(id, id, old @peers, @peers)
   claim @peers[id].has_set_limit(limit, old @peers[id])
+  claim @star == old @star
 
   @peers[id].limit = limit
 }
@@ -142,6 +151,7 @@ pub fn Swarm.drop_picture(edit self, id: PeerId) {
   spec was = old @peers[id]
   claim changes_only(id, id, old @peers, @peers)
   claim if was.is_present { @peers[id].has_become_source(was) } else { @peers[id] == was }
+  claim @star == old @star
 
   if @peers[id].is_present { @peers[id].become_source() }
 }
@@ -156,6 +166,7 @@ pub fn Swarm.toggle_star(edit self, tile: Tile) {
 
 pub fn Swarm.start_over(edit self) {
   claim have_started_over(old @peers, @peers)
+  claim @star == old @star
 
   for edit member in @peers { member.start_over() }
 }

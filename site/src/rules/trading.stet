@@ -22,6 +22,9 @@ pub fn tick(edit peers: [Peer], star: Tile?, edit rng: Rng) {
   // No upload starts without a request for a rarest tile.
   claim never uses Peer.start_upload except [grant]
 
+  // Each request is for the starred tile, if that's one of the asker's choices.
+  claim before grant(now, sender, k, tile) { heeds_star(now, sender, k, tile, star) }
+
   for id in 0..peers.size {
     invariant every other, was in old peers {
       if other < id {
@@ -85,6 +88,7 @@ fn take_turn(edit peers: [Peer], id: PeerId, star: Tile?, edit rng: Rng) {
   }
 
   claim take_request(sender: id) called
+  claim before grant(now, sender, k, tile) { heeds_star(now, sender, k, tile, star) }
 
   // Only the last of these four steps sends any blocks, so that's where the limit is spent.
   spec before = peers[id]
@@ -165,6 +169,7 @@ fn take_request(edit peers: [Peer], sender: PeerId, star: Tile?, edit rng: Rng) 
   claim peers[sender].lanes.sum(lane => lane.demand())
     >= (old peers)[sender].lanes.sum(lane => lane.demand())
   claim is_reordered(old peers[sender], peers[sender])
+  claim before grant(now, from, k, tile) { heeds_star(now, from, k, tile, star) }
 
   // It takes a turn exactly when its uploads leave it room, and somebody is waiting.
   spec before = old peers[sender]
@@ -348,6 +353,14 @@ spec fn is_rarest_on_offer(peers: [Peer], asker: PeerId, sender: PeerId, tile: T
     if is_offered_nearby(peers, asker, other) {
       holders_near(peers, asker, tile) <= holders_near(peers, asker, other)
     }
+  }
+}
+
+// If the neighbor on the sender's lane `k` could have asked it for the starred tile, it has.
+spec fn heeds_star(peers: [Peer], sender: PeerId, k: Size, asked: Tile, star: Tile?) -> Bool {
+  if star is some(starred)
+      and is_rarest_on_offer(peers, peers[sender].lanes[k].to, sender, starred) {
+    asked == starred
   }
 }
 
