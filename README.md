@@ -7,7 +7,7 @@ Between 200 and 350 peers live on islands, and trade the 36 tiles of one picture
     stet test
 
 ## A question for the owner
-Should a starred tile beat a rarer one? The brief says that each request is for a rarest tile, and the ticket for the star doesn't lift that. So the star only wins among a peer's rarest tiles, where luck used to decide.
+Should a starred tile beat a rarer one? The brief says that each request is for a rarest tile, and the ticket for the star doesn't lift that. So the star only wins among a peer's rarest tiles, where luck would otherwise decide. That still takes a tile that's starred at 0 across a full sea in about 20 seconds, where it would take 40 to 50.
 
 ## What you can do
 - **Remove the source,** or any other peer. The panel counts each tile's copies, and dims those that only the source has.
@@ -30,7 +30,7 @@ At most one tile is starred. It can be any tile, even an extinct one, and a fres
 
 **A peer's choice** is among those of its rarest tiles that the neighbor whose turn it takes can send. If the starred tile is one of them, it asks for that, and otherwise luck decides. The star doesn't change whom a sender serves, and uploads that are under way carry on. Starring alone gives no peer a tile and takes none away, and a sea that never has a star trades just as it did before there were stars.
 
-**A peer has a ring** exactly when it holds the starred tile, so a parcel that's still crossing earns none.
+**A peer has a ring** exactly when it holds the starred tile, so a parcel that's still crossing earns none. The rings lie under the links and the mosaics.
 
 **The star is part of the world.** Setting, moving or taking it off is a change like any other, which is marked on the chart, and begins a new try in the past. Each moment has the star that it had then.
 
@@ -70,6 +70,12 @@ At most one tile is starred. It can be any tile, even an extinct one, and a fres
 - Linking, cutting, throttling, dropping, removing and adding a peer each do what they say, and leave all else alone. A cut destroys the parcels on that link and no others.
 - Each tool keeps to its job. Look changes nothing, only Drop gives a tile, only Remove takes one that's held, and only Cut and Remove destroy a parcel or a link. That a gesture acts at all, and on the peer or link under it, is only tested.
 
+**The star**
+- A swarm has one star or none, and a new sea has none. Starring a tile moves the star there, or takes it off if it was there, and changes no peer, upload or parcel. Trading, the tools, removing the sources and Start over leave the star where it is.
+- A request is for the starred tile whenever that's one of the rarest that the asker could ask that sender for. All that's proved above holds with a star too.
+- The peers that are given rings are exactly those that hold the starred tile.
+- The star is part of the swarm, so what's proved below of changes and moments covers it. That a tap or a key stars the right tile, and how the star and the rings are drawn, are only tested.
+
 **The timeline**
 - The clock is stopped exactly when it's on a whole second, no tile is being sent or crossing, and no peer holds one that its neighbor doesn't. Otherwise a tick is the one that's proved above, and depends on nothing but the world on show, whose luck is part of it.
 - Each second has a moment, which is the world as the tick that reached it left it. No later tick, change or visit alters it. It stays in reach until the try is over 300 seconds past it, or a new try begins before it.
@@ -83,9 +89,9 @@ At most one tile is starred. It can be any tile, even an extinct one, and a fres
 The proofs say nothing of a call that panics or never ends. Indexes and sums that aren't proved safe are checked at run time, such as that an id names a peer.
 
 ## What's only tested
-Besides what's named above: that a whole try repeats tick for tick, which is compared with a model that replays what the viewer did, that everyone gets the picture in the end, and that waiting for a rare tile never leaves a peer stuck, how long a parcel takes to cross, the number of peers and their spacing, the camera, the keyboard, touch and pinching, the layout in windows from 320 pixels wide, marking a peer, Pause, the pace of 30 ticks a second or 120 in a hurry, new islands, losing the GPU and getting it back, and all that's drawn. The page's tests read pixels from a GPU that's run in software, so they say nothing of its frame rate. Nothing has been tried on a real phone or GPU.
+Besides what's named above: that a whole try repeats tick for tick, which is compared with a model that replays what the viewer did, that a sea with no star trades as it did before, which is compared with a recording, that a star hurries its tile, that everyone gets the picture in the end, and that waiting for a rare tile never leaves a peer stuck, how long a parcel takes to cross, the number of peers and their spacing, the camera, the keyboard, touch and pinching, the layout in windows from 320 pixels wide, marking a peer, Pause, the pace of 30 ticks a second or 120 in a hurry, new islands, losing the GPU and getting it back, and all that's drawn. The page's tests read pixels from a GPU that's run in software, so they say nothing of its frame rate. Nothing has been tried on a real phone or GPU.
 
 ## The code
 In site/src, rules/ has the swarm in whole numbers, and rules/fair_play.stet states what a tick may do. world.stet gives the peers places, and hand.stet has the tools. readout.stet works out what the page says, and watch.stet keeps that true of the world. timeline.stet keeps the moments and the tries, course.stet has a try's figures and results, and scales.stet places them on the chart. session.stet holds the page's state and runs each frame, draw/ has the shaders, and views/ has the markup.
 
-The page uses Stet's look, icons, tooltips and extra/gestures. It leaves out extra/zoomable, which scales markup, since the GPU has to draw the sea afresh at each zoom. It leaves out widgets/shortcuts too, which is for a whole page's commands, since these keys only steer the stage while that has the focus. The timeline leaves out extra/undo, which steps through edits one at a time, since a moment is reached by its second. Stet has no part for charts, and widgets/range_slider has two thumbs and a track of its own, so the chart is plain SVG.
+The page uses Stet's look, icons, tooltips and extra/gestures, and extra/data_table's cells for the arrows in the panel's picture. It leaves out that package's table and grid, since the picture has no records to sort or edit, and widgets/list_keys, which moves along one axis. It leaves out extra/zoomable, which scales markup, since the GPU has to draw the sea afresh at each zoom. It leaves out widgets/shortcuts too, which is for a whole page's commands, since these keys only act on the part that has the focus. The timeline leaves out extra/undo, which steps through edits one at a time, since a moment is reached by its second. Stet has no part for charts, and widgets/range_slider has two thumbs and a track of its own, so the chart is plain SVG.
