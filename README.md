@@ -48,45 +48,50 @@ At most one tile is starred. It can be any tile, even an extinct one, and a fres
 **Start over** clears the tiles of all but the sources, and every upload, parcel, gift and turn. That's moment 0 of a new try, paused. The peers' luck starts over too, so on islands that haven't been changed and have no star, the first try repeats exactly.
 
 ## What's proved
+The proofs cover the rules and the figures, and not the page around them. **It's only tested** that a button, key or gesture carries out the right rule on the right peer, link, tile or second, and that the words, the chart and the sea show what the rules worked out.
+
 **Sending**
 - A peer only ever uploads a tile that it holds.
-- In a whole tick, a peer sends no more than its limit over all of its links, and no more than the throttle allows on a throttled one. It leaves some of its limit unused only if each upload has been finished or is throttled, and no upload is dropped or set back. That the throttle is one block a tick is only tested.
-- In a tick, a peer gains just the tiles whose parcels have landed. One parcel sets out exactly when a neighbor has sent its last block, and trading never loses one.
+- In a tick, a peer sends no more than its limit over all of its links, and no more than the throttle allows on a throttled one. The amounts themselves, 8 blocks and 1, are only tested.
+- A peer leaves some of its limit unused only if each of its uploads is finished or throttled. Trading never drops an upload or sets it back.
+- One parcel sets out for each tile whose last block has been sent, and trading never loses it. In a tick, a peer gains just the tiles whose parcels have landed.
 
 **Asking**
-- An upload starts only by a request, which is for a tile that the sender holds, and that the asker neither has nor has on its way from anyone. At that moment, no neighbor has another such tile that fewer of the asker's neighbors hold.
-- In each tick, a peer takes a request exactly when its uploads leave some of its limit unused and a neighbor is waiting. That means that their lane is idle, and the peer holds one of that neighbor's rarest tiles. It picks one that has given it most, except on every fourth turn, which goes to one that it has left longest. Each parcel that lands is one gift, and trading changes gifts in no other way.
+- An upload starts only by a request. That's for a tile which the sender holds, and which the asker neither has nor has on its way.
+- Of all the tiles that the asker could ask any neighbor for, none is held by fewer of its neighbors than the one that it asks for.
+- When a tick comes to a peer, it takes a request exactly if it has some of its limit to spare and a neighbor is waiting. A neighbor is waiting if the peer is sending it nothing, and holds one of its rarest tiles. That every tick comes to every peer, even an idle one, is only tested.
+- A peer serves the waiting neighbor that has given it most, except on every fourth turn, which goes to the one that it has left longest. Each parcel that lands from a neighbor is one gift, and trading changes gifts in no other way.
 
 **Extinction**
-- A tile's cell and its crosses mark it extinct, and its count is 0, exactly when no peer holds it and no link has a whole copy. The verdict gives the number of such tiles whenever there are any. This is so after every tick and every change that the viewer makes, in every moment and every try.
-- Trading never loses a tile's last copy, and never brings an extinct tile back. No tool but Remove loses one either, since a parcel's sender holds that tile for as long as it stays. Start over isn't a tool, and loses them all if there's no source.
-- The other figures are right when they're counted: the copies of each tile, in peers and on links, the tiles that need the sources, and the peers that are present or complete. While trading runs, the page counts only about six times a second.
-- Removing the sources removes them all and nobody else, and loses just the tiles that a count at that moment would warn of.
-- These proofs end at the values that the views and shaders are given. The verdict's wording, the markup and the pixels are only tested.
+- A tile is declared extinct, with a count of 0, exactly when no peer holds it and no link has a whole copy. If any are extinct, the verdict has their number. This is so after every tick and every change, in every moment and every try.
+- Trading never loses a tile's last copy, and never brings an extinct tile back. Of the six tools, only Remove can lose one. Start over loses them all if there's no source.
+- The panel's other figures are right when they're counted: each tile's copies, the tiles that only the sources have, and the peers that are present or complete. While trading runs, they're counted about six times a second.
+- Removing the sources removes them all and nobody else. It loses just the tiles that a count at that moment would warn of.
 
 **Links and tools**
-- Every link joins two different peers that are present, once, and goes both ways with the same throttle.
+- A link joins two different peers that are present, and goes both ways with the same throttle. No two peers are linked twice.
 - A new sea's links connect all of its peers.
-- Linking, cutting, throttling, dropping, removing and adding a peer each do what they say, and leave all else alone. A cut destroys the parcels on that link and no others.
-- Each tool keeps to its job. Look changes nothing, only Drop gives a tile, only Remove takes one that's held, and only Cut and Remove destroy a parcel or a link. That a gesture acts at all, and on the peer or link under it, is only tested.
+- Linking, cutting, throttling, dropping, removing and adding a peer each do what they say, and leave the rest of the swarm alone. A cut destroys the parcels on that link and no others.
+- Each tool keeps to its job, whatever the gesture. Look changes no peer or link, only Drop gives a tile, only Remove takes one that's held, and only Cut and Remove destroy a parcel or a link.
 
 **The star**
-- A swarm has one star or none, and a new sea has none. Starring a tile moves the star there, or takes it off if it was there, and changes no peer, upload or parcel. Trading, the tools, removing the sources and Start over leave the star where it is.
-- A request is for the starred tile whenever that's one of the rarest that the asker could ask that sender for. All that's proved above holds with a star too.
-- The peers that are given rings are exactly those that hold the starred tile.
-- The star is part of the swarm, so what's proved below of changes and moments covers it. That a tap or a key stars the right tile, and how the star and the rings are drawn, are only tested.
+- At most one tile is starred, and a new sea has none.
+- Starring a tile moves the star there, or takes it off if it was there, and changes no peer, upload or parcel. Trading, the tools, removing the sources and Start over leave the star where it is.
+- A peer asks for the starred tile whenever that's one of its rarest and the sender holds it. Every other rule here holds with a star too.
+- The list of peers to ring has exactly those that hold the starred tile.
 
 **The timeline**
-- The clock is stopped exactly when it's on a whole second, no tile is being sent or crossing, and no peer holds one that its neighbor doesn't. Otherwise a tick is the one that's proved above, and depends on nothing but the world on show, whose luck is part of it.
-- Each second has a moment, which is the world as the tick that reached it left it. No later tick, change or visit alters it. It stays in reach until the try is over 300 seconds past it, or a new try begins before it.
-- Going to a second shows exactly that moment, or the earliest in reach, or the latest state if it's beyond the last. It leaves both tries and the latest state as they were.
-- A moment's two figures, and whether it meets each goal, are true of its world. A result is the first moment that meets its goal, and there's none only if no moment does.
-- Playing or changing the world leaves a try exactly when the past is on show. The try that was left becomes the faint one, and the new one keeps just the moments and the marks that led there. A gesture that leaves the swarm as it was alters nothing, and any other marks its second. That the gesture's change is then carried out is only tested.
-- Start over keeps the peers, links, throttles and sources that are on show, and leaves no other tile, and no upload, parcel, gift or turn. That's the only moment of the new try, and the old one becomes the faint one. That it resets the luck is only tested.
-- In another moment, the tool stays, a link that was half drawn has no anchor, and a mark stays exactly if its peer is there.
-- These proofs end at the timeline's own calls. Which of them each control makes, and the chart's scales, lines and wording, are only tested.
+- The clock is stopped exactly when it's on a whole second, no tile is being sent or crossing, and no peer holds one that its neighbor doesn't.
+- Otherwise each tick keeps the rules above. What it does depends only on the world on show, which includes the peers' luck.
+- Each second's moment is the world as the clock reached it, star included, and nothing alters it later. It stays in reach until the try is over 300 seconds past it, or a new try begins before it.
+- Going to a second shows exactly that moment. Too early a second gives the earliest in reach, and too late a one gives the latest state. Looking back loses nothing.
+- A moment's two figures are true of its world. A result is the first moment that meets its goal, and there's none only if no moment does.
+- Playing or changing the world begins a new try exactly when the past is on show. The old try turns faint, and the new one keeps just the moments and the marks that led there.
+- A change marks its second on the chart. A gesture that changes nothing leaves no mark, and begins no try.
+- Start over keeps the peers, links, throttles and sources that are on show, and clears every other peer's tiles, and every upload, parcel, gift and turn. That's moment 0 of a new try, and the old one turns faint. That it resets the luck is only tested.
+- Going to another moment keeps the tool, and drops a half-drawn link. A marked peer stays marked exactly if it's there.
 
-The proofs say nothing of a call that panics or never ends. Indexes and sums that aren't proved safe are checked at run time, such as that an id names a peer.
+The proofs don't rule out a panic or a hang. Indexes and sums that aren't proved safe are checked as the page runs.
 
 ## What's only tested
 Besides what's named above: that a whole try repeats tick for tick, which is compared with a model that replays what the viewer did, that a sea with no star trades as it did before, which is compared with a recording, that a star hurries its tile, that everyone gets the picture in the end, and that waiting for a rare tile never leaves a peer stuck, how long a parcel takes to cross, the number of peers and their spacing, the camera, the keyboard, touch and pinching, the layout in windows from 320 pixels wide, marking a peer, Pause, the pace of 30 ticks a second or 120 in a hurry, new islands, losing the GPU and getting it back, and all that's drawn. The page's tests read pixels from a GPU that's run in software, so they say nothing of its frame rate. Nothing has been tried on a real phone or GPU.
