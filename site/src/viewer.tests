@@ -140,6 +140,19 @@ pub fn Viewer.drag(self, tool: Str, from: Vec2, to: Vec2) {
 
 pub fn Viewer.tap(self, tool: Str, place: Vec2) { @drag(tool, place, place) }
 
+// Presses at the first of these pixels of the window, makes one move to each other, and lets go.
+pub fn Viewer.swipe(self, path: [(Int, Int)]) {
+  stage = @tab.bounding_box(css("#stage"))
+  for k, (x, y) in path {
+    @tab.point_at(css("#stage"), F64(x) - stage.x, F64(y) - stage.y)
+    if k == 0 { @tab.pointer_down() }
+  }
+
+  @tab.pointer_up()
+}
+
+pub fn Viewer.click_at(self, x: Int, y: Int) { @swipe([(x, y)]) }
+
 pub fn Viewer.remove_everyone(self) {
   for row in 0..=@twin.size.y.to_int_clamped(0, 99) {
     @drag("Remove", vec2(0, F32(row)), vec2(@twin.size.x, F32(row)))
