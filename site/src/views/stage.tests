@@ -1,5 +1,5 @@
 import test_tabs { css }
-import ../viewer { Viewer }
+import ../viewer { Viewer, cell_at }
 
 with test_tabs
 
@@ -45,4 +45,53 @@ test "tabbing to the stage shows the cursor in the past too" {
   tab.press("enter")
   expect tab.is_visible("31 tiles are extinct. No peer or link has a copy.")
   expect not tab.is_visible("Looking back at 3 s.") and tab.count(css(".last-try")) == 1
+}
+
+type Prelude = click | touch | tab_in | tab_out | go_back | arrows | escape
+
+// The tool is Remove. None of these removes anyone, or moves the cursor for good.
+fn Viewer.go_through(self, prelude: Prelude) {
+  stage = css("#stage")
+  match prelude {
+    :click => {
+      @tab.point_at(stage, 2.0, 2.0)
+      @tab.pointer_down()
+      @tab.pointer_up()
+    }
+    :touch => {
+      @tab.finger_down(stage, 2.0, 2.0)
+      @tab.finger_up()
+    }
+    :tab_in => {
+      @tab.press_in("Look", "shift+tab")
+      expect @sees_cursor()
+    }
+    :tab_out => @tab.press_in(stage, "tab")
+    :go_back => @go_to(0)
+    :arrows => for key in ["left", "right"] { @tab.press_in(stage, key) }
+    :escape => @tab.press_in(stage, "escape")
+  }
+}
+
+test "whatever came before, a key uses the tool exactly when the cursor was on show" {
+  set_time_limit(1920s)
+  var viewer = Viewer(width: 640, height: 480)
+  tab = viewer.tab
+  for control in ["Start over", "Remove"] { tab.click(control) }
+  tab.focus(css("#stage"))
+  viewer.move_cursor_to(viewer.twin.places[viewer.source()])
+  for first in Prelude.all {
+    for second in Prelude.all {
+      // Moment 0 still has the source, and the star gives the try a past.
+      viewer.go_to(0)
+      for control in ["Start over", cell_at(0)] { tab.click(control) }
+      for prelude in [first, second] { viewer.go_through(prelude) }
+      if not tab.is_focused(css("#stage")) { continue }
+
+      was_seen = viewer.sees_cursor()
+      tab.press(if Int(first) % 2 == 0 { "enter" } else { "space" })
+      expect tab.is_disabled("Remove the source") == was_seen
+      expect viewer.sees_cursor()
+    }
+  }
 }
