@@ -18,7 +18,7 @@ Should a starred tile beat a rarer one? The brief says that each request is for 
 - **Start over** with the peers, links, throttles, sources and star that are on show.
 - Zoom, pan once you've zoomed in, pause, hurry, or ask for new islands, which forgets all tries and the star.
 
-A drag does nothing while it's off the stage. With a keyboard, Tab to the stage. The arrows then move a cursor, faster with Shift, + and - zoom, and Enter or Space taps. A link takes a press at each end, and Escape gives it up. The panel's picture is one Tab stop, where the arrows move from tile to tile, and Enter or Space taps. On the chart, the arrows step a second, Home goes to the earliest moment, and End to the latest state. So does stepping or dragging past the last moment.
+A drag does nothing while it's off the stage. With a keyboard, Tab to the stage, which shows a cursor and a line of help, in the past too. The arrows move the cursor, faster with Shift, + and - zoom, and Enter or Space taps. If the cursor and its help aren't on show, as after a click, Enter or Space only brings them up. A link takes a press at each end, and Escape gives it up. The panel's picture is one Tab stop, where the arrows move from tile to tile, and Enter or Space taps. On the chart, the arrows step a second, Home goes to the earliest moment, and End to the latest state. So does stepping or dragging past the last moment.
 
 ## The rules
 A tile is sent in 120 blocks. In the tick after the last is sent, the link has a whole copy, called a parcel, which arrives even if its sender leaves. Cutting the link destroys it, and so does removing the peer that it's bound for. A tile that's only partly sent isn't a copy. A link goes when either of its peers leaves, so a parcel from a peer that has left can't be cut.

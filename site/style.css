@@ -11,8 +11,8 @@ main { position: fixed; inset: 0; display: grid; grid-template: "panel stage" mi
 #stage[data-tool=look] { cursor: grab; }
 #stage:focus-visible { outline-offset: -3px; }
 .keyboard { grid-area: stage; display: none; position: relative; pointer-events: none; }
-#stage:focus-visible + .keyboard { display: block; }
-.cursor { position: absolute; width: 14px; height: 14px; translate: -50% -50%; border: 2px solid white; border-radius: 50%; box-shadow: 0 0 0 2px #050d1b; }
+.keyboard.up { display: block; }
+.cursor { position: absolute; z-index: 1; width: 14px; height: 14px; translate: -50% -50%; border: 2px solid white; border-radius: 50%; box-shadow: 0 0 0 2px #050d1b; }
 #keys { position: absolute; inset: auto 0 8px; width: fit-content; margin: 0 auto; padding: 2px 10px; border-radius: 6px; font-size: 12px; background: #050d1bd0; }
 .looking-back { grid-area: stage; container-type: inline-size; pointer-events: none; box-shadow: inset 0 0 0 2px var(--past), inset 0 0 36px #9a63ff70; }
 .looking-back p { width: fit-content; margin: 0 auto; padding: 1px 12px 2px; border-radius: 0 0 8px 8px; font-size: 12px; color: #1b0d38; background: var(--past); }

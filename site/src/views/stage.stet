@@ -10,6 +10,9 @@ var pointers = Pointers()
 // Once a second finger or another button is down, the gesture only moves the camera.
 var is_steering = false
 
+// :focus-visible won't do for this, since the key that would tap is also what turns that on.
+var is_cursor_up = false
+
 fn press(event: PointerEvent) {
   @pointers.press(event)
   @is_steering = @pointers.count() > 1 or event.button != 0
@@ -37,6 +40,15 @@ fn cancel(event: PointerEvent) {
   session.withdraw()
 }
 
+fn focus() {
+  if @canvas is some(stage) and stage.matches(":focus-visible") { @is_cursor_up = true }
+}
+
+fn blur() {
+  @is_cursor_up = false
+  if @pointers.count() == 0 { session.withdraw() }
+}
+
 fn press_key(event: KeyEvent) {
   // A key in the middle of a drag would make the stroke jump to the cursor.
   if @pointers.count() > 0 { return }
@@ -44,11 +56,12 @@ fn press_key(event: KeyEvent) {
   // An arrow moves by a tenth of this many pixels.
   span = if event.shift { 400.0 } else { 80.0 }
   match event.key {
-    "Enter" | " " => if not event.repeat { session.press_cursor() }
+    "Enter" | " " => if @is_cursor_up and not event.repeat { session.press_cursor() }
     "Escape" => session.withdraw()
     else => session.steer_cursor(gestures.key(event, span, span) else return)
   }
 
+  @is_cursor_up = true
   event.prevent_default()
 }
 
@@ -69,7 +82,8 @@ pub view Stage() {
     on.contextmenu={event.prevent_default()}
     on.wheel.prevent={session.steer(gestures.wheel(event, always_zooms: true))}
     on.keydown={press_key(event)}
-    on.blur={if @pointers.count() == 0 { session.withdraw() }}
+    on.focus={focus()}
+    on.blur={blur()}
   ></canvas>
   if session.is_in_the_past {
     <div class="looking-back">
@@ -79,7 +93,7 @@ pub view Stage() {
       </p>
     </div>
   }
-  <div class="keyboard">
+  <div class="keyboard" class.up={@is_cursor_up}>
     <div
       class="cursor"
       style.left="{session.cursor.x * 100}%"
