@@ -153,6 +153,27 @@ pub fn Viewer.swipe(self, path: [(Int, Int)]) {
 
 pub fn Viewer.click_at(self, x: Int, y: Int) { @swipe([(x, y)]) }
 
+// Sweeps Remove to and fro over the whole stage, in rows that are this many pixels apart.
+pub fn Viewer.remove_all_in_sight(self, gap: Int) {
+  @tab.click("Remove")
+  stage = @tab.bounding_box(css("#stage"))
+  @tab.point_at(css("#stage"), 1.0, 1.0)
+  @tab.pointer_down()
+  for row in 0..stage.height.to_int_clamped(0, 9999) / gap {
+    (left, right) = (1.0, stage.width - 1)
+    for x in if row % 2 == 0 { [left, right] } else { [right, left] } {
+      @tab.point_at(css("#stage"), x, F64(row * gap + 1))
+    }
+  }
+
+  @tab.pointer_up()
+}
+
+pub fn Viewer.resize(self, width: Int, height: Int) {
+  @tab.resize(width, height)
+  wait(200ms)
+}
+
 pub fn Viewer.remove_everyone(self) {
   for row in 0..=@twin.size.y.to_int_clamped(0, 99) {
     @drag("Remove", vec2(0, F32(row)), vec2(@twin.size.x, F32(row)))

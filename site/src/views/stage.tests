@@ -1,5 +1,7 @@
-import test_tabs { css }
-import ../viewer { Viewer, cell_at }
+import test_tabs { css, wait }
+import extra/gestures { Motion }
+import ../draw/mosaics { slot_of }
+import ../viewer { Viewer, cell_at, is_blue, is_yellow }
 
 with test_tabs
 
@@ -94,4 +96,70 @@ test "whatever came before, a key uses the tool exactly when the cursor was on s
       expect viewer.sees_cursor()
     }
   }
+}
+
+// ## Keeping newcomers in sight
+
+test "a newcomer from a wide window is in sight in a narrow one, and in the past too" {
+  set_time_limit(1920s)
+  viewer = Viewer(width: 960, height: 1000)
+  tab = viewer.tab
+  viewer.resize(1920, 1000)
+  for tool in ["Link", "Drop"] {
+    tab.click(tool)
+    viewer.click_at(1850, 370)
+  }
+
+  wait(4s)
+  tab.click("Pause")
+  expect viewer.figures()[0] == "10 s"
+  viewer.resize(960, 1000)
+  viewer.remove_all_in_sight(16)
+  expect tab.is_visible("0 of 0 peers complete")
+  expect tab.is_visible("36 tiles are extinct. No peer or link has a copy.")
+
+  viewer.go_to(10)
+  expect tab.is_visible("2 of {viewer.twin.places.size + 1} peers complete")
+  viewer.remove_all_in_sight(16)
+  expect tab.is_visible("0 of 0 peers complete")
+}
+
+test "a newcomer that's placed while zoomed in moves nothing, and is in sight on zooming out" {
+  set_time_limit(1920s)
+  var viewer = Viewer(width: 1280, height: 800)
+  tab = viewer.tab
+  viewer.zoom_in()
+  for _ in 0..2 {
+    viewer.swipe([(1250, 275), (350, 275)])
+    viewer.camera.follow(Motion { x: 54.0, y: 275.0, dx: -900.0 })
+  }
+
+  for tool in ["Link", "Drop"] {
+    tab.click(tool)
+    viewer.click_at(1100, 275)
+  }
+
+  place = viewer.camera.place_under(804.0, 275.0) else panic("that's on the stage")
+  viewer.look()
+  expect is_yellow(viewer.color_at(place + slot_of(16)))
+  expect is_blue(viewer.color_at(place + slot_of(30)))
+
+  for _ in 0..6 { tab.scroll_by(css("#stage"), 0.0, 300.0) }
+  tab.click("Start over")
+  expect tab.is_visible("2 of 268 peers complete")
+  viewer.remove_all_in_sight(20)
+  expect tab.is_visible("0 of 0 peers complete")
+}
+
+test "a newcomer stays in sight when a phone is turned back" {
+  set_time_limit(1920s)
+  viewer = Viewer(width: 390, height: 844)
+  tab = viewer.tab
+  viewer.resize(844, 390)
+  tab.click("Link")
+  viewer.swipe([(592, 150), (825, 150)])
+  expect tab.is_visible("1 of {viewer.twin.places.size + 1} peers complete")
+  viewer.resize(390, 844)
+  viewer.remove_all_in_sight(10)
+  expect tab.is_visible("0 of 0 peers complete")
 }
