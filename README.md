@@ -20,6 +20,11 @@ Should a starred tile beat a rarer one? The brief says that each request is for 
 
 A drag does nothing while it's off the stage. With a keyboard, Tab to the stage, which shows a cursor and a line of help, in the past too. The arrows move the cursor, faster with Shift, + and - zoom, and Enter or Space taps. If the cursor and its help aren't on show, as after a click, Enter or Space only brings them up. A link takes a press at each end, and Escape gives it up. The panel's picture is one Tab stop, where the arrows move from tile to tile, and Enter or Space taps. On the chart, the arrows step a second, Home goes to the earliest moment, and End to the latest state. So does stepping or dragging past the last moment.
 
+## The view
+Zoomed all the way out, the stage shows every peer of every moment, and zooming in can reach each. A view that isn't zoomed in keeps them all in sight when the window changes. Placing or removing a peer doesn't move the view. The widest view is centered on the sea, and once it has grown for a newcomer, it stays that wide until there are new islands.
+
+Placing newcomers at the edge of a wide window, then of a tall one, and so on, widens the view without end. So Link makes nothing more than 100,000 peers' spacings out, where a peer soon couldn't be drawn or tapped. By then the whole sea is a pixel or two wide.
+
 ## The rules
 A tile is sent in 120 blocks. In the tick after the last is sent, the link has a whole copy, called a parcel, which arrives even if its sender leaves. Cutting the link destroys it, and so does removing the peer that it's bound for. A tile that's only partly sent isn't a copy. A link goes when either of its peers leaves, so a parcel from a peer that has left can't be cut.
 

@@ -5,15 +5,28 @@ import extra/gestures { Motion, Placement }
 const margin = 1.1
 const closest_zoom = 8.0
 
+// Zooming in and back out may leave a rounding error, which isn't a zoom.
+const least_zoom = 1.0001
+
 // `stage` is in CSS pixels, and `sea` is in the world's units. The whole sea is fitted to the stage
-// first, and `placement` then pans and zooms that.
+// first, and `placement` then pans and zooms that. `spread` is the size of a box about the sea's
+// middle, which holds every place where a peer has stood. Newcomers can make it larger than the
+// sea, and then the scale may go below 1.
 pub type Camera {
   pub readonly stage: Vec2,
   sea: Vec2,
+  spread: Vec2 = vec2(0, 0),
   pub readonly placement: Placement = Placement {},
 }
 
 pub fn Camera.new(stage: Vec2, sea: Vec2) -> Camera { Camera { stage, sea } }
+
+// This leaves the view where it is, and only lets it go farther.
+pub fn Camera.make_room_for(edit self, places: [Vec2]) {
+  claim identical(self, Camera { ..old self, spread: @spread })
+
+  for place in places { @spread = @spread.max((place - @sea / 2).abs() * 2) }
+}
 
 // The place on the sea that's under the pointer. A drag can leave the stage, and then there's none.
 pub fn Camera.place_under(self, x: F64, y: F64) -> Vec2? {
@@ -22,30 +35,47 @@ pub fn Camera.place_under(self, x: F64, y: F64) -> Vec2? {
 
 fn Camera.place_at(self, x: F64, y: F64) -> Vec2 {
   (fitted_x, fitted_y) = @placement.point_under(x, y)
-  units_per_pixel = ((@sea + margin) / @stage).max_abs_component()
-  @sea / 2 + (vec2(F32(fitted_x), F32(fitted_y)) - @stage / 2) * units_per_pixel
+  @sea / 2 + (vec2(F32(fitted_x), F32(fitted_y)) - @stage / 2) * @units_per_pixel()
 }
+
+// This is at a scale of 1.
+fn Camera.units_per_pixel(self) -> F32 { ((@sea + margin) / @stage).max_abs_component() }
+
+// The scale at which the stage holds both the sea and a box of this size.
+fn Camera.scale_to_fit(self, box: Vec2) -> F64 {
+  F64(@units_per_pixel() / max((box / @stage).max_abs_component(), @units_per_pixel()))
+}
+
+// It's 1 for any view that has room for the sea and all of its peers. That may not be the widest,
+// since a newcomer at the stage's edge only gets its margin when the view next moves out.
+fn Camera.zoom(self) -> F64 { max(@placement.scale / @scale_to_fit(@spread), 1.0) }
 
 pub fn Camera.sight(self) -> Camera2d {
   top_left = @place_at(0, 0)
   Camera2d { top_left, size: @place_at(F64(@stage.x), F64(@stage.y)) - top_left }
 }
 
-// The middle of the stage stays over the sea, so the swarm can't be lost from sight.
+// The middle of the stage stays within the widest view, so the swarm can't be lost from sight.
 pub fn Camera.follow(edit self, motion: Motion) {
-  @placement.follow(motion, min_scale: 1.0, max_scale: closest_zoom)
-  slack = min(@placement.scale - 1, 0.5)
-  farthest = 1 - @placement.scale - slack
-  @placement.x = @placement.x.clamp(F64(@stage.x) * farthest, F64(@stage.x) * slack)
-  @placement.y = @placement.y.clamp(F64(@stage.y) * farthest, F64(@stage.y) * slack)
+  @placement.follow(motion, min_scale: @scale_to_fit(@spread + margin), max_scale: closest_zoom)
+
+  // These are in stages. `slack` is how far the view may reach beyond the widest one.
+  centered = (1 - @placement.scale) / 2
+  slack = min(@zoom() - 1, min(@placement.scale, 1.0) / 2)
+  leeway = (@zoom() - 1) / 2 + slack
+  (low, high) = (centered - leeway, centered + leeway)
+  @placement.x = @placement.x.clamp(F64(@stage.x) * low, F64(@stage.x) * high)
+  @placement.y = @placement.y.clamp(F64(@stage.y) * low, F64(@stage.y) * high)
 }
 
-// The placement is in pixels, so it has to move for the same place to stay in the middle.
 pub fn Camera.resize(edit self, stage: Vec2) {
   if stage == @stage { return }
-  middle = @middle()
+  (middle, was_zoomed_in) = (@middle(), @zoom() > least_zoom)
   @stage = stage
-  drift = ((@middle() - middle) / @sight().size * stage).to_f64()
+  if not was_zoomed_in { @placement.scale = @scale_to_fit(@spread + margin) }
+
+  // The placement is in pixels, so it has to move for the same place to stay in the middle.
+  drift = ((@middle() - middle) / @units_per_pixel()).to_f64() * @placement.scale
   @follow(Motion { x: 0.0, y: 0.0, dx: drift.x, dy: drift.y })
 }
 

@@ -1,3 +1,5 @@
+import ./world { is_within_horizon }
+
 fn camera() -> Camera { Camera { stage: vec2(800, 600), sea: vec2(24, 16) } }
 
 test "a drag keeps the same place under the pointer" {
@@ -78,15 +80,19 @@ fn Camera.shows(self, place: Vec2, border: F32) -> Bool {
   from_middle.x <= @sight().size.x / 2 and from_middle.y <= @sight().size.y / 2
 }
 
-// Zooms all the way in, and drags the place to the middle of the stage.
+// Zooms all the way in, and drags the place to the middle of the stage. A long drag is rounded, so
+// it's corrected by more.
 fn expect_within_reach(camera: Camera, place: Vec2) {
   var closest = copy camera
   closest.follow(Motion { x: 0.0, y: 0.0, scale: 1e30 })
   size = Camera(camera.stage, camera.sea).sight().size / 8
-  drag = ((middle_of(closest) - place) / size * camera.stage).to_f64()
-  closest.follow(Motion { x: 0.0, y: 0.0, dx: drag.x, dy: drag.y })
+  for _ in 0..3 {
+    drag = ((middle_of(closest) - place) / size * camera.stage).to_f64()
+    closest.follow(Motion { x: 0.0, y: 0.0, dx: drag.x, dy: drag.y })
+  }
+
   expect closest.placement.scale == 8
-  expect (middle_of(closest) - place).length() < rounding_at(place) + rounding_at(middle_of(camera))
+  expect (middle_of(closest) - place).length() < rounding_at(place)
 }
 
 test "every peer is in a view that isn't zoomed in, and within reach of one that is" (
@@ -110,7 +116,9 @@ test "every peer is in a view that isn't zoomed in, and within reach of one that
       }
       :place(x, y) => {
         (before, pixel) = (moved.sight(), moved.stage.to_f64())
-        peers.push(moved.place_at(pixel.x * F64(x) / 255, pixel.y * F64(y) / 255))
+        place = moved.place_at(pixel.x * F64(x) / 255, pixel.y * F64(y) / 255)
+        if is_within_horizon(place) { peers.push(place) }
+        moved.make_room_for(peers)
         expect moved.sight() == before
 
         // An arrow key steers by nothing, which mustn't bring a jump either.

@@ -5,7 +5,7 @@ import ./rules/lane { PeerId }
 import ./rules/peer { Peer }
 import ./rules/swarm { Link }
 import ./rules/tiles { Tile }
-import ./world { World }
+import ./world { World, is_within_horizon }
 
 const peer_reach = 0.55
 const link_reach = 0.35
@@ -95,8 +95,9 @@ pub fn Hand.lift(edit self, edit world: World) {
   claim world.swarm.star == old world.swarm.star
 
   anchor = @anchor.take()
-  if @tool != :link { return }
-  end = world.find_or_add_peer(@at else return)
+  at = @at else return
+  if @tool != :link or not is_within_horizon(at) { return }
+  end = world.find_or_add_peer(at)
   if anchor is some(start) { world.link(start, end) }
 }
 

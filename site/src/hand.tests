@@ -18,6 +18,16 @@ test "a link ends on the peer that it's dragged to, or on a newcomer at sea" {
   expect world.places[places.size] == vec2(-2, -2)
 }
 
+test "a link makes nothing beyond the horizon, and a newcomer just inside it can be tapped" {
+  var world = World(1, 1.4)
+  before = copy world.swarm
+  drag(edit world, :link, world.places[0], each(vec2(100_001, 5), vec2(5, -100_001)))
+  expect world.swarm == before
+  drag(edit world, :link, world.places[0], vec2(99_999, -99_999))
+  drag(edit world, :drop, vec2(99_999.2, -99_999), vec2(99_999.2, -99_999))
+  expect world.swarm.peers[before.peers.size].is_source
+}
+
 test "a swipe throttles or cuts just the link that it crosses, and a tap frees it" {
   var world = World(1, 1.4)
   links = world.swarm.links()

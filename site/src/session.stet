@@ -113,6 +113,8 @@ pub fn lift(is_tap: Bool) {
     if is_tap { @hand.tap(edit world) }
     @hand.lift(edit world)
   })
+
+  @camera.make_room_for(@timeline.watch.world.places)
 }
 
 // ## The keyboard, whose cursor stands in for the pointer

@@ -12,6 +12,9 @@ import ./rules/trading { has_nothing_to_trade }
 // Peers that stood any closer than this would overlap.
 const elbow_room = 0.85
 
+// An F32 has seven digits, so a peer that stood much farther out couldn't be drawn or tapped.
+const horizon = 100_000.0
+
 // `age` is in ticks since the picture came.
 pub type World {
   pub readonly swarm: Swarm,
@@ -58,6 +61,8 @@ pub fn World.is_stopped(self) -> Bool {
 }
 
 // ## Finding things
+
+pub fn is_within_horizon(place: Vec2) -> Bool { place.max_abs_component() <= horizon }
 
 // The nearest peer that's present, if it's within reach.
 pub fn World.peer_near(self, at: Vec2, reach: F32) -> PeerId? {
