@@ -1,7 +1,7 @@
 import test_tabs { css, wait }
 import extra/gestures { Motion }
 import ../draw/mosaics { slot_of }
-import ../viewer { Viewer, cell_at, is_blue, is_yellow }
+import ../viewer { Viewer, cell_at, is_blue, is_dark, is_yellow }
 
 with test_tabs
 
@@ -162,4 +162,58 @@ test "a newcomer stays in sight when a phone is turned back" {
   viewer.resize(390, 844)
   viewer.remove_all_in_sight(10)
   expect tab.is_visible("0 of 0 peers complete")
+}
+
+// ## Swipes that leave the stage
+
+fn open_at_start(tool: Str) -> Viewer {
+  viewer = Viewer(width: 1280, height: 800)
+  for control in ["Start over", tool] { viewer.tab.click(control) }
+  viewer
+}
+
+test "a quick swipe cuts the bridge that it crosses on its way off the stage, or back" {
+  set_time_limit(1920s)
+  viewer = open_at_start("Cut")
+  viewer.look()
+  expect not is_dark(viewer.tab.color_at(css("#stage"), 719.0, 504.0))
+  viewer.swipe(each([(995, 440), (995, 500), (995, 560)], [(995, 540), (995, 570), (995, 490)]))
+  viewer.tab.hover(css("h1"))
+  viewer.look()
+  expect is_dark(viewer.tab.color_at(css("#stage"), 719.0, 504.0))
+}
+
+test "one move off the stage removes the peers that small steps do" {
+  set_time_limit(1920s)
+  viewer = open_at_start("Remove")
+  for step in [180, 10] {
+    viewer.go_to(0)
+    expect viewer.tab.is_visible("1 of 267 peers complete")
+    viewer.swipe(List.filled_by(180 / step + 1, k => (985, 380 + k * step)))
+    expect viewer.tab.is_visible("1 of 263 peers complete")
+  }
+}
+
+test "a swipe to the bottom of the window cuts just the links that it crosses on the stage" {
+  set_time_limit(1920s)
+  var viewer = open_at_start("Cut")
+  (twin, whole) = (copy viewer.twin, copy viewer.camera)
+  middles = twin.swarm.links().map(link => twin.places[link.a].mix(twin.places[link.b], 0.5))
+  viewer.look()
+  before = middles.map(middle => viewer.color_at(middle).g)
+
+  for _ in 0..2 { viewer.zoom_in() }
+  viewer.swipe([(788, 275), (788, 799)])
+  from = viewer.camera.place_under(492.0, 275.0) else panic("that's on the stage")
+  edge = viewer.camera.place_under(492.0, 550.0) else panic("that's on the stage")
+  crossed = twin.links_across(from, edge)
+  expect 0 < crossed.size < twin.links_across(from, from.mix(edge, 524.0 / 275.0)).size
+
+  for _ in 0..3 { viewer.tab.scroll_by(css("#stage"), 0.0, 300.0) }
+  viewer.camera = whole
+  viewer.tab.hover(css("h1"))
+  viewer.look()
+  for k, link in twin.swarm.links() {
+    expect (viewer.color_at(middles[k]).g < before[k] - 15) == crossed.has(link)
+  }
 }
