@@ -1,3 +1,5 @@
+import random
+import shading { Vec2, vec2 }
 import test_tabs { css, wait }
 import extra/gestures { Motion }
 import ../draw/mosaics { slot_of }
@@ -215,5 +217,45 @@ test "a swipe to the bottom of the window cuts just the links that it crosses on
   viewer.look()
   for k, link in twin.swarm.links() {
     expect (viewer.color_at(middles[k]).g < before[k] - 15) == crossed.has(link)
+  }
+}
+
+// The slowest swipe that there could be: Remove is put down every tenth of a pixel on the stage.
+fn Viewer.peers_left_after(self, path: [(Int, Int)]) -> Int {
+  var spots = List<Vec2>()
+  for k in 1..path.size {
+    [from, to] = [path[k - 1], path[k]].map(((x, y)) => vec2(F32(x - 296), F32(y))) else continue
+    steps = ((to - from).length() * 10).to_int_clamped(1, 99_999)
+    for step in 0..=steps {
+      pixel = from.mix(to, F32(step) / F32(steps)).to_f64()
+      if @camera.place_under(pixel.x, pixel.y) is some(spot) { spots.push(spot) }
+    }
+  }
+
+  @twin.places.count(place => spots.all(spot => (spot - place).length() > 0.55))
+}
+
+test "however far apart its reports are, a swipe acts on all of its path that's on the stage" {
+  set_time_limit(1920s)
+  var viewer = open_at_start("Remove"), rng = random.new(1)
+
+  // The first only comes within reach of a peer while it could still be a tap. The second cuts a
+  // corner, with both ends of that move off the stage.
+  var paths: List<List<(Int, Int)>> = [
+    [(365, 41), (368, 41), (300, 41)],
+    [(300, 5), (200, 300), (600, 700)],
+  ]
+  for _ in 0..12 {
+    start = (300 + rng.below(970), 5 + rng.below(540))
+    paths.push([start] + List.filled_by(3, _ => (rng.below(1280), rng.below(800))))
+  }
+
+  for is_zoomed in [false, true] {
+    if is_zoomed { viewer.zoom_in() }
+    for path in paths {
+      viewer.go_to(0)
+      viewer.swipe(path)
+      expect viewer.tab.has_text(css("#complete"), " of {viewer.peers_left_after(path)} peers")
+    }
   }
 }
