@@ -18,7 +18,9 @@ Should a starred tile beat a rarer one? The brief says that each request is for 
 - **Start over** with the peers, links, throttles, sources and star that are on show.
 - Zoom, pan once you've zoomed in, pause, hurry, or ask for new islands, which forgets all tries and the star.
 
-A drag does nothing while it's off the stage. With a keyboard, Tab to the stage, which shows a cursor and a line of help, in the past too. The arrows move the cursor, faster with Shift, + and - zoom, and Enter or Space taps. If the cursor and its help aren't on show, as after a click, Enter or Space only brings them up. A link takes a press at each end, and Escape gives it up. The panel's picture is one Tab stop, where the arrows move from tile to tile, and Enter or Space taps. On the chart, the arrows step a second, Home goes to the earliest moment, and End to the latest state. So does stepping or dragging past the last moment.
+A swipe runs straight between the places where the pointer is reported, and acts along just the part of that path that's on the stage, however fast it is. A link that's let go off the stage makes nothing.
+
+With a keyboard, Tab to the stage, which shows a cursor and a line of help, in the past too. The arrows move the cursor, faster with Shift, + and - zoom, and Enter or Space taps. If the cursor and its help aren't on show, as after a click, Enter or Space only brings them up. A link takes a press at each end, and Escape gives it up. The panel's picture is one Tab stop, where the arrows move from tile to tile, and Enter or Space taps. On the chart, the arrows step a second, Home goes to the earliest moment, and End to the latest state. So does stepping or dragging past the last moment.
 
 ## The view
 Zoomed all the way out, the stage shows every peer of every moment, and zooming in can reach each. A view that isn't zoomed in keeps them all in sight when the window changes. Placing or removing a peer doesn't move the view. The widest view is centered on the sea, and once it has grown for a newcomer, it stays that wide until there are new islands.

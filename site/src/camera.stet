@@ -1,5 +1,6 @@
 // Which part of the sea the stage shows.
 import shading { Camera2d, Vec2, vec2 }
+import vectors
 import extra/gestures { Motion, Placement }
 
 const margin = 1.1
@@ -7,6 +8,9 @@ const closest_zoom = 8.0
 
 // Zooming in and back out may leave a rounding error, which isn't a zoom.
 const least_zoom = 1.0001
+
+// A position from the stage's top left corner.
+pub type Pixel = vectors.Vec2<F64>
 
 // `stage` is in CSS pixels, and `sea` is in the world's units. The whole sea is fitted to the stage
 // first, and `placement` then pans and zooms that. `spread` is the size of a box about the sea's
@@ -31,6 +35,22 @@ pub fn Camera.make_room_for(edit self, places: [Vec2]) {
 // The place on the sea that's under the pointer. A drag can leave the stage, and then there's none.
 pub fn Camera.place_under(self, x: F64, y: F64) -> Vec2? {
   if 0 <= x <= F64(@stage.x) and 0 <= y <= F64(@stage.y) { @place_at(x, y) } else { none }
+}
+
+// The ends on the sea of as much of a straight move as is on the stage.
+pub fn Camera.path_under(self, from: Pixel, to: Pixel) -> (Vec2, Vec2)? {
+  // These are fractions of the move.
+  var enters = 0.0, leaves = 1.0
+  for (start, end, size) in [(from.x, to.x, F64(@stage.x)), (from.y, to.y, F64(@stage.y))] {
+    if max(start, end) < 0 or min(start, end) > size { return none }
+    if start == end { continue }
+    enters = max(enters, (start.clamp(0.0, size) - start) / (end - start))
+    leaves = min(leaves, (end.clamp(0.0, size) - start) / (end - start))
+  }
+
+  if enters > leaves { return none }
+  (first, last) = (from.mix(to, enters), from.mix(to, leaves))
+  (@place_at(first.x, first.y), @place_at(last.x, last.y))
 }
 
 fn Camera.place_at(self, x: F64, y: F64) -> Vec2 {

@@ -56,14 +56,12 @@ pub fn Hand.enter(edit self, world: World) {
   if @selected is some(id) and world.swarm.peers.get(id)?.is_present != true { @selected = none }
 }
 
-// Follows the pointer while it's down.
-pub fn Hand.stroke(edit self, edit world: World, to: Vec2) {
+// One straight part of a swipe.
+pub fn Hand.stroke(self, edit world: World, from: Vec2, to: Vec2) {
   claim keeps_to_its_job(@tool, old world.swarm.peers, world.swarm.peers)
   claim @tool == :remove or loses_no_tile(old world.swarm.peers, world.swarm.peers)
   claim world.swarm.star == old world.swarm.star
 
-  from = @at else to
-  @at = to
   match @tool {
     :throttle => for link in world.links_across(from, to) { world.set_throttle(link, true) }
     :cut => for link in world.links_across(from, to) { world.cut(link) }

@@ -1,10 +1,13 @@
 import shading { vec2 }
+import extra/gestures { Motion }
+import ./camera { Camera, Pixel }
 import ./rules/census { Census }
 
 fn drag(edit world: World, tool: Tool, from: Vec2, to: Vec2) {
   var hand = Hand { tool }
   hand.press(world, from)
-  if from == to { hand.tap(edit world) } else { hand.stroke(edit world, to) }
+  if from == to { hand.tap(edit world) } else { hand.stroke(edit world, from, to) }
+  hand.at = to
   hand.lift(edit world)
 }
 
@@ -141,4 +144,31 @@ test "in another world, a mark lasts only if its peer is there, and a half-drawn
   var hand = Hand { tool: :link, anchor: 3, selected: marked }
   hand.enter(world)
   expect hand == Hand { tool: :link, selected: expected }
+}
+
+type Swiper = Tool where it is :throttle | :cut | :remove
+
+// The path is in the pixels of a zoomed stage, and each of its legs is made in this many moves.
+fn swiped(world: World, tool: Tool, path: [Pixel], moves: Int) -> World {
+  var camera = Camera(vec2(800, 600), world.size), after = copy world
+  camera.follow(Motion { x: 300.0, y: 200.0, scale: 2.0 })
+  for k in 1..path.size {
+    reports = List.filled_by(moves + 1, move => path[k - 1].mix(path[k], F64(move) / F64(moves)))
+    for move in 0..moves {
+      (from, to) = camera.path_under(reports[move], reports[move + 1]) else continue
+      Hand { tool }.stroke(edit after, from, to)
+    }
+  }
+
+  after
+}
+
+test "a swipe along the same path does the same, however fast it is" (
+  tool: Swiper,
+  corners: [(u8, u8); 3],
+  moves: u8,
+) {
+  world = World(1, 1.4)
+  path = corners.map(((x, y)) => Pixel { x: F64(x) * 5 - 200, y: F64(y) * 4 - 200 })
+  expect swiped(world, tool, path, 1).swarm == swiped(world, tool, path, Int(moves % 20) + 2).swarm
 }

@@ -3,7 +3,7 @@ import browser
 import graphics { Texture }
 import shading { vec2 }
 import extra/gestures { Motion }
-import ./camera { Camera }
+import ./camera { Camera, Pixel }
 import ./draw/mosaics { Marks }
 import ./draw/paintings { Painting }
 import ./draw/scene { Scene }
@@ -97,14 +97,15 @@ pub fn press(x: F64, y: F64) {
 
 pub fn withdraw() { @hand = Hand { ..@hand, at: none, anchor: none } }
 
-pub fn stroke(x: F64, y: F64) {
+// A swipe runs straight from each of these pixels to the next.
+pub fn stroke(trail: [Pixel]) {
   if @is_gesture_dropped { return }
-  to = @camera.place_under(x, y) else {
-    @hand.at = none
-    return
-  }
-
-  @timeline.change((edit world) => @hand.stroke(edit world, to))
+  @timeline.change((edit world) => {
+    for k in 1..trail.size {
+      (from, to) = @camera.path_under(trail[k - 1], trail[k]) else continue
+      @hand.stroke(edit world, from, to)
+    }
+  })
 }
 
 pub fn lift(is_tap: Bool) {

@@ -2,6 +2,7 @@
 // camera.
 import browser
 import extra/gestures { Pointers }
+import ../camera { Pixel }
 import ../session
 
 pub var canvas: HTMLCanvasElement? = none
@@ -10,27 +11,42 @@ var pointers = Pointers()
 // Once a second finger or another button is down, the gesture only moves the camera.
 var is_steering = false
 
+// Where the latest pointer to press has been since it last acted. It only builds up while the press
+// may still be a tap.
+var trail: List<Pixel> = []
+var trailed_pointer = 0
+
 // :focus-visible won't do for this, since the key that would tap is also what turns that on.
 var is_cursor_up = false
 
 fn press(event: PointerEvent) {
   @pointers.press(event)
+  @trail = [Pixel { x: event.x, y: event.y }]
+  @trailed_pointer = event.id
   @is_steering = @pointers.count() > 1 or event.button != 0
   if @is_steering { session.withdraw() } else { session.press(event.x, event.y) }
 }
 
 fn move(event: PointerEvent) {
-  if @pointers.count() == 0 { session.hover(event.x, event.y) }
+  if @pointers.count() == 0 { return session.hover(event.x, event.y) }
+  pixel = Pixel { x: event.x, y: event.y }
+  if event.id == @trailed_pointer { @trail.push(pixel) }
   motion = @pointers.move(event) else return
   if @is_steering or session.tool is :look | :drop {
     session.steer(motion)
   } else {
-    session.stroke(event.x, event.y)
+    session.hover(event.x, event.y)
+    session.stroke(@trail)
   }
+
+  @trail = [pixel]
 }
 
 fn lift(event: PointerEvent) {
   if @pointers.count() == 0 { return }
+
+  // A pointer may be let go somewhere that no move has reported.
+  move(event)
   is_tap = @pointers.lift(event)
   if not @is_steering { session.lift(is_tap) }
 }

@@ -251,7 +251,13 @@ test "however far apart its reports are, a swipe acts on all of its path that's 
   }
 
   for is_zoomed in [false, true] {
-    if is_zoomed { viewer.zoom_in() }
+    // A key zooms about the stage's exact middle, where the wheel's pixel is rounded.
+    if is_zoomed {
+      viewer.tab.press_in(css("#stage"), "+")
+      plus = KeyEvent { key: "+", target_is_self: true }
+      viewer.camera.follow(gestures.key(plus, 984.0, 550.0) else panic("it zooms"))
+    }
+
     for path in paths {
       viewer.go_to(0)
       viewer.swipe(path)
