@@ -1,6 +1,7 @@
 import shading { Vec2, vec2 }
 import test_tabs { BrowserTab, css, open_blank_tab, wait }
 import ../draw/mosaics { slot_of }
+import ../hand { Tool }
 import ../viewer { Viewer, is_dark, is_red, is_yellow, open_pair }
 
 with test_tabs
@@ -243,6 +244,20 @@ test "a try of 400 s is drawn from 0, and shows that it can be reached from 100"
 
 // ## The layout
 
+const longest_verdict = "Every tile has been passed on. The source is free to leave."
+
+fn open_phone(width: Int, height: Int) -> BrowserTab {
+  tab = open_blank_tab()
+  tab.add_gpu()
+  tab.add_touch_screen()
+  tab.resize(width, height)
+  tab.set_frame_rate(4)
+  tab.visit("/")
+  wait(500ms)
+  tab.set_gpu_drawing(false)
+  tab
+}
+
 // Returns the part's area, if all of these are inside it.
 fn area_of(tab: BrowserTab, part: Str, contents: Str) -> F64 {
   outer = tab.bounding_box(css(part))
@@ -256,19 +271,12 @@ fn area_of(tab: BrowserTab, part: Str, contents: Str) -> F64 {
 
 test "with two tries and the longest verdict, nothing is cut off, and the sea is the largest part" {
   set_time_limit(1920s)
-  tab = open_blank_tab()
-  tab.add_gpu()
-  tab.add_touch_screen()
-  tab.resize(320, 568)
-  tab.set_frame_rate(4)
-  tab.visit("/")
-  wait(500ms)
-  tab.set_gpu_drawing(false)
+  tab = open_phone(320, 568)
   stage = tab.bounding_box(css("#stage"))
   for control in ["Start over", "Hurry", "Pause"] { tab.click(control) }
   wait(12s)
   tab.press_in(css("#chart"), "left")
-  expect tab.is_visible("Every tile has been passed on. The source is free to leave.")
+  expect tab.is_visible(longest_verdict)
   expect tab.bounding_box(css("#stage")) == stage
 
   upright = [
@@ -283,5 +291,35 @@ test "with two tries and the longest verdict, nothing is cut off, and the sea is
     expect sea > area_of(tab, "footer", "button, .hint")
     expect sea > area_of(tab, ".timeline", "span, #chart")
     expect tab.bounding_box(css("#chart")).height >= 36
+  }
+}
+
+test "in a small window, a tap in the middle of each button does its job, and the verdict is whole" {
+  set_time_limit(1920s)
+  tab = open_phone(320, 320)
+  for (width, height) in [(360, 340), (320, 320), (384, 380), (412, 400), (360, 420)] {
+    tab.resize(width, height)
+    for tool in Tool.all.reversed() {
+      tab.tap(tool.label)
+      expect tab.attribute(tool.label, "aria-pressed") == "true"
+    }
+
+    tab.tap("Hurry")
+    wait(7s)
+    for control in ["Pause", "Hurry"] { tab.tap(control) }
+    expect tab.attribute("Pause", "aria-pressed") == "true" and tab.is_visible(longest_verdict)
+    expect tab.attribute("Hurry", "aria-pressed") == "false"
+    stage = tab.bounding_box(css("#stage"))
+    for part in ["aside", "footer", ".timeline"] {
+      expect stage.width * stage.height > area_of(tab, part, ".verdict, button, #chart")
+    }
+
+    tab.tap("Start over")
+    expect tab.texts(css("#clock")) == ["0 s"]
+    tab.tap("Remove the source")
+    expect tab.is_visible("36 tiles are extinct. No peer or link has a copy.")
+    tab.tap("New islands")
+    expect tab.is_enabled("Remove the source")
+    tab.tap("Pause")
   }
 }
