@@ -269,10 +269,12 @@ fn area_of(tab: BrowserTab, part: Str, contents: Str) -> F64 {
   outer.width * outer.height
 }
 
-test "with two tries and the longest verdict, nothing is cut off, and the sea is the largest part" {
+test "in any window, no part is covered or cut off, and the sea is the largest" {
   set_time_limit(1920s)
   tab = open_phone(320, 568)
   stage = tab.bounding_box(css("#stage"))
+
+  // Two tries and the longest verdict take the most room.
   for control in ["Start over", "Hurry", "Pause"] { tab.click(control) }
   wait(12s)
   tab.press_in(css("#chart"), "left")
@@ -282,11 +284,18 @@ test "with two tries and the longest verdict, nothing is cut off, and the sea is
   upright = [
     (320, 480), (320, 568), (390, 844), (521, 701), (600, 610), (601, 961), (621, 961), (821, 900),
   ]
-  for (width, height) in upright + upright.map(size => (size.1, size.0)) {
+  sides = [320, 400, 479, 480, 701]
+  grid = sides.flat_map(width => sides.map(height => (width, height)))
+  for (width, height) in upright + upright.map(size => (size.1, size.0)) + grid {
     tab.resize(width, height)
+    parts = tab.bounding_boxes(css("#stage, aside, footer, .timeline"))
+    for k, part in parts { expect not parts[..k].any(other => other.overlaps(part)) }
+    page = area_of(tab, "main", "#stage, aside, footer, .timeline")
+    expect not tab.overflows_horizontally(css("html, aside, .verdict, footer, .timeline"))
+    if width >= 480 or height >= 480 { expect page == F64(width * height) }
+
     box = tab.bounding_box(css("#stage"))
     sea = box.width * box.height
-    expect area_of(tab, "main", "aside, footer, .timeline") == F64(width * height)
     expect sea > area_of(tab, "aside", "button, .verdict, .portrait, figcaption, progress")
     expect sea > area_of(tab, "footer", "button, .hint")
     expect sea > area_of(tab, ".timeline", "span, #chart")
