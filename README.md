@@ -20,12 +20,14 @@ Should a starred tile beat a rarer one? The brief says that each request is for 
 
 A swipe runs straight between the places where the pointer is reported, and acts along just the part of that path that's on the stage, however fast it is. A link that's let go off the stage makes nothing.
 
-With a keyboard, Tab to the stage, which shows a cursor and a line of help, in the past too. The arrows move the cursor, faster with Shift, + and - zoom, and Enter or Space taps. If the cursor and its help aren't on show, as after a click, Enter or Space only brings them up. A link takes a press at each end, and Escape gives it up. The panel's picture is one Tab stop, where the arrows move from tile to tile, and Enter or Space taps. On the chart, the arrows step a second, Home goes to the earliest moment, and End to the latest state. So does stepping or dragging past the last moment.
+With a keyboard, Tab to the stage, which shows a cursor and a line of help, in the past too. The arrows move the cursor, faster with Shift, + and - zoom, and Enter or Space taps. If the cursor and its help aren't on show, as after a click or when they're scrolled out of sight, Enter or Space only brings them up. A link takes a press at each end, and Escape gives it up. The panel's picture is one Tab stop, where the arrows move from tile to tile, and Enter or Space taps. On the chart, the arrows step a second, Home goes to the earliest moment, and End to the latest state. So does stepping or dragging past the last moment.
 
 ## The view
 Zoomed all the way out, the stage shows every peer of every moment, and zooming in can reach each. A view that isn't zoomed in keeps them all in sight when the window changes. Placing or removing a peer doesn't move the view. The widest view is centered on the sea, and once it has grown for a newcomer, it stays that wide until there are new islands.
 
 Placing newcomers at the edge of a wide window, then of a tall one, and so on, widens the view without end. So Link makes nothing more than 100,000 peers' spacings out, where a peer soon couldn't be drawn or tapped. By then the whole sea is a pixel or two wide.
+
+The page fits any window from 320x320. No part covers another, every control takes its own taps, the verdict can be read whole, and the sea is the largest part. A window that holds neither 320x480 nor 480x320 scrolls to manage that, and a finger scrolls it by the panel, the tools or the figures above the chart. High contrast mode isn't supported.
 
 ## The rules
 A tile is sent in 120 blocks. In the tick after the last is sent, the link has a whole copy, called a parcel, which arrives even if its sender leaves. Cutting the link destroys it, and so does removing the peer that it's bound for. A tile that's only partly sent isn't a copy. A link goes when either of its peers leaves, so a parcel from a peer that has left can't be cut.
@@ -101,7 +103,7 @@ The proofs cover the rules and the figures, and not the page around them. **It's
 The proofs don't rule out a panic or a hang. Indexes and sums that aren't proved safe are checked as the page runs.
 
 ## What's only tested
-Besides what's named above: that a whole try repeats tick for tick, which is compared with a model that replays what the viewer did, that a sea with no star trades as it did before, which is compared with a recording, that a star hurries its tile, that everyone gets the picture in the end, and that waiting for a rare tile never leaves a peer stuck, how long a parcel takes to cross, the number of peers and their spacing, the camera, the keyboard, touch and pinching, the layout in windows from 320 pixels wide, marking a peer, Pause, the pace of 30 ticks a second or 120 in a hurry, new islands, losing the GPU and getting it back, and all that's drawn. The page's tests read pixels from a GPU that's run in software, so they say nothing of its frame rate. Nothing has been tried on a real phone or GPU.
+Besides what's named above: that a whole try repeats tick for tick, which is compared with a model that replays what the viewer did, that a sea with no star trades as it did before, which is compared with a recording, that a star hurries its tile, that everyone gets the picture in the end, and that waiting for a rare tile never leaves a peer stuck, how long a parcel takes to cross, the number of peers and their spacing, the camera, the keyboard, touch and pinching, the layout in windows from 320x320, marking a peer, Pause, the pace of 30 ticks a second or 120 in a hurry, new islands, losing the GPU and getting it back, and all that's drawn. The page's tests read pixels from a GPU that's run in software, so they say nothing of its frame rate. Nothing has been tried on a real phone or GPU.
 
 ## The code
 In site/src, rules/ has the swarm in whole numbers, and rules/fair_play.stet states what a tick may do. world.stet gives the peers places, and hand.stet has the tools. readout.stet works out what the page says, and watch.stet keeps that true of the world. timeline.stet keeps the moments and the tries, course.stet has a try's figures and results, and scales.stet places them on the chart. session.stet holds the page's state and runs each frame, draw/ has the shaders, and views/ has the markup.

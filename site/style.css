@@ -141,13 +141,20 @@ main > footer { grid-area: tools; container-type: inline-size; display: flex; fl
   .verdict { min-height: 2lh; padding-left: 6px; line-height: 1.2; }
 }
 
-@media (max-width: 820px) and (orientation: portrait) {
+@media (max-width: 820px) and (orientation: portrait), (width < 480px) {
   main { grid-template: "panel" var(--panel) "stage" minmax(0, 1fr) "tools" auto "timeline" var(--timeline) / minmax(0, 1fr); --panel: clamp(128px, 25dvh, 180px); --timeline: clamp(118px, 22dvh, 200px); }
   aside { border: 0; }
 }
 
+/* A window that's too small either way up scrolls over an upright page. */
+@media (width < 480px) and (height < 480px) {
+  html { overflow-y: auto; scrollbar-width: thin; }
+  body { height: auto; }
+  main { position: static; height: 480px; }
+}
+
 /* On its side, the timeline goes under the panel, which leaves the sea its height. */
-@media (max-width: 700px) and (orientation: landscape), (max-height: 520px) and (orientation: landscape) {
+@media (480px <= width <= 700px) and (orientation: landscape), (min-width: 480px) and (max-height: 520px) and (orientation: landscape) {
   main { grid-template: "panel stage" var(--panel) "timeline stage" minmax(0, 1fr) "timeline tools" auto / min(46vw, 100vw - 270px, 340px) minmax(0, 1fr); --panel: 160px; }
   aside { font-size: 11px; }
   aside label { font-size: 10px; }

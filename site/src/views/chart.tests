@@ -1,5 +1,5 @@
 import shading { Vec2, vec2 }
-import test_tabs { BrowserTab, css, open_blank_tab, wait }
+import test_tabs { BrowserTab, becomes_true, css, open_blank_tab, wait }
 import ../draw/mosaics { slot_of }
 import ../hand { Tool }
 import ../viewer { Viewer, is_dark, is_red, is_yellow, open_pair }
@@ -314,7 +314,7 @@ test "in a small window, a tap in the middle of each button does its job, and th
     }
 
     tab.tap("Hurry")
-    wait(7s)
+    expect becomes_true(20s, () => tab.is_visible(longest_verdict))
     for control in ["Pause", "Hurry"] { tab.tap(control) }
     expect tab.attribute("Pause", "aria-pressed") == "true" and tab.is_visible(longest_verdict)
     expect tab.attribute("Hurry", "aria-pressed") == "false"
@@ -330,5 +330,24 @@ test "in a small window, a tap in the middle of each button does its job, and th
     tab.tap("New islands")
     expect tab.is_enabled("Remove the source")
     tab.tap("Pause")
+  }
+}
+
+// Slides a finger down from the tools, and returns where the page's top then is.
+fn slide(tab: BrowserTab, distance: F64) -> F64 {
+  tab.finger_down(css("footer"), 100.0, 20.0)
+  tab.finger_move(css("footer"), 100.0, 20 + distance)
+  tab.finger_up()
+  tab.bounding_box(css("main")).y
+}
+
+test "a finger scrolls a small window to its end and back, and no other window" {
+  set_time_limit(1920s)
+  tab = open_phone(320, 320)
+  expect slide(tab, -200.0) == 320 - tab.bounding_box(css("main")).height < 0
+  expect slide(tab, 180.0) == 0
+  for (width, height) in [(320, 480), (480, 320)] {
+    tab.resize(width, height)
+    expect slide(tab, -200.0) == 0
   }
 }

@@ -1,6 +1,7 @@
 // The canvas, which turns the pointer and the keys into strokes of the hand and moves of the
 // camera.
 import browser
+import page
 import extra/gestures { Pointers }
 import ../camera { Pixel }
 import ../session
@@ -56,8 +57,19 @@ fn cancel(event: PointerEvent) {
   session.withdraw()
 }
 
+fn show_cursor() {
+  @is_cursor_up = true
+  Window.scroll_into_view("stage")
+}
+
+// A small window scrolls, which can take the cursor or its help out of sight.
+fn is_cursor_in_sight() -> Bool {
+  (cursor, help) = (page.rect(".cursor") else return false, page.rect("#keys") else return false)
+  @is_cursor_up and [cursor, help].all(box => 0 <= box.y + box.height / 2 <= F64(Window.size().1))
+}
+
 fn focus() {
-  if @canvas is some(stage) and stage.matches(":focus-visible") { @is_cursor_up = true }
+  if @canvas is some(stage) and stage.matches(":focus-visible") { show_cursor() }
 }
 
 fn blur() {
@@ -72,12 +84,12 @@ fn press_key(event: KeyEvent) {
   // An arrow moves by a tenth of this many pixels.
   span = if event.shift { 400.0 } else { 80.0 }
   match event.key {
-    "Enter" | " " => if @is_cursor_up and not event.repeat { session.press_cursor() }
+    "Enter" | " " => if is_cursor_in_sight() and not event.repeat { session.press_cursor() }
     "Escape" => session.withdraw()
     else => session.steer_cursor(gestures.key(event, span, span) else return)
   }
 
-  @is_cursor_up = true
+  show_cursor()
   event.prevent_default()
 }
 

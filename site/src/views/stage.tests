@@ -100,6 +100,27 @@ test "whatever came before, a key uses the tool exactly when the cursor was on s
   }
 }
 
+test "a cursor that's scrolled out of sight is brought back by Tab or Enter, before it taps" {
+  set_time_limit(1920s)
+  var viewer = Viewer(width: 360, height: 320)
+  tab = viewer.tab
+  for control in ["Start over", "Remove"] { tab.click(control) }
+  tab.focus(css("#stage"))
+  viewer.move_cursor_to(viewer.twin.places[viewer.source()])
+  for _ in 0..3 { tab.press("shift+up") }
+  for is_by_tab in [true, false] {
+    tab.scroll_by(css("footer"), 0.0, 500.0)
+    expect tab.bounding_box(css(".cursor")).y + 14 < 0
+    if is_by_tab { tab.press_in("Look", "shift+tab") } else { tab.press("enter") }
+    expect viewer.sees_cursor() and tab.bounding_box(css("#stage")).y >= 0
+    expect tab.count(css(".change")) == 0
+  }
+
+  for _ in 0..3 { tab.press("shift+down") }
+  tab.press("enter")
+  expect tab.count(css(".change")) == 1
+}
+
 // ## Keeping newcomers in sight
 
 test "a newcomer from a wide window is in sight in a narrow one, and in the past too" {
