@@ -286,3 +286,22 @@ test "however far apart its reports are, a swipe acts on all of its path that's 
     }
   }
 }
+
+// ## A newcomer's place
+
+test "on an emptied sea, a newcomer stands where the mosaic under the tap was" {
+  set_time_limit(1920s)
+  viewer = Viewer(width: 1280, height: 800)
+  spot = viewer.camera.place_under(335.0, 253.0) else panic("that's on the stage")
+  place = viewer.twin.places[viewer.twin.peer_near(spot, 0.4) else panic("a mosaic is there")]
+  viewer.remove_everyone()
+  for tool in ["Link", "Drop"] {
+    viewer.tab.click(tool)
+    viewer.click_at(631, 253)
+  }
+
+  expect viewer.tab.is_visible("1 of 1 peers complete")
+  viewer.look()
+  expect is_yellow(viewer.color_at(place + slot_of(16)))
+  expect is_blue(viewer.color_at(place + slot_of(30)))
+}
