@@ -172,3 +172,22 @@ test "a swipe along the same path does the same, however fast it is" (
   path = corners.map(((x, y)) => Pixel { x: F64(x) * 5 - 200, y: F64(y) * 4 - 200 })
   expect swiped(world, tool, path, 1).swarm == swiped(world, tool, path, Int(moves % 20) + 2).swarm
 }
+
+test "a newcomer takes the nearest empty place that's close, and can be tapped there" (
+  taps: List<(u8, u8)>,
+) {
+  var world = World(1, 1.4)
+  for id in 0..world.places.size { world.remove_peer(id) }
+  for (x, y) in taps {
+    (at, places) = (vec2(F32(x), F32(y)) / 40, copy world.places)
+    drag(edit world, :link, at, at)
+    stand = world.places.get(places.size) else continue
+    close = places.filter(place => (place - at).length() <= 0.85)
+    expect if close.is_empty() { stand == at } else { close.has(stand) }
+    expect close.all(place => (stand - at).length() <= (place - at).length())
+  }
+
+  for id in world.swarm.ids_where(_ => true) {
+    expect Hand { at: world.places[id] }.peer_under(world) == some(id)
+  }
+}
