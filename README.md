@@ -11,7 +11,7 @@ Should a starred tile beat a rarer one? The brief says that each request is for 
 
 ## What you can do
 - **Remove the source,** or any other peer. The panel counts each tile's copies, and dims those that only the source has.
-- **Link** any two peers, or drag out to sea for a new one. **Throttle** or **cut** links. The bridges matter most.
+- **Link** any two peers, or drag out to sea for a new one, which takes the nearest empty place if any is close. **Throttle** or **cut** links. The bridges matter most.
 - **Drop** the picture on another peer, which brings extinct tiles back.
 - **Star** a tile by tapping it in the panel's picture, whatever the tool. Peers want it first, and each that holds it has a green ring. Tap another to move the star, or the same one to take it off.
 - **Go back** by tapping or dragging on the chart. Unpause or change something there, and a new try begins.

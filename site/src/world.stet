@@ -97,8 +97,8 @@ pub fn World.find_or_add_peer(edit self, at: Vec2) -> PeerId {
   if @peer_near(at, elbow_room) is some(id) { return id }
 
   // A newcomer stands where a peer has left, if that's close, so that it lines up with the others.
-  vacated = @places.first_where(place => (place - at).length() <= elbow_room)
-  @places.push(vacated else at)
+  vacated = @places.filter(place => (place - at).length() <= elbow_room)
+  @places.push(vacated.min_by(place => (place - at).length()) else at)
   @swarm.add_peer()
 }
 
