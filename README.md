@@ -6,9 +6,6 @@ Between 200 and 350 peers live on islands, and trade the 36 tiles of one picture
     stet prove
     stet test
 
-## A question for the owner
-Should a starred tile beat a rarer one? The brief says that each request is for a rarest tile, and the ticket for the star doesn't lift that. So the star only wins among a peer's rarest tiles, where luck would otherwise decide. That still takes a tile that's starred at 0 across a full sea in about 20 seconds, where it would take 40 to 50.
-
 ## What you can do
 - **Remove the source,** or any other peer. The panel counts each tile's copies, and dims those that only the source has.
 - **Link** any two peers, or drag out to sea for a new one, which takes the nearest empty place if any is close. **Throttle** or **cut** links. The bridges matter most.
@@ -22,7 +19,7 @@ A swipe runs straight between the places where the pointer is reported, and acts
 
 With a keyboard, Tab to the stage, which shows a cursor and a line of help, in the past too. The arrows move the cursor, faster with Shift, + and - zoom, and Enter or Space taps. If the cursor and its help aren't on show, as after a click or when they're scrolled out of sight, Enter or Space only brings them up. A link takes a press at each end, and Escape gives it up. The panel's picture is one Tab stop, where the arrows move from tile to tile, and Enter or Space taps. On the chart, the arrows step a second, Home goes to the earliest moment, and End to the latest state. So does stepping or dragging past the last moment.
 
-## The view
+## The view and the window
 Zoomed all the way out, the stage shows every peer of every moment, and zooming in can reach each. A view that isn't zoomed in keeps them all in sight when the window changes. Placing or removing a peer doesn't move the view. The widest view is centered on the sea, and once it has grown for a newcomer, it stays that wide until there are new islands.
 
 Placing newcomers at the edge of a wide window, then of a tall one, and so on, widens the view without end. So Link makes nothing more than 100,000 peers' spacings out, where a peer soon couldn't be drawn or tapped. By then the whole sea is a pixel or two wide.
@@ -32,12 +29,12 @@ The page fits any window from 320x320. No part covers another, every control tak
 ## The rules
 A tile is sent in 120 blocks. In the tick after the last is sent, the link has a whole copy, called a parcel, which arrives even if its sender leaves. Cutting the link destroys it, and so does removing the peer that it's bound for. A tile that's only partly sent isn't a copy. A link goes when either of its peers leaves, so a parcel from a peer that has left can't be cut.
 
-The brief says that a request is for "a rarest missing tile that a neighbor can offer". Here that's the rarest that any of its neighbors holds, so a peer passes over a common tile while it waits its turn for a rarer one. A tile that's already on its way doesn't count as missing.
+The brief says that a request is for "a rarest missing tile that a neighbor can offer". Here that's the rarest that any of its neighbors holds, so a peer passes over a common tile while it waits its turn for a rarer one. A tile that's already on its way doesn't count as missing. Many links to the source therefore slow everyone down, since a peer that's linked to it takes nothing from its other neighbors while there's a tile that only the source offers.
 
 ## The star
 At most one tile is starred. It can be any tile, even an extinct one, and a fresh page has none.
 
-**A peer's choice** is among those of its rarest tiles that the neighbor whose turn it takes can send. If the starred tile is one of them, it asks for that, and otherwise luck decides. The star doesn't change whom a sender serves, and uploads that are under way carry on. Starring alone gives no peer a tile and takes none away, and a sea that never has a star trades just as it did before there were stars.
+**A peer's choice** is among those of its rarest tiles that the neighbor whose turn it takes can send. If the starred tile is one of them, it asks for that, and otherwise luck decides. So a star only settles ties, and never beats a rarer tile. The star doesn't change whom a sender serves, and uploads that are under way carry on. Starring alone gives no peer a tile and takes none away, and a sea that never has a star trades just as it did before there were stars.
 
 **A peer has a ring** exactly when it holds the starred tile, so a parcel that's still crossing earns none. The rings lie under the links and the mosaics.
 
@@ -54,7 +51,7 @@ At most one tile is starred. It can be any tile, even an extinct one, and a fres
 
 **A new try** begins when the viewer unpauses in the past, or changes the world there. It keeps the history up to that moment, and repeats the old try tick for tick until the first change in either. The try that was left turns faint, can't be visited, and replaces the one before it.
 
-**Start over** clears the tiles of all but the sources, and every upload, parcel, gift and turn. That's moment 0 of a new try, paused. The peers' luck starts over too, so on islands that haven't been changed and have no star, the first try repeats exactly.
+**Start over** clears the tiles of all but the sources, and every upload, parcel, gift and turn. That's moment 0 of a new try, paused, so a second Start over replaces the faint try. The peers' luck starts over too, so on islands that haven't been changed and have no star, the first try repeats exactly.
 
 ## What's proved
 The proofs cover the rules and the figures, and not the page around them. **It's only tested** that a button, key or gesture carries out the right rule on the right peer, link, tile or second, and that the words, the chart and the sea show what the rules worked out.
@@ -103,9 +100,9 @@ The proofs cover the rules and the figures, and not the page around them. **It's
 The proofs don't rule out a panic or a hang. Indexes and sums that aren't proved safe are checked as the page runs.
 
 ## What's only tested
-Besides what's named above: that a whole try repeats tick for tick, which is compared with a model that replays what the viewer did, that a sea with no star trades as it did before, which is compared with a recording, that a star hurries its tile, that everyone gets the picture in the end, and that waiting for a rare tile never leaves a peer stuck, how long a parcel takes to cross, the number of peers and their spacing, the camera, the keyboard, touch and pinching, the layout in windows from 320x320, marking a peer, Pause, the pace of 30 ticks a second or 120 in a hurry, new islands, losing the GPU and getting it back, and all that's drawn. The page's tests read pixels from a GPU that's run in software, so they say nothing of its frame rate. Nothing has been tried on a real phone or GPU.
+Besides what's named above: that a whole try repeats tick for tick, which is compared with a model that replays what the viewer did, that a sea with no star trades as it did before, which is compared with a recording, that a star hurries its tile, that everyone gets the picture in the end, and that waiting for a rare tile never leaves a peer stuck, how long a parcel takes to cross, the number of peers and their spacing, the camera and keeping every peer in sight, where a newcomer stands, that a swipe does the same at any speed, the keyboard and that it only taps at a cursor that's on show, touch and pinching, the layout in windows from 320x320, marking a peer, Pause, the pace of 30 ticks a second or 120 in a hurry, new islands, losing the GPU and getting it back, and all that's drawn. The page's tests read pixels from a GPU that's run in software, so they say nothing of its frame rate. Nothing has been tried on a real phone or GPU.
 
 ## The code
-In site/src, rules/ has the swarm in whole numbers, and rules/fair_play.stet states what a tick may do. world.stet gives the peers places, and hand.stet has the tools. readout.stet works out what the page says, and watch.stet keeps that true of the world. timeline.stet keeps the moments and the tries, course.stet has a try's figures and results, and scales.stet places them on the chart. session.stet holds the page's state and runs each frame, draw/ has the shaders, and views/ has the markup.
+In site/src, rules/ has the swarm in whole numbers, and rules/fair_play.stet states what a tick may do. world.stet gives the peers places, hand.stet has the tools, and camera.stet says which part of the sea the stage shows. readout.stet works out what the page says, and watch.stet keeps that true of the world. timeline.stet keeps the moments and the tries, course.stet has a try's figures and results, and scales.stet places them on the chart. session.stet holds the page's state and runs each frame, draw/ has the shaders, and views/ has the markup.
 
 The page uses Stet's look, icons, tooltips and extra/gestures, and extra/data_table's cells for the arrows in the panel's picture. It leaves out that package's table and grid, since the picture has no records to sort or edit, and widgets/list_keys, which moves along one axis. It leaves out extra/zoomable, which scales markup, since the GPU has to draw the sea afresh at each zoom. It leaves out widgets/shortcuts too, which is for a whole page's commands, since these keys only act on the part that has the focus. The timeline leaves out extra/undo, which steps through edits one at a time, since a moment is reached by its second. Stet has no part for charts, and widgets/range_slider has two thumbs and a track of its own, so the chart is plain SVG.
