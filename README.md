@@ -20,7 +20,7 @@ A swipe runs straight between the places where the pointer is reported, and acts
 With a keyboard, Tab to the stage, which shows a cursor and a line of help, in the past too. The arrows move the cursor, faster with Shift, + and - zoom, and Enter or Space taps. If the cursor and its help aren't on show, as after a click or when they're scrolled out of sight, Enter or Space only brings them up. A link takes a press at each end, and Escape gives it up. The panel's picture is one Tab stop, where the arrows move from tile to tile, and Enter or Space taps. On the chart, the arrows step a second, Home goes to the earliest moment, and End to the latest state. So does stepping or dragging past the last moment.
 
 ## The view and the window
-Zoomed all the way out, the stage shows every peer of every moment, and zooming in can reach each. A view that isn't zoomed in keeps them all in sight when the window changes. Placing or removing a peer doesn't move the view. The widest view is centered on the sea, and once it has grown for a newcomer, it stays that wide until there are new islands.
+Zoomed all the way out, the stage shows every peer of every moment, and zooming in can reach each. A view that isn't zoomed in keeps them all in sight when the window changes. Placing or removing a peer doesn't move the view. The widest view is centered on the sea, and once it has grown for a newcomer, it stays that wide until there are new islands. "Looking back" and the line of help lie over the stage's edges, and taps go through them.
 
 Placing newcomers at the edge of a wide window, then of a tall one, and so on, widens the view without end. So Link makes nothing more than 100,000 peers' spacings out, where a peer soon couldn't be drawn or tapped. By then the whole sea is a pixel or two wide.
 
