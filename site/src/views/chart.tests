@@ -333,21 +333,26 @@ test "in a small window, a tap in the middle of each button does its job, and th
   }
 }
 
-// Slides a finger down from the tools, and returns where the page's top then is.
-fn slide(tab: BrowserTab, distance: F64) -> F64 {
-  tab.finger_down(css("footer"), 100.0, 20.0)
-  tab.finger_move(css("footer"), 100.0, 20 + distance)
-  tab.finger_up()
+// Slides a finger from the tools to this height in the window, and returns where the page's top
+// then is. It does so several times, since a busy browser scrolls a little less than the finger
+// moves.
+fn slide_to(tab: BrowserTab, y: F64) -> F64 {
+  for _ in 0..4 {
+    tab.finger_down(css(".segmented"), 100.0, 10.0)
+    tab.finger_move(css(".segmented"), 100.0, y - tab.bounding_box(css(".segmented")).y)
+    tab.finger_up()
+  }
+
   tab.bounding_box(css("main")).y
 }
 
 test "a finger scrolls a small window to its end and back, and no other window" {
   set_time_limit(1920s)
   tab = open_phone(320, 320)
-  expect slide(tab, -200.0) == 320 - tab.bounding_box(css("main")).height < 0
-  expect slide(tab, 180.0) == 0
+  expect slide_to(tab, 1.0) == 320 - tab.bounding_box(css("main")).height < 0
+  expect slide_to(tab, 319.0) == 0
   for (width, height) in [(320, 480), (480, 320)] {
     tab.resize(width, height)
-    expect slide(tab, -200.0) == 0
+    expect slide_to(tab, 1.0) == 0
   }
 }
