@@ -1,12 +1,12 @@
 import shading { Vec2, vec2 }
-import test_tabs { BrowserTab, css, open_blank_tab, open_tab, wait }
+import test_tabs { BrowserTab, css, open_tab, wait }
 import extra/gestures { Motion }
 import ./draw/mosaics { slot_of }
 import ./draw/parcels { dock }
 import ./hand { Tool }
 import ./rules/census { Census }
 import ./session
-import ./viewer { Viewer, is_blue, is_dark, is_yellow }
+import ./viewer { Viewer, is_blue, is_dark, is_yellow, open_page }
 import ./world { World }
 
 with test_tabs
@@ -447,23 +447,13 @@ fn expect_in_window(tab: BrowserTab, selector: Str, width: Int, height: Int) {
 }
 
 test "every tool is on the screen of a phone that's on its side" {
-  tab = open_blank_tab()
-  tab.add_touch_screen()
-  tab.resize(667, 375)
-  tab.visit("/")
+  tab = open_page(667, 375, is_phone: true, has_gpu: false)
   expect_in_window(tab, "footer button", 667, 375)
 }
 
 test "every control, hint and figure fits the window, and the stage keeps its size for each tool" {
   set_time_limit(1920s)
-  tab = open_blank_tab()
-  tab.add_gpu()
-  tab.add_touch_screen()
-  tab.resize(320, 568)
-  tab.set_frame_rate(10)
-  tab.visit("/")
-  wait(200ms)
-  tab.set_gpu_drawing(false)
+  tab = open_page(320, 568, is_phone: true)
   upright = [(320, 568), (360, 640), (390, 844), (540, 720), (820, 1180)]
   for (width, height) in upright
       + upright.map(size => (size.1, size.0))

@@ -8,19 +8,33 @@ import ./rules/census { Census }
 import ./session
 import ./world { World }
 
+// The page draws its first two frames, and then no more until a test looks.
+pub fn open_page(
+  width: Int,
+  height: Int,
+  pixel_ratio: F64 = 1.0,
+  is_phone: Bool = false,
+  has_gpu: Bool = true,
+) -> BrowserTab {
+  // The tests on a phone read no pixels, so they can do with fewer frames.
+  frame_rate = if is_phone { 4 } else { 10 }
+  tab = open_blank_tab()
+  if has_gpu { tab.add_gpu() }
+  if is_phone { tab.add_touch_screen() }
+  tab.resize(width, height, pixel_ratio: pixel_ratio)
+  tab.set_frame_rate(frame_rate)
+  tab.visit("/")
+  wait(2s / frame_rate)
+  if has_gpu { tab.set_gpu_drawing(false) }
+  tab
+}
+
 // `twin` is made from the same seed as the page's world, so it says where things should be drawn.
 // `cursor` is the pixel that the arrow keys have reached.
 pub data Viewer { tab: BrowserTab, twin: World, camera: Camera, cursor: Vec2 }
 
 pub fn Viewer.new(width: Int = 1280, height: Int = 860, pixel_ratio: F64 = 1.0) -> Viewer {
-  tab = open_blank_tab()
-  tab.add_gpu()
-  tab.resize(width, height, pixel_ratio: pixel_ratio)
-  tab.set_frame_rate(10)
-  tab.visit("/")
-  wait(200ms)
-  tab.set_gpu_drawing(false)
-
+  tab = open_page(width, height, pixel_ratio: pixel_ratio)
   box = tab.bounding_box(css("#stage"))
   stage = vec2(F32(box.width.round()), F32(box.height.round()))
   twin = World(session.first_seed, stage.x / stage.y)

@@ -1,8 +1,8 @@
 import shading { Vec2, vec2 }
-import test_tabs { BrowserTab, becomes_true, css, open_blank_tab, wait }
+import test_tabs { BrowserTab, becomes_true, css, wait }
 import ../draw/mosaics { slot_of }
 import ../hand { Tool }
-import ../viewer { Viewer, is_dark, is_red, is_yellow, open_pair }
+import ../viewer { Viewer, is_dark, is_red, is_yellow, open_page, open_pair }
 
 with test_tabs
 
@@ -246,18 +246,6 @@ test "a try of 400 s is drawn from 0, and shows that it can be reached from 100"
 
 const longest_verdict = "Every tile has been passed on. The source is free to leave."
 
-fn open_phone(width: Int, height: Int) -> BrowserTab {
-  tab = open_blank_tab()
-  tab.add_gpu()
-  tab.add_touch_screen()
-  tab.resize(width, height)
-  tab.set_frame_rate(4)
-  tab.visit("/")
-  wait(500ms)
-  tab.set_gpu_drawing(false)
-  tab
-}
-
 // Returns the part's area, if all of these are inside it.
 fn area_of(tab: BrowserTab, part: Str, contents: Str) -> F64 {
   outer = tab.bounding_box(css(part))
@@ -271,7 +259,7 @@ fn area_of(tab: BrowserTab, part: Str, contents: Str) -> F64 {
 
 test "in any window, no part is covered or cut off, and the sea is the largest" {
   set_time_limit(1920s)
-  tab = open_phone(320, 568)
+  tab = open_page(320, 568, is_phone: true)
   stage = tab.bounding_box(css("#stage"))
 
   // Two tries and the longest verdict take the most room.
@@ -305,7 +293,7 @@ test "in any window, no part is covered or cut off, and the sea is the largest" 
 
 test "in a small window, a tap in the middle of each button does its job, and the verdict is whole" {
   set_time_limit(1920s)
-  tab = open_phone(320, 320)
+  tab = open_page(320, 320, is_phone: true)
   for (width, height) in [(360, 340), (320, 320), (384, 380), (412, 400), (360, 420)] {
     tab.resize(width, height)
     for tool in Tool.all.reversed() {
@@ -348,7 +336,7 @@ fn slide_to(tab: BrowserTab, y: F64) -> F64 {
 
 test "a finger scrolls a small window to its end and back, and no other window" {
   set_time_limit(1920s)
-  tab = open_phone(320, 320)
+  tab = open_page(320, 320, is_phone: true)
   expect slide_to(tab, 1.0) == 320 - tab.bounding_box(css("main")).height < 0
   expect slide_to(tab, 319.0) == 0
   for (width, height) in [(320, 480), (480, 320)] {

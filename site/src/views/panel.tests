@@ -1,6 +1,6 @@
-import test_tabs { css, open_blank_tab, wait }
+import test_tabs { css }
 import ../hand { Tool }
-import ../viewer { Viewer, cell_at }
+import ../viewer { Viewer, cell_at, open_page }
 
 with test_tabs
 
@@ -54,14 +54,7 @@ test "the picture is one Tab stop, where the arrows move and Enter or Space star
 
 test "in any window, the caption shows, and the star is in its cell and clear of the count" {
   set_time_limit(1920s)
-  tab = open_blank_tab()
-  tab.add_gpu()
-  tab.add_touch_screen()
-  tab.resize(320, 480)
-  tab.set_frame_rate(4)
-  tab.visit("/")
-  wait(500ms)
-  tab.set_gpu_drawing(false)
+  tab = open_page(320, 480, is_phone: true)
   tab.tap(cell_at(8))
   for (width, height) in [(320, 480), (480, 320), (390, 844), (844, 390), (900, 600), (1280, 720)] {
     tab.resize(width, height)
