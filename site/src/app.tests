@@ -6,14 +6,10 @@ import ./draw/parcels { dock }
 import ./hand { Tool }
 import ./rules/census { Census }
 import ./session
-import ./viewer { Viewer, is_blue, is_dark, is_yellow, open_page }
+import ./viewer { Viewer, is_blue, is_dark, is_red, open_page }
 import ./world { World }
 
 with test_tabs
-
-// These are tiles of the first painting.
-const sun_tile = 16
-const sea_tile = 30
 
 test "a browser without WebGPU is told so" {
   expect open_tab("/").is_visible("This page needs WebGPU.")
@@ -24,14 +20,12 @@ test "the source shows the whole picture, and a far peer's mosaic fills in later
   viewer = Viewer()
   (source, far) = (viewer.twin.places[viewer.source()], viewer.twin.places[0])
   viewer.look()
-  expect is_yellow(viewer.color_at(source + slot_of(sun_tile)))
-  expect is_blue(viewer.color_at(source + slot_of(sea_tile)))
+  expect viewer.shows_picture_at(source)
   for tile in 0..36 { expect is_dark(viewer.color_at(far + slot_of(tile))) }
 
   wait(60s)
   viewer.look()
-  expect is_yellow(viewer.color_at(far + slot_of(sun_tile)))
-  expect is_blue(viewer.color_at(far + slot_of(sea_tile)))
+  expect viewer.shows_picture_at(far)
 }
 
 test "there's sea, land, a bridge, and tiles setting out from the source" {
@@ -73,7 +67,7 @@ test "removing the source early makes just the endangered tiles extinct, in ever
   viewer.look()
   for tile, count in copies {
     color = viewer.color_at(viewer.twin.places[0] + slot_of(tile))
-    expect (color.r > 100 and color.g < 70) == (count == "1")
+    expect is_red(color) == (count == "1")
   }
 }
 
@@ -99,7 +93,7 @@ test "tiles die when the Remove tool takes their last holders, and Drop brings t
   viewer.tap("Drop", last)
   viewer.expect_extinct([])
   expect viewer.copies() == left.copies.map(count => "{count + 1}")
-  expect is_yellow(viewer.color_at(last + slot_of(sun_tile)))
+  expect viewer.shows_picture_at(last)
 }
 
 // Plays until a tile is crossing from the source for the first time. Returns that tile, and the
@@ -189,7 +183,7 @@ test "a far peer that's linked to the source gets tiles at once, and one that's 
   expect List
     .filled_by(36, tile => viewer.color_at(far + slot_of(tile)))
     .any(color => color.g > 90 or color.b > 110)
-  expect is_dark(viewer.color_at(source + slot_of(sun_tile)))
+  expect viewer.is_sunless_at(source)
 }
 
 test "the wheel zooms in" {
@@ -199,8 +193,7 @@ test "the wheel zooms in" {
   expect viewer.camera.placement.scale > 1.1
   viewer.look()
   source = viewer.twin.places[viewer.source()]
-  expect is_yellow(viewer.color_at(source + slot_of(sun_tile)))
-  expect is_blue(viewer.color_at(source + slot_of(sea_tile)))
+  expect viewer.shows_picture_at(source)
 }
 
 test "what's in the middle of a zoomed stage stays there when the window shrinks" {
@@ -231,8 +224,7 @@ test "a drag of Look pans, and the tools then act where the peers are drawn" {
   viewer.tab.pointer_up()
   viewer.camera.follow(Motion { x: 490.0, y: 330.0, dx: 90.0, dy: -70.0 })
   viewer.look()
-  expect is_yellow(viewer.color_at(source + slot_of(sun_tile)))
-  expect is_blue(viewer.color_at(source + slot_of(sea_tile)))
+  expect viewer.shows_picture_at(source)
   viewer.tap("Remove", source)
   expect viewer.tab.is_disabled("Remove the source")
 }
@@ -303,7 +295,7 @@ test "new islands start afresh, with nothing extinct and the whole sea in sight"
   expect viewer.tab.is_visible("1 of {viewer.twin.places.size} peers complete")
   expect viewer.copies() == List.filled(36, "1")
   viewer.expect_extinct([])
-  expect is_yellow(viewer.color_at(viewer.twin.places[viewer.source()] + slot_of(sun_tile)))
+  expect viewer.shows_picture_at(viewer.twin.places[viewer.source()])
 }
 
 test "the swarm waits while the GPU is lost, and is drawn and goes on when it's back" {
@@ -326,7 +318,7 @@ test "the swarm waits while the GPU is lost, and is drawn and goes on when it's 
   far = viewer.twin.places[0]
   viewer.tap("Drop", far)
   viewer.look()
-  expect is_yellow(viewer.color_at(far + slot_of(sun_tile)))
+  expect viewer.shows_picture_at(far)
   expect is_blue(tab.color_at(css("#portrait"), 20.0, 240.0))
   dropped = viewer.copies()
   tab.click("Pause")
@@ -358,11 +350,11 @@ test "two fingers only move the camera, and one uses the tool" {
 test "a sea that has lost all of its peers is still drawn, and can be settled again" {
   set_time_limit(1920s)
   viewer = Viewer()
-  viewer.remove_everyone()
+  viewer.remove_all_in_sight()
   expect viewer.tab.is_visible("0 of 0 peers complete")
   viewer.look()
   place = viewer.twin.places[viewer.source()]
-  expect is_dark(viewer.color_at(place + slot_of(sun_tile)))
+  expect viewer.is_sunless_at(place)
   for tool in ["Link", "Drop"] { viewer.tap(tool, place) }
   expect viewer.tab.is_visible("1 of 1 peers complete")
 }

@@ -8,6 +8,10 @@ import ./rules/census { Census }
 import ./session
 import ./world { World }
 
+// These are tiles of the picture.
+const sun_tile = 16
+const sea_tile = 30
+
 // The page draws its first two frames, and then no more until a test looks.
 pub fn open_page(
   width: Int,
@@ -81,6 +85,15 @@ pub fn Viewer.go_to(self, second: Int) {
 pub fn Viewer.is_marked(self, place: Vec2) -> Bool {
   @look()
   @color_at(place + vec2(0, 0.335)).b > 180
+}
+
+// Whether the mosaic at this place has its yellow sun and its blue sea.
+pub fn Viewer.shows_picture_at(self, place: Vec2) -> Bool {
+  is_yellow(@color_at(place + slot_of(sun_tile))) and is_blue(@color_at(place + slot_of(sea_tile)))
+}
+
+pub fn Viewer.is_sunless_at(self, place: Vec2) -> Bool {
+  is_dark(@color_at(place + slot_of(sun_tile)))
 }
 
 // Pauses the page, and runs the twin up to the first tick that has the panel's counts.
@@ -167,8 +180,9 @@ pub fn Viewer.swipe(self, path: [(Int, Int)]) {
 
 pub fn Viewer.click_at(self, x: Int, y: Int) { @swipe([(x, y)]) }
 
-// Sweeps Remove to and fro over the whole stage, in rows that are this many pixels apart.
-pub fn Viewer.remove_all_in_sight(self, gap: Int) {
+// Sweeps Remove to and fro over the whole stage, in rows that are this many pixels apart. A
+// sea that's drawn small needs a smaller gap.
+pub fn Viewer.remove_all_in_sight(self, gap: Int = 20) {
   @tab.click("Remove")
   stage = @tab.bounding_box(css("#stage"))
   @tab.point_at(css("#stage"), 1.0, 1.0)
@@ -181,17 +195,12 @@ pub fn Viewer.remove_all_in_sight(self, gap: Int) {
   }
 
   @tab.pointer_up()
+  @tab.hover(css("h1"))
 }
 
 pub fn Viewer.resize(self, width: Int, height: Int) {
   @tab.resize(width, height)
   wait(200ms)
-}
-
-pub fn Viewer.remove_everyone(self) {
-  for row in 0..=@twin.size.y.to_int_clamped(0, 99) {
-    @drag("Remove", vec2(0, F32(row)), vec2(@twin.size.x, F32(row)))
-  }
 }
 
 // A newcomer lines up where a peer has left, so the pair stands in two of the old places.
@@ -206,7 +215,7 @@ pub fn Viewer.throttle_link_to(self, place: Vec2) {
 // A source and one other peer, right after Start over.
 pub fn open_pair() -> Viewer {
   viewer = Viewer()
-  viewer.remove_everyone()
+  viewer.remove_all_in_sight()
   viewer.tap("Link", viewer.source_place())
   viewer.drag("Link", viewer.source_place(), viewer.other_place())
   viewer.tap("Drop", viewer.source_place())
@@ -254,6 +263,6 @@ pub fn Viewer.bridge(self) -> Vec2 {
 }
 
 pub fn is_dark(color: TestColor) -> Bool { color.r < 70 and color.g < 80 and color.b < 90 }
-pub fn is_yellow(color: TestColor) -> Bool { color.r > 220 and color.g > 180 and color.b < 180 }
+fn is_yellow(color: TestColor) -> Bool { color.r > 220 and color.g > 180 and color.b < 180 }
 pub fn is_blue(color: TestColor) -> Bool { color.r < 100 and color.b > 150 }
 pub fn is_red(color: TestColor) -> Bool { color.r > 100 and color.g < 70 }

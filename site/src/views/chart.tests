@@ -2,7 +2,7 @@ import shading { Vec2, vec2 }
 import test_tabs { BrowserTab, becomes_true, css, wait }
 import ../draw/mosaics { slot_of }
 import ../hand { Tool }
-import ../viewer { Viewer, is_dark, is_red, is_yellow, open_page, open_pair }
+import ../viewer { Viewer, is_dark, is_red, open_page, open_pair }
 
 with test_tabs
 
@@ -159,7 +159,7 @@ test "looking back loses nothing, and playing on from there repeats what happene
   expect tab.is_visible("{size} of {size} peers complete") and viewer.last_results() == []
   expect tab.attribute("Cut", "aria-pressed") == "true"
   viewer.look()
-  expect is_yellow(viewer.color_at(viewer.twin.places[viewer.source()] + slot_of(16)))
+  expect viewer.shows_picture_at(viewer.twin.places[viewer.source()])
 
   // This time there's no hurry, and the frames come at another rate.
   viewer.go_to(3)

@@ -2,8 +2,7 @@ import random
 import shading { Vec2, vec2 }
 import test_tabs { css, wait }
 import extra/gestures { Motion }
-import ../draw/mosaics { slot_of }
-import ../viewer { Viewer, cell_at, is_blue, is_dark, is_yellow }
+import ../viewer { Viewer, cell_at, is_dark }
 
 with test_tabs
 
@@ -137,13 +136,13 @@ test "a newcomer from a wide window is in sight in a narrow one, and in the past
   tab.click("Pause")
   expect viewer.figures()[0] == "10 s"
   viewer.resize(960, 1000)
-  viewer.remove_all_in_sight(16)
+  viewer.remove_all_in_sight(gap: 16)
   expect tab.is_visible("0 of 0 peers complete")
   expect tab.is_visible("36 tiles are extinct. No peer or link has a copy.")
 
   viewer.go_to(10)
   expect tab.is_visible("2 of {viewer.twin.places.size + 1} peers complete")
-  viewer.remove_all_in_sight(16)
+  viewer.remove_all_in_sight(gap: 16)
   expect tab.is_visible("0 of 0 peers complete")
 }
 
@@ -164,13 +163,12 @@ test "a newcomer that's placed while zoomed in moves nothing, and is in sight on
 
   place = viewer.camera.place_under(804.0, 275.0) else panic("that's on the stage")
   viewer.look()
-  expect is_yellow(viewer.color_at(place + slot_of(16)))
-  expect is_blue(viewer.color_at(place + slot_of(30)))
+  expect viewer.shows_picture_at(place)
 
   for _ in 0..6 { tab.scroll_by(css("#stage"), 0.0, 300.0) }
   tab.click("Start over")
   expect tab.is_visible("2 of 268 peers complete")
-  viewer.remove_all_in_sight(20)
+  viewer.remove_all_in_sight()
   expect tab.is_visible("0 of 0 peers complete")
 }
 
@@ -183,7 +181,7 @@ test "a newcomer stays in sight when a phone is turned back" {
   viewer.swipe([(592, 150), (825, 150)])
   expect tab.is_visible("1 of {viewer.twin.places.size + 1} peers complete")
   viewer.resize(390, 844)
-  viewer.remove_all_in_sight(10)
+  viewer.remove_all_in_sight(gap: 10)
   expect tab.is_visible("0 of 0 peers complete")
 }
 
@@ -294,7 +292,7 @@ test "on an emptied sea, a newcomer stands where the mosaic under the tap was" {
   viewer = Viewer(width: 1280, height: 800)
   spot = viewer.camera.place_under(335.0, 253.0) else panic("that's on the stage")
   place = viewer.twin.places[viewer.twin.peer_near(spot, 0.4) else panic("a mosaic is there")]
-  viewer.remove_everyone()
+  viewer.remove_all_in_sight()
   for tool in ["Link", "Drop"] {
     viewer.tab.click(tool)
     viewer.click_at(631, 253)
@@ -302,6 +300,5 @@ test "on an emptied sea, a newcomer stands where the mosaic under the tap was" {
 
   expect viewer.tab.is_visible("1 of 1 peers complete")
   viewer.look()
-  expect is_yellow(viewer.color_at(place + slot_of(16)))
-  expect is_blue(viewer.color_at(place + slot_of(30)))
+  expect viewer.shows_picture_at(place)
 }
