@@ -1,12 +1,11 @@
 import shading { Vec2, vec2 }
 import test_tabs { BrowserTab, css, open_tab, wait }
-import extra/gestures { Motion }
 import ./draw/mosaics { slot_of }
 import ./draw/parcels { dock }
 import ./hand { Tool }
 import ./rules/census { Census }
 import ./session
-import ./viewer { Viewer, is_blue, is_dark, is_red, open_page }
+import ./viewer { Viewer, WindowPixel, is_blue, is_dark, is_red, open_page, pixel }
 import ./world { World }
 
 with test_tabs
@@ -218,11 +217,7 @@ test "a drag of Look pans, and the tools then act where the peers are drawn" {
   source = viewer.twin.places[viewer.source()]
   viewer.zoom_in()
 
-  viewer.tab.point_at(css("#stage"), 400.0, 400.0)
-  viewer.tab.pointer_down()
-  viewer.tab.point_at(css("#stage"), 490.0, 330.0)
-  viewer.tab.pointer_up()
-  viewer.camera.follow(Motion { x: 490.0, y: 330.0, dx: 90.0, dy: -70.0 })
+  viewer.pan(pixel(696, 400), pixel(786, 330))
   viewer.look()
   expect viewer.shows_picture_at(source)
   viewer.tap("Remove", source)
@@ -241,11 +236,11 @@ test "a drag past the stage's edge adds no peer out of sight, and removes none t
   // Once it's zoomed in, there are peers behind the panel.
   tab.click("Remove")
   for _ in 0..12 { tab.scroll_by(stage, 0.0, -300.0) }
-  tab.point_at(stage, 1.0, 400.0)
+  viewer.point_at(pixel(297, 400))
   tab.pointer_down()
-  tab.point_at(stage, 1.0, 420.0)
+  viewer.point_at(pixel(297, 420))
   swept = tab.texts(css("#complete"))
-  for y in [420.0, 100.0, 700.0] { tab.point_at(stage, -280.0, y) }
+  for y in [420.0, 100.0, 700.0] { viewer.point_at(pixel(16, y)) }
   tab.pointer_up()
   expect tab.texts(css("#complete")) == swept
 }
@@ -257,9 +252,7 @@ test "a tap of Look marks a peer, until another is tapped" {
   expect not viewer.is_marked(one)
   viewer.tap("Look", one)
   expect viewer.is_marked(one)
-  viewer.point_at(other)
-  viewer.tab.pointer_down()
-  viewer.tab.pointer_up()
+  viewer.click_at(viewer.pixel_of(other))
   viewer.tab.hover(css("h1"))
   expect viewer.is_marked(other) and not viewer.is_marked(one)
 }
@@ -329,20 +322,20 @@ test "the swarm waits while the GPU is lost, and is drawn and goes on when it's 
 test "two fingers only move the camera, and one uses the tool" {
   set_time_limit(1920s)
   var viewer = Viewer()
-  (tab, stage, size) = (viewer.tab, css("#stage"), viewer.twin.places.size)
-  (x, y) = viewer.pixel_of(viewer.twin.places[viewer.source()])
+  (tab, size) = (viewer.tab, viewer.twin.places.size)
+  WindowPixel { x, y } = viewer.pixel_of(viewer.twin.places[viewer.source()])
   tab.click("Remove")
 
   // The pinch leaves the source under the first finger, which ends 100 pixels to the left.
-  tab.finger_down(stage, x, y)
-  tab.finger_down(stage, x + 100, y, finger: 2)
-  tab.finger_move(stage, x - 100, y)
-  tab.finger_move(stage, x + 200, y, finger: 2)
+  viewer.finger_down(pixel(x, y))
+  viewer.finger_down(pixel(x + 100, y), finger: 2)
+  viewer.finger_move(pixel(x - 100, y))
+  viewer.finger_move(pixel(x + 200, y), finger: 2)
   tab.finger_up(finger: 2)
   tab.finger_up()
   expect tab.is_visible("1 of {size} peers complete")
 
-  tab.finger_down(stage, x - 100, y)
+  viewer.finger_down(pixel(x - 100, y))
   tab.finger_up()
   expect tab.is_visible("0 of {size - 1} peers complete")
 }

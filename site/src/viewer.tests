@@ -1,8 +1,8 @@
 // Helpers for the tests that open the page and look at it.
 import shading { Vec2, vec2 }
 import test_tabs { BrowserTab, TestColor, css, open_blank_tab, wait }
-import extra/gestures
-import ./camera { Camera }
+import extra/gestures { Motion }
+import ./camera { Camera, Pixel }
 import ./draw/mosaics { slot_of }
 import ./rules/census { Census }
 import ./session
@@ -11,6 +11,8 @@ import ./world { World }
 // These are tiles of the picture.
 const sun_tile = 16
 const sea_tile = 30
+
+// ## Opening the page
 
 // The page draws its first two frames, and then no more until a test looks.
 pub fn open_page(
@@ -33,17 +35,64 @@ pub fn open_page(
   tab
 }
 
-// `twin` is made from the same seed as the page's world, so it says where things should be drawn.
-// `cursor` is the pixel that the arrow keys have reached.
-pub data Viewer { tab: BrowserTab, twin: World, camera: Camera, cursor: Vec2 }
+// `twin` and `camera` are made as the page's own are, so they say where things should be drawn.
+// `corner` is the stage's top left, and `cursor` is how far across it the arrow keys have gone.
+pub data Viewer { tab: BrowserTab, twin: World, camera: Camera, corner: WindowPixel, cursor: Pixel }
 
 pub fn Viewer.new(width: Int = 1280, height: Int = 860, pixel_ratio: F64 = 1.0) -> Viewer {
   tab = open_page(width, height, pixel_ratio: pixel_ratio)
   box = tab.bounding_box(css("#stage"))
   stage = vec2(F32(box.width.round()), F32(box.height.round()))
   twin = World(session.first_seed, stage.x / stage.y)
-  Viewer { tab, camera: Camera(stage, twin.size), twin, cursor: stage / 2 }
+  camera = Camera(stage, twin.size)
+  Viewer { tab, twin, camera, corner: pixel(box.x, box.y), cursor: stage.to_f64() / 2 }
 }
+
+// Only pixels can be trusted after this, since `camera` stays as it was.
+pub fn Viewer.resize(edit self, width: Int, height: Int) {
+  @tab.resize(width, height)
+  wait(200ms)
+  box = @tab.bounding_box(css("#stage"))
+  @corner = pixel(box.x, box.y)
+}
+
+// ## Pixels and places
+
+// A helper takes either a place on the sea, or a pixel of the window. The page's own `Pixel` is
+// measured from the stage's corner, and is another type so that the two can't be mixed up.
+pub data WindowPixel { x: F64, y: F64 }
+
+pub fn pixel(x: F64, y: F64) -> WindowPixel { WindowPixel { x, y } }
+
+fn Viewer.on_stage(self, at: WindowPixel) -> Pixel {
+  Pixel { x: at.x - @corner.x, y: at.y - @corner.y }
+}
+
+pub fn Viewer.pixel_of(self, place: Vec2) -> WindowPixel {
+  sight = @camera.sight()
+  drawn = ((place - sight.top_left) / sight.size * @camera.stage).to_f64()
+  pixel(@corner.x + drawn.x, @corner.y + drawn.y)
+}
+
+pub fn Viewer.place_under(self, at: WindowPixel) -> Vec2? {
+  @camera.place_under(@on_stage(at).x, @on_stage(at).y)
+}
+
+pub fn Viewer.place_at(self, at: WindowPixel) -> Vec2 {
+  @place_under(at) else panic("that pixel is off the stage")
+}
+
+pub fn Viewer.source(self) -> Size { @twin.swarm.ids_where(member => member.is_source)[0] }
+
+// The middle of the longest link.
+pub fn Viewer.bridge(self) -> Vec2 {
+  places = @twin.places
+  longest = @twin.swarm.links().max_by(link => (places[link.a] - places[link.b]).length())
+    else panic("there are links")
+  places[longest.a].mix(places[longest.b], 0.5)
+}
+
+// ## Looking at the sea
 
 // The GPU is slow in a test, so it only draws when someone looks.
 pub fn Viewer.look(self) {
@@ -51,6 +100,34 @@ pub fn Viewer.look(self) {
   wait(200ms)
   @tab.set_gpu_drawing(false)
 }
+
+pub fn Viewer.color_of(self, at: WindowPixel) -> TestColor {
+  @tab.color_at(css("#stage"), @on_stage(at).x, @on_stage(at).y)
+}
+
+pub fn Viewer.color_at(self, place: Vec2) -> TestColor { @color_of(@pixel_of(place)) }
+
+pub fn is_dark(color: TestColor) -> Bool { color.r < 70 and color.g < 80 and color.b < 90 }
+fn is_yellow(color: TestColor) -> Bool { color.r > 220 and color.g > 180 and color.b < 180 }
+pub fn is_blue(color: TestColor) -> Bool { color.r < 100 and color.b > 150 }
+pub fn is_red(color: TestColor) -> Bool { color.r > 100 and color.g < 70 }
+
+// Whether the mosaic at this place has its yellow sun and its blue sea.
+pub fn Viewer.shows_picture_at(self, place: Vec2) -> Bool {
+  is_yellow(@color_at(place + slot_of(sun_tile))) and is_blue(@color_at(place + slot_of(sea_tile)))
+}
+
+pub fn Viewer.is_sunless_at(self, place: Vec2) -> Bool {
+  is_dark(@color_at(place + slot_of(sun_tile)))
+}
+
+// Only a marked peer has a bright blue frame.
+pub fn Viewer.is_marked(self, place: Vec2) -> Bool {
+  @look()
+  @color_at(place + vec2(0, 0.335)).b > 180
+}
+
+// ## Reading the panel and the chart
 
 // The panel's count of each tile.
 pub fn Viewer.copies(self) -> List<Text> { @tab.texts(css(".portrait li")) }
@@ -74,6 +151,22 @@ pub fn Viewer.results(self) -> List<Text> { @tab.texts(css(".result")) }
 
 pub fn Viewer.last_results(self) -> List<Text> { @tab.texts(css(".last-result")) }
 
+// The verdict, the panel's cells and the first peer's mosaic all say that just these tiles are
+// extinct.
+pub fn Viewer.expect_extinct(self, lost: [Int]) {
+  verdict = "{lost.size.with_noun("tile is", "tiles are")} extinct. No peer or link has a copy."
+  expect @tab.is_visible(verdict) == (lost.size > 0)
+  expect @tab.count(css(".verdict[data-standing=extinct]")) == min(lost.size, 1)
+  @look()
+  for tile, count in @copies() {
+    expect (@tab.attribute(cell_at(tile), "data-standing") == "extinct") == lost.has(tile)
+    expect (count == "0") == lost.has(tile)
+    expect is_red(@color_at(@twin.places[0] + slot_of(tile))) == lost.has(tile)
+  }
+}
+
+// ## Time
+
 // Goes to a moment by the keyboard.
 pub fn Viewer.go_to(self, second: Int) {
   @tab.press_in(css("#chart"), "home")
@@ -81,19 +174,11 @@ pub fn Viewer.go_to(self, second: Int) {
   expect @figures()[0] == "{second} s"
 }
 
-// Only a marked peer has a bright blue frame.
-pub fn Viewer.is_marked(self, place: Vec2) -> Bool {
-  @look()
-  @color_at(place + vec2(0, 0.335)).b > 180
-}
-
-// Whether the mosaic at this place has its yellow sun and its blue sea.
-pub fn Viewer.shows_picture_at(self, place: Vec2) -> Bool {
-  is_yellow(@color_at(place + slot_of(sun_tile))) and is_blue(@color_at(place + slot_of(sea_tile)))
-}
-
-pub fn Viewer.is_sunless_at(self, place: Vec2) -> Bool {
-  is_dark(@color_at(place + slot_of(sun_tile)))
+// Unpauses, and waits.
+pub fn Viewer.play(self, time: Duration) {
+  expect @tab.attribute("Pause", "aria-pressed") == "true"
+  @tab.click("Pause")
+  wait(time)
 }
 
 // Pauses the page, and runs the twin up to the first tick that has the panel's counts.
@@ -114,37 +199,40 @@ pub fn Viewer.play_for(edit self, time: Duration) {
   @pause()
 }
 
-// The verdict, the panel's cells and the first peer's mosaic all say that just these tiles are
-// extinct.
-pub fn Viewer.expect_extinct(self, lost: [Int]) {
-  verdict = "{lost.size.with_noun("tile is", "tiles are")} extinct. No peer or link has a copy."
-  expect @tab.is_visible(verdict) == (lost.size > 0)
-  expect @tab.count(css(".verdict[data-standing=extinct]")) == min(lost.size, 1)
-  @look()
-  for tile, count in @copies() {
-    expect (@tab.attribute(cell_at(tile), "data-standing") == "extinct") == lost.has(tile)
-    expect (count == "0") == lost.has(tile)
-    expect is_red(@color_at(@twin.places[0] + slot_of(tile))) == lost.has(tile)
+// ## The mouse and fingers
+
+pub fn Viewer.point_at(self, at: WindowPixel) {
+  @tab.point_at(css("#stage"), @on_stage(at).x, @on_stage(at).y)
+}
+
+pub fn Viewer.finger_down(self, at: WindowPixel, finger: Int = 1) {
+  @tab.finger_down(css("#stage"), @on_stage(at).x, @on_stage(at).y, finger: finger)
+}
+
+pub fn Viewer.finger_move(self, to: WindowPixel, finger: Int = 1) {
+  @tab.finger_move(css("#stage"), @on_stage(to).x, @on_stage(to).y, finger: finger)
+}
+
+// Presses at the first pixel, makes one move to each other, and lets go.
+pub fn Viewer.swipe(self, path: [WindowPixel]) {
+  for k, at in path {
+    @point_at(at)
+    if k == 0 { @tab.pointer_down() }
   }
+
+  @tab.pointer_up()
 }
 
-pub fn Viewer.source(self) -> Size { @twin.swarm.ids_where(member => member.is_source)[0] }
+pub fn Viewer.click_at(self, at: WindowPixel) { @swipe([at]) }
 
-pub fn Viewer.pixel_of(self, place: Vec2) -> (F64, F64) {
-  sight = @camera.sight()
-  pixel = (place - sight.top_left) / sight.size * @camera.stage
-  (F64(pixel.x), F64(pixel.y))
+// Takes a tool, drags it, and moves the pointer out of the way.
+pub fn Viewer.drag(self, tool: Str, from: Vec2, to: Vec2) {
+  @tab.click(tool)
+  @swipe([@pixel_of(from), @pixel_of(to)])
+  @tab.hover(css("h1"))
 }
 
-pub fn Viewer.color_at(self, place: Vec2) -> TestColor {
-  (x, y) = @pixel_of(place)
-  @tab.color_at(css("#stage"), x, y)
-}
-
-pub fn Viewer.point_at(self, place: Vec2) {
-  (x, y) = @pixel_of(place)
-  @tab.point_at(css("#stage"), x, y)
-}
+pub fn Viewer.tap(self, tool: Str, place: Vec2) { @drag(tool, place, place) }
 
 // Turns the wheel over the middle of the stage.
 pub fn Viewer.zoom_in(edit self) {
@@ -155,62 +243,56 @@ pub fn Viewer.zoom_in(edit self) {
   )
 }
 
-// Takes a tool, drags it, and moves the pointer out of the way.
-pub fn Viewer.drag(self, tool: Str, from: Vec2, to: Vec2) {
-  @tab.click(tool)
-  @point_at(from)
-  @tab.pointer_down()
-  @point_at(to)
-  @tab.pointer_up()
-  @tab.hover(css("h1"))
+// Drags with a tool that pans.
+pub fn Viewer.pan(edit self, from: WindowPixel, to: WindowPixel) {
+  @swipe([from, to])
+  end = @on_stage(to)
+  @camera.follow(Motion { x: end.x, y: end.y, dx: to.x - from.x, dy: to.y - from.y })
 }
 
-pub fn Viewer.tap(self, tool: Str, place: Vec2) { @drag(tool, place, place) }
-
-// Presses at the first of these pixels of the window, makes one move to each other, and lets go.
-pub fn Viewer.swipe(self, path: [(Int, Int)]) {
-  stage = @tab.bounding_box(css("#stage"))
-  for k, (x, y) in path {
-    @tab.point_at(css("#stage"), F64(x) - stage.x, F64(y) - stage.y)
-    if k == 0 { @tab.pointer_down() }
-  }
-
-  @tab.pointer_up()
-}
-
-pub fn Viewer.click_at(self, x: Int, y: Int) { @swipe([(x, y)]) }
-
-// Sweeps Remove to and fro over the whole stage, in rows that are this many pixels apart. A
-// sea that's drawn small needs a smaller gap.
+// Sweeps Remove to and fro over the whole stage, in rows that are this many pixels apart. A sea
+// that's drawn small needs a smaller gap.
 pub fn Viewer.remove_all_in_sight(self, gap: Int = 20) {
-  @tab.click("Remove")
   stage = @tab.bounding_box(css("#stage"))
-  @tab.point_at(css("#stage"), 1.0, 1.0)
-  @tab.pointer_down()
+  (left, right) = (stage.x + 1, stage.x + stage.width - 1)
+  var path = List<WindowPixel>()
   for row in 0..stage.height.to_int_clamped(0, 9999) / gap {
-    (left, right) = (1.0, stage.width - 1)
     for x in if row % 2 == 0 { [left, right] } else { [right, left] } {
-      @tab.point_at(css("#stage"), x, F64(row * gap + 1))
+      path.push(pixel(x, stage.y + F64(row * gap + 1)))
     }
   }
 
-  @tab.pointer_up()
+  @tab.click("Remove")
+  @swipe(path)
   @tab.hover(css("h1"))
 }
 
-pub fn Viewer.resize(self, width: Int, height: Int) {
-  @tab.resize(width, height)
-  wait(200ms)
+// ## The keyboard
+
+// An arrow key moves the cursor 8 pixels, or 40 with Shift.
+pub fn Viewer.move_cursor_to(edit self, place: Vec2) {
+  goal = @on_stage(@pixel_of(place))
+  arrows = [("left", vec2(-1, 0)), ("right", vec2(1, 0)), ("up", vec2(0, -1)), ("down", vec2(0, 1))]
+  for (held, step) in [("shift+", 40.0), ("", 8.0)] {
+    for (arrow, direction) in arrows {
+      while (goal - @cursor).dot(direction.to_f64()) > step - 4 {
+        @tab.press("{held}{arrow}")
+        @cursor += direction.to_f64() * step
+      }
+    }
+  }
 }
 
-// A newcomer lines up where a peer has left, so the pair stands in two of the old places.
-pub fn Viewer.source_place(self) -> Vec2 { @twin.places[0] }
-
-pub fn Viewer.other_place(self) -> Vec2 { @twin.places[100] }
-
-pub fn Viewer.throttle_link_to(self, place: Vec2) {
-  @tap("Throttle", @source_place().mix(place, 0.5))
+pub fn Viewer.enter_at(edit self, place: Vec2) {
+  @move_cursor_to(place)
+  @tab.press("enter")
 }
+
+pub fn Viewer.place_of_cursor(self) -> Vec2 {
+  @camera.place_under(@cursor.x, @cursor.y) else panic("the cursor is on the stage")
+}
+
+// ## A sea with just a pair of peers
 
 // A source and one other peer, right after Start over.
 pub fn open_pair() -> Viewer {
@@ -224,45 +306,11 @@ pub fn open_pair() -> Viewer {
   viewer
 }
 
-// Unpauses, and waits.
-pub fn Viewer.play(self, time: Duration) {
-  expect @tab.attribute("Pause", "aria-pressed") == "true"
-  @tab.click("Pause")
-  wait(time)
-}
+// A newcomer lines up where a peer has left, so the pair stands in two of the old places.
+pub fn Viewer.source_place(self) -> Vec2 { @twin.places[0] }
 
-// An arrow key moves the cursor 8 pixels, or 40 with Shift.
-pub fn Viewer.move_cursor_to(edit self, place: Vec2) {
-  (x, y) = @pixel_of(place)
-  arrows = [("left", vec2(-1, 0)), ("right", vec2(1, 0)), ("up", vec2(0, -1)), ("down", vec2(0, 1))]
-  for (held, step) in [("shift+", F32(40)), ("", F32(8))] {
-    for (arrow, direction) in arrows {
-      while (vec2(F32(x), F32(y)) - @cursor).dot(direction) > step - 4 {
-        @tab.press("{held}{arrow}")
-        @cursor += direction * step
-      }
-    }
-  }
-}
+pub fn Viewer.other_place(self) -> Vec2 { @twin.places[100] }
 
-pub fn Viewer.enter_at(edit self, place: Vec2) {
-  @move_cursor_to(place)
-  @tab.press("enter")
+pub fn Viewer.throttle_link_to(self, place: Vec2) {
+  @tap("Throttle", @source_place().mix(place, 0.5))
 }
-
-pub fn Viewer.place_of_cursor(self) -> Vec2 {
-  @camera.place_under(F64(@cursor.x), F64(@cursor.y)) else panic("the cursor is on the stage")
-}
-
-// The middle of the longest link.
-pub fn Viewer.bridge(self) -> Vec2 {
-  places = @twin.places
-  longest = @twin.swarm.links().max_by(link => (places[link.a] - places[link.b]).length())
-    else panic("there are links")
-  places[longest.a].mix(places[longest.b], 0.5)
-}
-
-pub fn is_dark(color: TestColor) -> Bool { color.r < 70 and color.g < 80 and color.b < 90 }
-fn is_yellow(color: TestColor) -> Bool { color.r > 220 and color.g > 180 and color.b < 180 }
-pub fn is_blue(color: TestColor) -> Bool { color.r < 100 and color.b > 150 }
-pub fn is_red(color: TestColor) -> Bool { color.r > 100 and color.g < 70 }

@@ -211,11 +211,10 @@ test "a mouse or a finger drags through the moments, and drops a link that's hal
   expect viewer.figures()[0] == "5 s"
 
   tab.click("Link")
-  ((x, y), (sea_x, sea_y)) = (viewer.pixel_of(viewer.twin.places[0]), viewer.pixel_of(vec2(0, 0)))
-  tab.finger_down(css("#stage"), x, y)
+  viewer.finger_down(viewer.pixel_of(viewer.twin.places[0]))
   tab.finger_down(chart, per_second * 3, 20.0, finger: 2)
   tab.finger_move(chart, per_second * 9, 20.0, finger: 2)
-  tab.finger_move(css("#stage"), sea_x, sea_y)
+  viewer.finger_move(viewer.pixel_of(vec2(0, 0)))
   tab.finger_up()
   tab.finger_up(finger: 2)
   expect tab.is_visible("Looking back at 9 s.") and tab.is_visible("1 of {size} peers complete")

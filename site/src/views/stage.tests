@@ -1,8 +1,8 @@
 import random
-import shading { Vec2, vec2 }
+import shading { Vec2 }
 import test_tabs { css, wait }
-import extra/gestures { Motion }
-import ../viewer { Viewer, cell_at, is_dark }
+import extra/gestures
+import ../viewer { Viewer, WindowPixel, cell_at, is_dark, pixel }
 
 with test_tabs
 
@@ -19,10 +19,10 @@ test "after a click or a finger's tap, Enter or Space first brings up the cursor
   tab = viewer.tab
   for control in ["Start over", "Remove"] { tab.click(control) }
   if is_finger {
-    tab.finger_down(css("#stage"), 87.0, 41.0)
+    viewer.finger_down(pixel(383, 41))
     tab.finger_up()
   } else {
-    viewer.click_at(383, 41)
+    viewer.click_at(pixel(383, 41))
   }
 
   expect tab.is_visible("1 of 266 peers complete") and not viewer.sees_cursor()
@@ -54,15 +54,11 @@ type Prelude = click | touch | tab_in | tab_out | go_back | arrows | escape
 
 // The tool is Remove. None of these removes anyone, or moves the cursor for good.
 fn Viewer.go_through(self, prelude: Prelude) {
-  stage = css("#stage")
+  (stage, open_water) = (css("#stage"), pixel(@corner.x + 2, @corner.y + 2))
   match prelude {
-    :click => {
-      @tab.point_at(stage, 2.0, 2.0)
-      @tab.pointer_down()
-      @tab.pointer_up()
-    }
+    :click => @click_at(open_water)
     :touch => {
-      @tab.finger_down(stage, 2.0, 2.0)
+      @finger_down(open_water)
       @tab.finger_up()
     }
     :tab_in => {
@@ -124,12 +120,12 @@ test "a cursor that's scrolled out of sight is brought back by Tab or Enter, bef
 
 test "a newcomer from a wide window is in sight in a narrow one, and in the past too" {
   set_time_limit(1920s)
-  viewer = Viewer(width: 960, height: 1000)
+  var viewer = Viewer(width: 960, height: 1000)
   tab = viewer.tab
   viewer.resize(1920, 1000)
   for tool in ["Link", "Drop"] {
     tab.click(tool)
-    viewer.click_at(1850, 370)
+    viewer.click_at(pixel(1850, 370))
   }
 
   wait(4s)
@@ -151,17 +147,13 @@ test "a newcomer that's placed while zoomed in moves nothing, and is in sight on
   var viewer = Viewer(width: 1280, height: 800)
   tab = viewer.tab
   viewer.zoom_in()
-  for _ in 0..2 {
-    viewer.swipe([(1250, 275), (350, 275)])
-    viewer.camera.follow(Motion { x: 54.0, y: 275.0, dx: -900.0 })
-  }
-
+  for _ in 0..2 { viewer.pan(pixel(1250, 275), pixel(350, 275)) }
   for tool in ["Link", "Drop"] {
     tab.click(tool)
-    viewer.click_at(1100, 275)
+    viewer.click_at(pixel(1100, 275))
   }
 
-  place = viewer.camera.place_under(804.0, 275.0) else panic("that's on the stage")
+  place = viewer.place_at(pixel(1100, 275))
   viewer.look()
   expect viewer.shows_picture_at(place)
 
@@ -174,11 +166,11 @@ test "a newcomer that's placed while zoomed in moves nothing, and is in sight on
 
 test "a newcomer stays in sight when a phone is turned back" {
   set_time_limit(1920s)
-  viewer = Viewer(width: 390, height: 844)
+  var viewer = Viewer(width: 390, height: 844)
   tab = viewer.tab
   viewer.resize(844, 390)
   tab.click("Link")
-  viewer.swipe([(592, 150), (825, 150)])
+  viewer.swipe([pixel(592, 150), pixel(825, 150)])
   expect tab.is_visible("1 of {viewer.twin.places.size + 1} peers complete")
   viewer.resize(390, 844)
   viewer.remove_all_in_sight(gap: 10)
@@ -197,11 +189,16 @@ test "a quick swipe cuts the bridge that it crosses on its way off the stage, or
   set_time_limit(1920s)
   viewer = open_at_start("Cut")
   viewer.look()
-  expect not is_dark(viewer.tab.color_at(css("#stage"), 719.0, 504.0))
-  viewer.swipe(each([(995, 440), (995, 500), (995, 560)], [(995, 540), (995, 570), (995, 490)]))
+  expect not is_dark(viewer.color_of(pixel(1015, 504)))
+  viewer.swipe(
+    each(
+      [pixel(995, 440), pixel(995, 500), pixel(995, 560)],
+      [pixel(995, 540), pixel(995, 570), pixel(995, 490)],
+    )
+  )
   viewer.tab.hover(css("h1"))
   viewer.look()
-  expect is_dark(viewer.tab.color_at(css("#stage"), 719.0, 504.0))
+  expect is_dark(viewer.color_of(pixel(1015, 504)))
 }
 
 test "one move off the stage removes the peers that small steps do" {
@@ -210,7 +207,7 @@ test "one move off the stage removes the peers that small steps do" {
   for step in [180, 10] {
     viewer.go_to(0)
     expect viewer.tab.is_visible("1 of 267 peers complete")
-    viewer.swipe(List.filled_by(180 / step + 1, k => (985, 380 + k * step)))
+    viewer.swipe(List.filled_by(180 / step + 1, k => pixel(985, F64(380 + k * step))))
     expect viewer.tab.is_visible("1 of 263 peers complete")
   }
 }
@@ -224,9 +221,9 @@ test "a swipe to the bottom of the window cuts just the links that it crosses on
   before = middles.map(middle => viewer.color_at(middle).g)
 
   for _ in 0..2 { viewer.zoom_in() }
-  viewer.swipe([(788, 275), (788, 799)])
-  from = viewer.camera.place_under(492.0, 275.0) else panic("that's on the stage")
-  edge = viewer.camera.place_under(492.0, 550.0) else panic("that's on the stage")
+  viewer.swipe([pixel(788, 275), pixel(788, 799)])
+  from = viewer.place_at(pixel(788, 275))
+  edge = viewer.place_at(pixel(788, 550))
   crossed = twin.links_across(from, edge)
   expect 0 < crossed.size < twin.links_across(from, from.mix(edge, 524.0 / 275.0)).size
 
@@ -240,14 +237,15 @@ test "a swipe to the bottom of the window cuts just the links that it crosses on
 }
 
 // The slowest swipe that there could be: Remove is put down every tenth of a pixel on the stage.
-fn Viewer.peers_left_after(self, path: [(Int, Int)]) -> Int {
+fn Viewer.peers_left_after(self, path: [WindowPixel]) -> Int {
   var spots = List<Vec2>()
   for k in 1..path.size {
-    [from, to] = [path[k - 1], path[k]].map(((x, y)) => vec2(F32(x - 296), F32(y))) else continue
-    steps = ((to - from).length() * 10).to_int_clamped(1, 99_999)
+    (from, to) = (path[k - 1], path[k])
+    steps = ((to.x - from.x).hypot(to.y - from.y) * 10).to_int_clamped(1, 99_999)
     for step in 0..=steps {
-      pixel = from.mix(to, F32(step) / F32(steps)).to_f64()
-      if @camera.place_under(pixel.x, pixel.y) is some(spot) { spots.push(spot) }
+      part = F64(step) / F64(steps)
+      at = pixel(from.x + (to.x - from.x) * part, from.y + (to.y - from.y) * part)
+      if @place_under(at) is some(spot) { spots.push(spot) }
     }
   }
 
@@ -260,13 +258,13 @@ test "however far apart its reports are, a swipe acts on all of its path that's 
 
   // The first only comes within reach of a peer while it could still be a tap. The second cuts a
   // corner, with both ends of that move off the stage.
-  var paths: List<List<(Int, Int)>> = [
-    [(365, 41), (368, 41), (300, 41)],
-    [(300, 5), (200, 300), (600, 700)],
+  var paths: List<List<WindowPixel>> = [
+    [pixel(365, 41), pixel(368, 41), pixel(300, 41)],
+    [pixel(300, 5), pixel(200, 300), pixel(600, 700)],
   ]
   for _ in 0..12 {
-    start = (300 + rng.below(970), 5 + rng.below(540))
-    paths.push([start] + List.filled_by(3, _ => (rng.below(1280), rng.below(800))))
+    start = pixel(F64(300 + rng.below(970)), F64(5 + rng.below(540)))
+    paths.push([start] + List.filled_by(3, _ => pixel(F64(rng.below(1280)), F64(rng.below(800)))))
   }
 
   for is_zoomed in [false, true] {
@@ -290,12 +288,12 @@ test "however far apart its reports are, a swipe acts on all of its path that's 
 test "on an emptied sea, a newcomer stands where the mosaic under the tap was" {
   set_time_limit(1920s)
   viewer = Viewer(width: 1280, height: 800)
-  spot = viewer.camera.place_under(335.0, 253.0) else panic("that's on the stage")
+  spot = viewer.place_at(pixel(631, 253))
   place = viewer.twin.places[viewer.twin.peer_near(spot, 0.4) else panic("a mosaic is there")]
   viewer.remove_all_in_sight()
   for tool in ["Link", "Drop"] {
     viewer.tab.click(tool)
-    viewer.click_at(631, 253)
+    viewer.click_at(pixel(631, 253))
   }
 
   expect viewer.tab.is_visible("1 of 1 peers complete")
