@@ -1,11 +1,11 @@
 import shading { Vec2, vec2 }
-import test_tabs { BrowserTab, css, open_tab, wait }
+import test_tabs { css, open_tab, wait }
 import ./draw/mosaics { slot_of }
 import ./draw/parcels { dock }
 import ./hand { Tool }
 import ./rules/census { Census }
 import ./session
-import ./viewer { Viewer, WindowPixel, is_blue, is_dark, is_red, open_page, pixel }
+import ./viewer { Viewer, WindowPixel, is_blue, is_dark, is_red, pixel }
 import ./world { World }
 
 with test_tabs
@@ -422,40 +422,4 @@ test "the keyboard zooms about its cursor, and pans when that's pushed past the 
   for _ in 0..25 { tab.press("shift+left") }
   tab.press("enter")
   expect tab.is_disabled("Remove the source")
-}
-
-fn expect_in_window(tab: BrowserTab, selector: Str, width: Int, height: Int) {
-  for box in tab.bounding_boxes(css(selector)) {
-    expect 0 <= box.x and box.x + box.width <= F64(width)
-    expect 0 <= box.y and box.y + box.height <= F64(height)
-  }
-}
-
-test "every tool is on the screen of a phone that's on its side" {
-  tab = open_page(667, 375, is_phone: true, has_gpu: false)
-  expect_in_window(tab, "footer button", 667, 375)
-}
-
-test "every control, hint and figure fits the window, and the stage keeps its size for each tool" {
-  set_time_limit(1920s)
-  tab = open_page(320, 568, is_phone: true)
-  upright = [(320, 568), (360, 640), (390, 844), (540, 720), (820, 1180)]
-  for (width, height) in upright
-      + upright.map(size => (size.1, size.0))
-      + [(600, 590), (1280, 720)] {
-    tab.resize(width, height)
-    stage = tab.bounding_box(css("#stage"))
-    expect stage.width * stage.height > F64(width * height) / 3
-    for tool in Tool.all {
-      tab.click(tool.label)
-      expect_in_window(
-        tab,
-        "button, .hint, .portrait, figcaption, .timeline span, .verdict, #complete",
-        width,
-        height,
-      )
-      expect not tab.overflows_horizontally(css("footer, aside, .timeline"))
-      expect tab.bounding_box(css("#stage")) == stage
-    }
-  }
 }

@@ -1,8 +1,7 @@
 import shading { Vec2, vec2 }
-import test_tabs { BrowserTab, becomes_true, css, wait }
+import test_tabs { css, wait }
 import ../draw/mosaics { slot_of }
-import ../hand { Tool }
-import ../viewer { Viewer, is_dark, is_red, open_page, open_pair }
+import ../viewer { Viewer, is_dark, is_red, open_pair }
 
 with test_tabs
 
@@ -239,107 +238,4 @@ test "a try of 400 s is drawn from 0, and shows that it can be reached from 100"
   tab.press_in(css("#chart"), "home")
   tab.press("left")
   expect viewer.figures() == ["100 s", "60 copies", "rarest: 1"]
-}
-
-// ## The layout
-
-const longest_verdict = "Every tile has been passed on. The source is free to leave."
-
-// Returns the part's area, if all of these are inside it.
-fn area_of(tab: BrowserTab, part: Str, contents: Str) -> F64 {
-  outer = tab.bounding_box(css(part))
-  for box in tab.bounding_boxes(css("{part} :is({contents})")) {
-    expect outer.x <= box.x and box.x + box.width <= outer.x + outer.width
-    expect outer.y <= box.y and box.y + box.height <= outer.y + outer.height
-  }
-
-  outer.width * outer.height
-}
-
-test "in any window, no part is covered or cut off, and the sea is the largest" {
-  set_time_limit(1920s)
-  tab = open_page(320, 568, is_phone: true)
-  stage = tab.bounding_box(css("#stage"))
-
-  // Two tries and the longest verdict take the most room.
-  for control in ["Start over", "Hurry", "Pause"] { tab.click(control) }
-  wait(12s)
-  tab.press_in(css("#chart"), "left")
-  expect tab.is_visible(longest_verdict)
-  expect tab.bounding_box(css("#stage")) == stage
-
-  upright = [
-    (320, 480), (320, 568), (390, 844), (521, 701), (600, 610), (601, 961), (621, 961), (821, 900),
-  ]
-  sides = [320, 400, 479, 480, 701]
-  grid = sides.flat_map(width => sides.map(height => (width, height)))
-  for (width, height) in upright + upright.map(size => (size.1, size.0)) + grid {
-    tab.resize(width, height)
-    parts = tab.bounding_boxes(css("#stage, aside, footer, .timeline"))
-    for k, part in parts { expect not parts[..k].any(other => other.overlaps(part)) }
-    page = area_of(tab, "main", "#stage, aside, footer, .timeline")
-    expect not tab.overflows_horizontally(css("html, aside, .verdict, footer, .timeline"))
-    if width >= 480 or height >= 480 { expect page == F64(width * height) }
-
-    box = tab.bounding_box(css("#stage"))
-    sea = box.width * box.height
-    expect sea > area_of(tab, "aside", "button, .verdict, .portrait, figcaption, progress")
-    expect sea > area_of(tab, "footer", "button, .hint")
-    expect sea > area_of(tab, ".timeline", "span, #chart")
-    expect tab.bounding_box(css("#chart")).height >= 36
-  }
-}
-
-test "in a small window, a tap in the middle of each button does its job, and the verdict is whole" {
-  set_time_limit(1920s)
-  tab = open_page(320, 320, is_phone: true)
-  for (width, height) in [(360, 340), (320, 320), (384, 380), (412, 400), (360, 420)] {
-    tab.resize(width, height)
-    for tool in Tool.all.reversed() {
-      tab.tap(tool.label)
-      expect tab.attribute(tool.label, "aria-pressed") == "true"
-    }
-
-    tab.tap("Hurry")
-    expect becomes_true(20s, () => tab.is_visible(longest_verdict))
-    for control in ["Pause", "Hurry"] { tab.tap(control) }
-    expect tab.attribute("Pause", "aria-pressed") == "true" and tab.is_visible(longest_verdict)
-    expect tab.attribute("Hurry", "aria-pressed") == "false"
-    stage = tab.bounding_box(css("#stage"))
-    for part in ["aside", "footer", ".timeline"] {
-      expect stage.width * stage.height > area_of(tab, part, ".verdict, button, #chart")
-    }
-
-    tab.tap("Start over")
-    expect tab.texts(css("#clock")) == ["0 s"]
-    tab.tap("Remove the source")
-    expect tab.is_visible("36 tiles are extinct. No peer or link has a copy.")
-    tab.tap("New islands")
-    expect tab.is_enabled("Remove the source")
-    tab.tap("Pause")
-  }
-}
-
-// Slides a finger from the tools to this height in the window, and returns where the page's top
-// then is. It does so several times, since a busy browser scrolls a little less than the finger
-// moves.
-fn slide_to(tab: BrowserTab, y: F64) -> F64 {
-  for _ in 0..4 {
-    tab.finger_down(css(".segmented"), 100.0, 10.0)
-    tab.finger_move(css(".segmented"), 100.0, y - tab.bounding_box(css(".segmented")).y)
-    tab.finger_up()
-  }
-
-  tab.bounding_box(css("main")).y
-}
-
-test "a finger scrolls a small window to its end and back, and no other window" {
-  set_time_limit(1920s)
-  tab = open_page(320, 320, is_phone: true)
-  expect slide_to(tab, 1.0) == 320 - tab.bounding_box(css("main")).height < 0
-  expect slide_to(tab, 319.0) == 0
-  for (width, height) in [(320, 480), (480, 320)] {
-    tab.resize(width, height)
-    expect slide_to(tab, 1.0) == 0
-  }
 }

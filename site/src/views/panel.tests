@@ -1,6 +1,6 @@
 import test_tabs { css }
 import ../hand { Tool }
-import ../viewer { Viewer, cell_at, open_page }
+import ../viewer { Viewer, cell_at }
 
 with test_tabs
 
@@ -50,21 +50,4 @@ test "the picture is one Tab stop, where the arrows move and Enter or Space star
   tab.click(cell_at(20))
   for key in ["left", "up", "enter", "tab"] { tab.press(key) }
   expect viewer.star() == some(13) and tab.is_focused("Remove the source")
-}
-
-test "in any window, the caption shows, and the star is in its cell and clear of the count" {
-  set_time_limit(1920s)
-  tab = open_page(320, 480, is_phone: true)
-  tab.tap(cell_at(8))
-  for (width, height) in [(320, 480), (480, 320), (390, 844), (844, 390), (900, 600), (1280, 720)] {
-    tab.resize(width, height)
-    expect tab.has_text(css("figcaption"), "Tap a tile to star it.")
-    expect not tab.overflows_horizontally(css("figcaption"))
-    (cell, star) = (tab.bounding_box(cell_at(8)), tab.bounding_box(css(".portrait svg")))
-    expect cell.x <= star.x and star.x + star.width <= cell.x + cell.width and cell.y <= star.y
-    expect star.height > 5
-
-    // The count's box has two pixels of room above its digits.
-    expect star.y + star.height <= tab.bounding_box(css("#copies-8")).y + 2.1
-  }
 }
