@@ -1,12 +1,204 @@
+// The stage, under a mouse, fingers and the keyboard.
 import random
-import shading { Vec2 }
+import shading { Vec2, vec2 }
 import test_tabs { css, wait }
 import extra/gestures
+import ../draw/mosaics { slot_of }
+import ../hand { Tool }
 import ../viewer { Viewer, WindowPixel, cell_at, is_dark, pixel }
 
 with test_tabs
 
+// ## The tools
+
+test "a tap of Look marks a peer, until another is tapped" {
+  set_time_limit(1920s)
+  viewer = Viewer()
+  (one, other) = (viewer.twin.places[0], viewer.twin.places[5])
+  expect not viewer.is_marked(one)
+  viewer.tap("Look", one)
+  expect viewer.is_marked(one)
+  viewer.click_at(viewer.pixel_of(other))
+  viewer.tab.hover(css("h1"))
+  expect viewer.is_marked(other) and not viewer.is_marked(one)
+}
+
+test "a bridge turns amber when it's throttled, and goes when it's cut" {
+  set_time_limit(1920s)
+  viewer = Viewer()
+  viewer.tab.click("Pause")
+  viewer.tap("Throttle", viewer.bridge())
+  expect viewer.tab.is_visible("Swipe across links to slow them. Tap one to slow or free it.")
+  viewer.look()
+  throttled = viewer.color_at(viewer.bridge())
+  expect throttled.r > 200 and throttled.b < 100
+  viewer.tap("Cut", viewer.bridge())
+  viewer.look()
+  expect is_dark(viewer.color_at(viewer.bridge()))
+}
+
+test "a far peer that's linked to the source gets tiles at once, and one that's removed vanishes" {
+  set_time_limit(1920s)
+  viewer = Viewer()
+  (source, far) = (viewer.twin.places[viewer.source()], viewer.twin.places[0])
+  viewer.drag("Link", source, far)
+  wait(2s)
+  viewer.tap("Remove", source)
+  wait(2s)
+  viewer.look()
+  expect List
+    .filled_by(36, tile => viewer.color_at(far + slot_of(tile)))
+    .any(color => color.g > 90 or color.b > 110)
+  expect viewer.is_sunless_at(source)
+}
+
+test "a sea that has lost all of its peers is still drawn, and can be settled again" {
+  set_time_limit(1920s)
+  viewer = Viewer()
+  viewer.remove_all_in_sight()
+  expect viewer.tab.is_visible("0 of 0 peers complete")
+  viewer.look()
+  place = viewer.twin.places[viewer.source()]
+  expect viewer.is_sunless_at(place)
+  for tool in ["Link", "Drop"] { viewer.tap(tool, place) }
+  expect viewer.tab.is_visible("1 of 1 peers complete")
+}
+
+// ## Zooming and panning
+
+test "the wheel zooms in" {
+  set_time_limit(1920s)
+  var viewer = Viewer()
+  viewer.zoom_in()
+  expect viewer.camera.placement.scale > 1.1
+  viewer.look()
+  source = viewer.twin.places[viewer.source()]
+  expect viewer.shows_picture_at(source)
+}
+
+test "what's in the middle of a zoomed stage stays there when the window shrinks" {
+  set_time_limit(1920s)
+  var viewer = Viewer()
+  (tab, stage) = (viewer.tab, css("#stage"))
+  for _ in 0..3 { viewer.zoom_in() }
+  viewer.drag("Look", viewer.twin.places[viewer.source()], viewer.twin.size / 2)
+
+  tab.resize(900, 700)
+  wait(200ms)
+  tab.click("Remove")
+  expect tab.is_enabled("Remove the source")
+  tab.click(stage)
+  expect tab.is_disabled("Remove the source")
+}
+
+test "a drag of Look pans, and the tools then act where the peers are drawn" {
+  set_time_limit(1920s)
+  var viewer = Viewer()
+  viewer.pause()
+  source = viewer.twin.places[viewer.source()]
+  viewer.zoom_in()
+
+  viewer.pan(pixel(696, 400), pixel(786, 330))
+  viewer.look()
+  expect viewer.shows_picture_at(source)
+  viewer.tap("Remove", source)
+  expect viewer.tab.is_disabled("Remove the source")
+}
+
+test "two fingers only move the camera, and one uses the tool" {
+  set_time_limit(1920s)
+  var viewer = Viewer()
+  (tab, size) = (viewer.tab, viewer.twin.places.size)
+  WindowPixel { x, y } = viewer.pixel_of(viewer.twin.places[viewer.source()])
+  tab.click("Remove")
+
+  // The pinch leaves the source under the first finger, which ends 100 pixels to the left.
+  viewer.finger_down(pixel(x, y))
+  viewer.finger_down(pixel(x + 100, y), finger: 2)
+  viewer.finger_move(pixel(x - 100, y))
+  viewer.finger_move(pixel(x + 200, y), finger: 2)
+  tab.finger_up(finger: 2)
+  tab.finger_up()
+  expect tab.is_visible("1 of {size} peers complete")
+
+  viewer.finger_down(pixel(x - 100, y))
+  tab.finger_up()
+  expect tab.is_visible("0 of {size - 1} peers complete")
+}
+
 // ## The keyboard's cursor
+
+test "the keyboard alone can drop the picture on a peer" {
+  set_time_limit(1920s)
+  var viewer = Viewer()
+  viewer.tab.press_in("Drop", "enter")
+  for _ in 0..5 { viewer.tab.press("shift+tab") }
+  expect viewer.tab.is_focused(css("#stage"))
+  viewer.enter_at(viewer.twin.places[0])
+  expect viewer.tab.is_visible("2 of {viewer.twin.places.size} peers complete")
+}
+
+test "every tool works by the keyboard" {
+  set_time_limit(1920s)
+  var viewer = Viewer()
+  (tab, places, size) = (viewer.tab, viewer.twin.places, viewer.twin.places.size)
+  tab.press_in("Pause", "enter")
+  for tool in Tool.all {
+    tab.press_in(tool.label, "enter")
+    tab.focus(css("#stage"))
+    match tool {
+      :look => {
+        viewer.enter_at(places[0])
+        viewer.move_cursor_to(places[1])
+        expect viewer.is_marked(places[0])
+      }
+      :link => {
+        viewer.enter_at(places[0])
+        tab.press("escape")
+        viewer.enter_at(places[1])
+        viewer.enter_at(vec2(0, 0))
+        expect tab.is_visible("1 of {size + 1} peers complete")
+        viewer.look()
+        expect viewer.color_at(places[1].mix(viewer.place_of_cursor(), 0.6)).g > 95
+      }
+      :throttle => {
+        viewer.enter_at(viewer.bridge())
+        viewer.move_cursor_to(places[0])
+        viewer.look()
+        expect viewer.color_at(viewer.bridge()).r > 200
+      }
+      :cut => {
+        viewer.enter_at(viewer.bridge())
+        viewer.look()
+        expect is_dark(viewer.color_at(viewer.bridge()))
+      }
+      :drop => {
+        viewer.enter_at(places[0])
+        expect tab.is_visible("2 of {size + 1} peers complete")
+      }
+      :remove => {
+        viewer.enter_at(places[0])
+        expect tab.is_visible("1 of {size} peers complete")
+      }
+    }
+  }
+}
+
+test "the keyboard zooms about its cursor, and pans when that's pushed past the stage's edge" {
+  set_time_limit(1920s)
+  var viewer = Viewer()
+  (tab, source) = (viewer.tab, viewer.twin.places[viewer.source()])
+  tab.press_in("Remove", "enter")
+  tab.focus(css("#stage"))
+  viewer.move_cursor_to(source)
+  for _ in 0..6 { tab.press("+") }
+
+  // A thousand pixels each way only leads back to the source if the view has followed the cursor.
+  for _ in 0..25 { tab.press("shift+right") }
+  for _ in 0..25 { tab.press("shift+left") }
+  tab.press("enter")
+  expect tab.is_disabled("Remove the source")
+}
 
 fn Viewer.sees_cursor(self) -> Bool {
   @tab.is_visible(css(".cursor")) and @tab.is_visible(css("#keys"))
@@ -183,6 +375,27 @@ fn open_at_start(tool: Str) -> Viewer {
   viewer = Viewer(width: 1280, height: 800)
   for control in ["Start over", tool] { viewer.tab.click(control) }
   viewer
+}
+
+test "a drag past the stage's edge adds no peer out of sight, and removes none there" {
+  set_time_limit(1920s)
+  var viewer = Viewer()
+  viewer.pause()
+  (tab, stage) = (viewer.tab, css("#stage"))
+  before = tab.texts(css("#complete"))
+  viewer.drag("Link", viewer.twin.places[0], vec2(-6, 5))
+  expect tab.texts(css("#complete")) == before
+
+  // Once it's zoomed in, there are peers behind the panel.
+  tab.click("Remove")
+  for _ in 0..12 { tab.scroll_by(stage, 0.0, -300.0) }
+  viewer.point_at(pixel(297, 400))
+  tab.pointer_down()
+  viewer.point_at(pixel(297, 420))
+  swept = tab.texts(css("#complete"))
+  for y in [420.0, 100.0, 700.0] { viewer.point_at(pixel(16, y)) }
+  tab.pointer_up()
+  expect tab.texts(css("#complete")) == swept
 }
 
 test "a quick swipe cuts the bridge that it crosses on its way off the stage, or back" {
