@@ -1,4 +1,5 @@
 // The page as a whole: what it draws, how tiles die, its pace, and its GPU.
+// viewer.tests has the helpers, and says why the time limits are so long.
 import shading { vec2 }
 import test_tabs { css, open_tab, wait }
 import ./draw/mosaics { slot_of }

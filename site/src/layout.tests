@@ -1,4 +1,5 @@
 // How style.css lays the page out, in windows of every shape.
+// viewer.tests has the helpers, and says why the time limits are so long.
 import test_tabs { BrowserTab, becomes_true, css, wait }
 import ./hand { Tool }
 import ./viewer { cell_at, open_page }

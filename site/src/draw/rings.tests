@@ -1,3 +1,5 @@
+// The rings round the peers that hold the starred tile.
+// viewer.tests has the helpers, and says why the time limits are so long.
 import shading { direction }
 import test_tabs { TestColor, css }
 import ../session

@@ -1,3 +1,5 @@
+// The clock, the chart, and going back.
+// viewer.tests has the helpers, and says why the time limits are so long.
 import shading { Vec2, vec2 }
 import test_tabs { css, wait }
 import ../draw/mosaics { slot_of }

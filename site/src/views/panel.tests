@@ -1,3 +1,5 @@
+// Starring a tile in the panel's picture.
+// viewer.tests has the helpers, and says why the time limits are so long.
 import test_tabs { css }
 import ../hand { Tool }
 import ../viewer { Viewer, cell_at }

@@ -1,4 +1,5 @@
 // The stage, under a mouse, fingers and the keyboard.
+// viewer.tests has the helpers, and says why the time limits are so long.
 import random
 import shading { Vec2, vec2 }
 import test_tabs { css, wait }
