@@ -6,7 +6,7 @@ import ./draw/mosaics { slot_of }
 import ./draw/parcels { dock }
 import ./rules/census { Census }
 import ./session
-import ./viewer { Viewer, is_blue, is_dark, is_red }
+import ./viewer { Viewer, is_blue, is_dark, is_red, open_first_sea }
 import ./world { World }
 
 with test_tabs
@@ -189,6 +189,18 @@ test "new islands start afresh, with nothing extinct and the whole sea in sight"
   expect viewer.copies() == List.filled(36, "1")
   viewer.expect_extinct([])
   expect viewer.shows_picture_at(viewer.twin.places[viewer.source()])
+}
+
+test "new islands keep the pause, the hurry and the tool" {
+  set_time_limit(1920s)
+  viewer = open_first_sea()
+  tab = viewer.tab
+  for control in ["Start over", "Hurry", "Cut", "New islands"] { tab.click(control) }
+  wait(2s)
+  expect viewer.figures()[0] == "0 s" and tab.is_visible("1 of 273 peers complete")
+  for control in ["Pause", "Hurry", "Cut"] {
+    expect tab.attribute(control, "aria-pressed") == "true"
+  }
 }
 
 test "the swarm waits while the GPU is lost, and is drawn and goes on when it's back" {

@@ -53,6 +53,16 @@ pub fn Viewer.new(width: Int = 1280, height: Int = 860, pixel_ratio: F64 = 1.0) 
   Viewer { tab, twin, camera, corner: pixel(box.x, box.y), cursor: stage.to_f64() / 2 }
 }
 
+// The sea of README.md's example, which has 267 peers.
+pub fn open_first_sea() -> Viewer { Viewer(width: 1280, height: 800) }
+
+// That sea, paused at 0 s with this tool in hand.
+pub fn open_at_start(tool: Str) -> Viewer {
+  viewer = open_first_sea()
+  for control in ["Start over", tool] { viewer.tab.click(control) }
+  viewer
+}
+
 // Only pixels can be trusted after this, since `camera` stays as it was.
 pub fn Viewer.resize(edit self, width: Int, height: Int) {
   @tab.resize(width, height)

@@ -3,7 +3,7 @@
 import shading { Vec2, vec2 }
 import test_tabs { css, wait }
 import ../draw/mosaics { slot_of }
-import ../viewer { Viewer, is_dark, is_red, open_pair }
+import ../viewer { Viewer, is_dark, is_red, open_first_sea, open_pair }
 
 with test_tabs
 
@@ -221,6 +221,18 @@ test "a mouse or a finger drags through the moments, and drops a link that's hal
   expect tab.is_visible("Looking back at 9 s.") and tab.is_visible("1 of {size} peers complete")
 }
 
+test "Up and Down step a second, and a key with Ctrl, Alt or Meta is left to the browser" {
+  set_time_limit(1920s)
+  viewer = open_first_sea()
+  viewer.tab.press_in(css("#chart"), "home")
+  for key in ["up", "up", "up", "up", "down"] { viewer.tab.press(key) }
+  expect viewer.figures()[..2] == ["3 s", "47 copies"]
+  for key in ["ctrl+right", "alt+up", "meta+end"] {
+    viewer.tab.press(key)
+    expect viewer.figures()[..2] == ["3 s", "47 copies"]
+  }
+}
+
 test "a try of 400 s is drawn from 0, and shows that it can be reached from 100" {
   set_time_limit(1920s)
   viewer = open_pair()
@@ -240,4 +252,63 @@ test "a try of 400 s is drawn from 0, and shows that it can be reached from 100"
   tab.press_in(css("#chart"), "home")
   tab.press("left")
   expect viewer.figures() == ["100 s", "60 copies", "rarest: 1"]
+}
+
+// ## Whole tries on the first sea
+
+// None of these tries lasts a minute, so this runs one to its end.
+fn Viewer.finish_try(self) {
+  @tab.set_frame_rate(4)
+  if @tab.attribute("Pause", "aria-pressed") == "true" { @tab.click("Pause") }
+  if @tab.attribute("Hurry", "aria-pressed") == "false" { @tab.click("Hurry") }
+  wait(15s)
+}
+
+fn Viewer.remove_source_at(self, second: Int) {
+  @go_to(second)
+  @tab.click("Remove the source")
+  @finish_try()
+}
+
+// README.md leads with this.
+test "a source that leaves at 3 s takes 31 tiles with it, and one that stays until 31 s takes none" {
+  set_time_limit(1920s)
+  viewer = open_first_sea()
+  tab = viewer.tab
+  viewer.remove_source_at(3)
+  expect tab.is_visible("31 tiles are extinct. No peer or link has a copy.")
+  expect viewer.figures() == ["25 s", "1,330 copies", "rarest: 0"]
+  expect tab.is_visible("0 of 266 peers complete")
+
+  viewer.go_to(3)
+  viewer.finish_try()
+  expect viewer.results() == ["Source free at 31 s", "All complete at 53 s"]
+  viewer.remove_source_at(31)
+  viewer.expect_picture_outlived_source()
+}
+
+fn Viewer.expect_picture_outlived_source(self) {
+  expect @tab.is_visible("The source has gone, and the picture lives on.")
+  expect @figures()[..2] == ["54 s", "9,576 copies"]
+  expect @tab.is_visible("266 of 266 peers complete")
+  expect (@results()[1], @last_results()[1]) == ("All complete at 54 s", "last try: 53 s")
+}
+
+test "removing the source as soon as it's free costs the first try one second" {
+  set_time_limit(1920s)
+  viewer = open_first_sea()
+  viewer.finish_try()
+  expect viewer.results() == ["Source free at 31 s", "All complete at 53 s"]
+  viewer.remove_source_at(31)
+  viewer.expect_picture_outlived_source()
+}
+
+test "Start over keeps the results to compare with, and a second Start over replaces them" {
+  set_time_limit(1920s)
+  viewer = open_first_sea()
+  viewer.finish_try()
+  viewer.tab.click("Start over")
+  expect viewer.last_results() == ["last try: 31 s", "last try: 53 s"]
+  viewer.tab.click("Start over")
+  expect viewer.last_results() == ["last try: not yet", "last try: not yet"]
 }

@@ -6,7 +6,7 @@ import test_tabs { css, wait }
 import extra/gestures
 import ../draw/mosaics { slot_of }
 import ../hand { Tool }
-import ../viewer { Viewer, WindowPixel, cell_at, is_dark, pixel }
+import ../viewer { Viewer, WindowPixel, cell_at, is_dark, open_at_start, open_first_sea, pixel }
 
 with test_tabs
 
@@ -104,6 +104,20 @@ test "a drag of Look pans, and the tools then act where the peers are drawn" {
   expect viewer.shows_picture_at(source)
   viewer.tap("Remove", source)
   expect viewer.tab.is_disabled("Remove the source")
+}
+
+test "a drag of Drop gives nobody the picture, and pans a view that's zoomed in" {
+  set_time_limit(1920s)
+  var viewer = open_at_start("Drop")
+  tab = viewer.tab
+  viewer.swipe([pixel(383, 41), pixel(631, 253)])
+  expect tab.is_visible("1 of 267 peers complete") and tab.count(css(".change")) == 0
+
+  viewer.zoom_in()
+  viewer.pan(pixel(788, 275), pixel(888, 275))
+  tab.click("Remove")
+  viewer.click_at(pixel(888, 275))
+  expect tab.is_visible("36 tiles are extinct. No peer or link has a copy.")
 }
 
 test "two fingers only move the camera, and one uses the tool" {
@@ -208,9 +222,8 @@ fn Viewer.sees_cursor(self) -> Bool {
 test "after a click or a finger's tap, Enter or Space first brings up the cursor, and then taps" {
   set_time_limit(1920s)
   (key, is_finger) = each(("space", false), ("enter", false), ("space", true))
-  viewer = Viewer(width: 1280, height: 800)
+  viewer = open_at_start("Remove")
   tab = viewer.tab
-  for control in ["Start over", "Remove"] { tab.click(control) }
   if is_finger {
     viewer.finger_down(pixel(383, 41))
     tab.finger_up()
@@ -227,9 +240,39 @@ test "after a click or a finger's tap, Enter or Space first brings up the cursor
   expect tab.is_visible("36 tiles are extinct. No peer or link has a copy.")
 }
 
+test "a key that's held down brings up the cursor, and doesn't go on to tap" {
+  set_time_limit(1920s)
+  viewer = open_at_start("Remove")
+  tab = viewer.tab
+  viewer.click_at(pixel(383, 41))
+  tab.key_down("space")
+  for _ in 0..5 { tab.key_repeat("space") }
+  expect tab.is_visible("1 of 266 peers complete") and viewer.sees_cursor()
+  expect tab.count(css("[data-standing=extinct]")) == 0
+
+  tab.key_up("space")
+  tab.press("space")
+  expect tab.is_visible("0 of 265 peers complete")
+  expect tab.is_visible("36 tiles are extinct. No peer or link has a copy.")
+}
+
+test "Enter does nothing while the mouse's button is down, and the click still acts" {
+  set_time_limit(1920s)
+  viewer = open_at_start("Remove")
+  tab = viewer.tab
+  tab.press_in("Look", "shift+tab")
+  viewer.point_at(pixel(383, 41))
+  tab.pointer_down()
+  expect viewer.sees_cursor()
+  tab.press("enter")
+  expect tab.is_visible("1 of 267 peers complete")
+  tab.pointer_up()
+  expect tab.is_visible("1 of 266 peers complete")
+}
+
 test "tabbing to the stage shows the cursor in the past too" {
   set_time_limit(1920s)
-  viewer = Viewer(width: 1280, height: 800)
+  viewer = open_first_sea()
   tab = viewer.tab
   tab.click("Remove")
   viewer.go_to(3)
@@ -337,7 +380,7 @@ test "a newcomer from a wide window is in sight in a narrow one, and in the past
 
 test "a newcomer that's placed while zoomed in moves nothing, and is in sight on zooming out" {
   set_time_limit(1920s)
-  var viewer = Viewer(width: 1280, height: 800)
+  var viewer = open_first_sea()
   tab = viewer.tab
   viewer.zoom_in()
   for _ in 0..2 { viewer.pan(pixel(1250, 275), pixel(350, 275)) }
@@ -371,12 +414,6 @@ test "a newcomer stays in sight when a phone is turned back" {
 }
 
 // ## Swipes that leave the stage
-
-fn open_at_start(tool: Str) -> Viewer {
-  viewer = Viewer(width: 1280, height: 800)
-  for control in ["Start over", tool] { viewer.tab.click(control) }
-  viewer
-}
 
 test "a drag past the stage's edge adds no peer out of sight, and removes none there" {
   set_time_limit(1920s)
@@ -501,7 +538,7 @@ test "however far apart its reports are, a swipe acts on all of its path that's 
 
 test "on an emptied sea, a newcomer stands where the mosaic under the tap was" {
   set_time_limit(1920s)
-  viewer = Viewer(width: 1280, height: 800)
+  viewer = open_first_sea()
   spot = viewer.place_at(pixel(631, 253))
   place = viewer.twin.places[viewer.twin.peer_near(spot, 0.4) else panic("a mosaic is there")]
   viewer.remove_all_in_sight()
