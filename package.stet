@@ -4,7 +4,7 @@ stet 56 sha384:658c0ceddce032c2ec93ad0d6c2df790ca35b82e3f3ce2910de0543e517042ed5
 limits site
   may connect to self
 
-  // An upload starts only by a request, and trading.stet's claims say for which tile.
+  // An upload starts only by a request, and fair_play.stet says for which tile.
   only site/src/rules/trading may use site/src/rules/peer.Peer.start_upload
 
 ui site/

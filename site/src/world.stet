@@ -3,11 +3,10 @@ import random { Rng }
 import shading { Vec2 }
 import ./draw/shapes { segment }
 import ./islands
-import ./rules/fair_play { is_fair_tick }
+import ./rules/fair_play { has_nothing_to_trade, is_fair_tick }
 import ./rules/lane { PeerId, ticks_per_second }
 import ./rules/swarm { Link, Swarm }
 import ./rules/tiles { Tile }
-import ./rules/trading { has_nothing_to_trade }
 
 // Peers that stood any closer than this would overlap.
 const elbow_room = 0.85

@@ -1,9 +1,12 @@
-// One tick of trading: who asks whom for which tile, and how it gets there.
+// The steps of one tick of trading. asking.stet chooses each tile, and fair_play.stet states the
+// rules that these steps are proved to keep.
 import random { Rng }
+import ./asking { can_help, settle_tie, wishes }
 import ./census { survives }
 import ./fair_play {
-  carries_on, expects, freed, gains_what_landed, has_sent_in_full, is_crossing, is_fair_tick,
-  is_landing, is_on_its_way, keeps_lanes, keeps_limit, keeps_settings, landings_from,
+  carries_on, expects, freed, gains_what_landed, has_nothing_to_trade, has_sent_in_full, heeds_star,
+  is_crossing, is_fair_tick, is_favored, is_landing, is_on_its_way, is_rarest_on_offer, is_waiting,
+  keeps_lanes, keeps_limit, keeps_settings, landings_from,
 }
 import ./lane { Lane, Parcel, PeerId, Upload, blocks_per_tile }
 import ./peer { Peer, blocks_in }
@@ -180,12 +183,7 @@ fn take_request(edit peers: [Peer], sender: PeerId, star: Tile?, edit rng: Rng) 
   if not peers[sender].has_room() { return }
   luck = rng.below(1_000_000)
   k = peers[sender].favorite(waiting_lanes(peers, sender)) else return
-
-  // The star only settles a tie, so a rarer tile still comes first. Luck settles any other, since
-  // peers that all settled it the same way would all fetch the same tile, and have nothing to
-  // trade.
-  tied = wishes(peers, peers[sender].lanes[k].to, sender)
-  tile = if star is some(starred) and tied.has(starred) { starred } else { tied[luck % tied.size] }
+  tile = settle_tie(wishes(peers, peers[sender].lanes[k].to, sender), star, luck)
   grant(edit peers, sender, k, tile)
 }
 
@@ -239,64 +237,6 @@ fn waiting_lanes(peers: [Peer], sender: PeerId) -> List<Size> {
   waiting
 }
 
-// The tiles that a peer would ask of this neighbor. It has none to ask for while another neighbor
-// can offer something rarer.
-fn wishes(peers: [Peer], asker: PeerId, sender: PeerId) -> List<Tile> {
-  proved require is_wired(peers) and asker < peers.size
-  proved require any lane in peers[asker].lanes { lane.to == sender }
-  claim every tile: Tile {
-    result.has(tile) == is_rarest_on_offer(peers, asker, sender, tile)
-  }
-
-  // Most neighbors have nothing to offer, and that's much quicker to see than what's rarest.
-  if not can_help(peers, asker, sender) { return [] }
-
-  var offers = List<Tile>(), copies = [0; tiles.count]
-  for tile in 0..tiles.count {
-    invariant every seen: Tile {
-      offers.has(seen) == (seen < tile and is_offered_nearby(peers, asker, seen))
-    }
-
-    invariant every seen in 0..tile { copies[seen] == holders_near(peers, asker, seen) }
-
-    copies[tile] = copies_near(peers, asker, tile)
-    if copies[tile] > 0 and is_missing(peers, asker, tile) { offers.push(tile) }
-  }
-
-  tiles.rarest(offers, tile => copies[tile]).filter(tile => peers[sender].holds[tile])
-}
-
-fn can_help(peers: [Peer], asker: PeerId, sender: PeerId) -> Bool {
-  proved require is_wired(peers) and asker < peers.size and sender < peers.size
-  claim result == any tile: Tile { could_ask_for(peers, asker, sender, tile) }
-
-  for tile in 0..tiles.count {
-    if peers[sender].holds[tile] and is_missing(peers, asker, tile) { return true }
-  }
-
-  false
-}
-
-fn is_missing(peers: [Peer], asker: PeerId, tile: Tile) -> Bool {
-  claim if is_wired(peers) and asker < peers.size { result == lacks(peers, asker, tile) }
-
-  not peers[asker].has_copy(tile) and not is_promised(peers, asker, tile)
-}
-
-// Whether a neighbor is already sending this tile to the asker.
-fn is_promised(peers: [Peer], asker: PeerId, tile: Tile) -> Bool {
-  peers[asker].lanes.any(
-    lane => peers[lane.to].lanes.any(back => back.to == asker and back.is_sending(tile))
-  )
-}
-
-// How many of a peer's neighbors hold the tile.
-pub fn copies_near(peers: [Peer], id: PeerId, tile: Tile) -> Int {
-  claim if is_wired(peers) { result == holders_near(peers, id, tile) }
-
-  peers[id].lanes.count(lane => peers[lane.to].holds[tile])
-}
-
 // Whether nothing is being sent, crossing or able to be asked for.
 pub fn is_at_rest(peers: [Peer]) -> Bool {
   proved require is_wired(peers)
@@ -310,74 +250,4 @@ pub fn is_at_rest(peers: [Peer]) -> Bool {
   }
 
   true
-}
-
-// No tile is on its way, and no peer holds one that its neighbor doesn't.
-pub spec fn has_nothing_to_trade(peers: [Peer]) -> Bool {
-  every member in peers {
-    member.arriving.is_empty() and every lane in member.lanes {
-      lane.upload is none
-        and every tile: Tile { peers[lane.to].holds[tile] or not member.holds[tile] }
-    }
-  }
-}
-
-// ## The rule for requests, as the claims state it
-
-// The asker neither has the tile nor has it on the way from anyone.
-spec fn lacks(peers: [Peer], asker: PeerId, tile: Tile) -> Bool {
-  not peers[asker].holds[tile]
-    and every parcel in peers[asker].arriving { parcel.tile != tile }
-    and every member in peers {
-      every lane in member.lanes {
-        if lane.to == asker and lane.upload is some(upload) { upload.tile != tile }
-      }
-    }
-}
-
-spec fn could_ask_for(peers: [Peer], asker: PeerId, sender: PeerId, tile: Tile) -> Bool {
-  peers[sender].holds[tile] and lacks(peers, asker, tile)
-}
-
-spec fn is_offered_nearby(peers: [Peer], asker: PeerId, tile: Tile) -> Bool {
-  any lane in peers[asker].lanes { could_ask_for(peers, asker, lane.to, tile) }
-}
-
-spec fn holders_near(peers: [Peer], id: PeerId, tile: Tile) -> Int {
-  peers[id].lanes.count(lane => peers[lane.to].holds[tile])
-}
-
-// The asker could ask this sender for the tile, and couldn't ask any neighbor for a rarer one.
-spec fn is_rarest_on_offer(peers: [Peer], asker: PeerId, sender: PeerId, tile: Tile) -> Bool {
-  could_ask_for(peers, asker, sender, tile) and every other: Tile {
-    if is_offered_nearby(peers, asker, other) {
-      holders_near(peers, asker, tile) <= holders_near(peers, asker, other)
-    }
-  }
-}
-
-// If the neighbor on the sender's lane `k` could have asked it for the starred tile, it has.
-spec fn heeds_star(peers: [Peer], sender: PeerId, k: Size, asked: Tile, star: Tile?) -> Bool {
-  if star is some(starred)
-      and is_rarest_on_offer(peers, peers[sender].lanes[k].to, sender, starred) {
-    asked == starred
-  }
-}
-
-// The lane is idle, and the sender has one of the tiles that its neighbor wants most.
-spec fn is_waiting(peers: [Peer], sender: PeerId, lane: Lane) -> Bool {
-  lane.upload is none and any tile: Tile { is_rarest_on_offer(peers, lane.to, sender, tile) }
-}
-
-// Nobody who's waiting has given more, or on every fourth turn, has been left longer.
-spec fn is_favored(peers: [Peer], sender: PeerId, chosen: Lane) -> Bool {
-  is_waiting(peers, sender, chosen) and every lane in peers[sender].lanes {
-    if is_waiting(peers, sender, lane) {
-      if peers[sender].turns % 4 == 3 {
-        chosen.last_turn <= lane.last_turn
-      } else {
-        chosen.gifts >= lane.gifts
-      }
-    }
-  }
 }
