@@ -6,6 +6,8 @@ import ./rules/swarm { have_started_over }
 import ./watch { Watch }
 import ./world { World }
 
+// The claims here spell out 30 for `ticks_per_second`, 300 for this, and 301 for the moments that
+// 300 seconds span. That pins the values: changing a constant fails the proof.
 const seconds_in_reach = 300
 
 // `watch` has the world that's on show. `worlds` has those of the try's latest moments. While one

@@ -54,6 +54,7 @@ pub fn World.second(self) -> Int { @age / ticks_per_second }
 pub fn World.is_on_the_second(self) -> Bool { @age % ticks_per_second == 0 }
 
 pub fn World.is_stopped(self) -> Bool {
+  // The 30 is spelled out to pin `ticks_per_second`, so that changing that fails the proof.
   claim result == (@age % 30 == 0 and has_nothing_to_trade(@swarm.peers))
 
   @is_on_the_second() and @swarm.is_at_rest()
