@@ -24,7 +24,7 @@ pub data Hand {
   tool: Tool = :look,
   at: Vec2? = none,
   anchor: PeerId? = none,
-  selected: PeerId? = none,
+  marked: PeerId? = none,
 }
 
 pub fn Hand.peer_under(self, world: World) -> PeerId? {
@@ -43,8 +43,8 @@ pub fn Hand.press(edit self, world: World, at: Vec2) {
 // For when another moment is put on show. A newcomer's id may be past the end of its peers.
 pub fn Hand.enter(edit self, world: World) {
   claim @tool == old @tool and @anchor is none
-  claim @selected
-    == if old @selected is some(id)
+  claim @marked
+    == if old @marked is some(id)
         and id < world.swarm.peers.size
         and world.swarm.peers[id].is_present {
           some(id)
@@ -53,7 +53,7 @@ pub fn Hand.enter(edit self, world: World) {
         }
 
   @anchor = none
-  if @selected is some(id) and world.swarm.peers.get(id)?.is_present != true { @selected = none }
+  if @marked is some(id) and world.swarm.peers.get(id)?.is_present != true { @marked = none }
 }
 
 // One straight part of a swipe.
@@ -77,7 +77,7 @@ pub fn Hand.tap(edit self, edit world: World) {
 
   (id, link) = (@peer_under(world), @link_under(world))
   match @tool {
-    :look => @selected = id
+    :look => @marked = id
     :throttle => world.set_throttle(link else return, link?.is_throttled != true)
     :cut => world.cut(link else return)
     :drop => world.drop_picture(id else return)

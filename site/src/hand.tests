@@ -131,19 +131,19 @@ test "a tap of Look marks a peer, and one on the sea clears the mark" {
   var world = World(1, 1.4), hand = Hand { tool: :look }
   hand.press(world, world.places[7])
   hand.tap(edit world)
-  expect hand.selected == some(7)
+  expect hand.marked == some(7)
   hand.press(world, vec2(-2, -2))
   hand.tap(edit world)
-  expect hand.selected is none
+  expect hand.marked is none
 }
 
 test "in another world, a mark lasts only if its peer is there, and a half-drawn link never does" {
   var world = World(1, 1.4)
   world.remove_peer(8)
   (marked, expected) = each<(PeerId, PeerId?)>((7, some(7)), (8, none), (world.places.size, none))
-  var hand = Hand { tool: :link, anchor: 3, selected: marked }
+  var hand = Hand { tool: :link, anchor: 3, marked }
   hand.enter(world)
-  expect hand == Hand { tool: :link, selected: expected }
+  expect hand == Hand { tool: :link, marked: expected }
 }
 
 type Swiper = Tool where it is :throttle | :cut | :remove
@@ -187,7 +187,7 @@ test "a newcomer takes the nearest empty place that's close, and can be tapped t
     expect close.all(place => (stand - at).length() <= (place - at).length())
   }
 
-  for id in world.swarm.ids_where(_ => true) {
+  for id in world.swarm.present_ids() {
     expect Hand { at: world.places[id] }.peer_under(world) == some(id)
   }
 }

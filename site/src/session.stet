@@ -32,8 +32,9 @@ var portrait: HTMLCanvasElement? = none
 pub var is_paused = false
 pub var is_hurried = false
 
-// The views read these in place of the world, which changes on every frame.
-pub live latest: Readout? = if @seas_made > 0 { @timeline.watch.readout } else { none }
+// The views read these in place of the world, which changes on every frame. In the past, they're of
+// the moment on show.
+pub live readout: Readout? = if @seas_made > 0 { @timeline.watch.readout } else { none }
 pub live star = @timeline.watch.world.swarm.star
 pub live second = @timeline.second()
 pub live figures = @timeline.figures(@is_paused)
@@ -181,7 +182,7 @@ pub fn play(stage: HTMLCanvasElement) {
 fn scene_at(now: F64, picture: Texture) -> Scene {
   marks = Marks {
     extinct: @timeline.watch.readout.crosses,
-    picked: [@hand.selected, @hand.anchor, @hand.peer_under(@timeline.watch.world)].filter_map(
+    marked: [@hand.marked, @hand.anchor, @hand.peer_under(@timeline.watch.world)].filter_map(
       id => id
     ),
   }

@@ -66,12 +66,12 @@ pub fn is_within_horizon(place: Vec2) -> Bool { place.max_abs_component() <= hor
 
 // The nearest peer that's present, if it's within reach.
 pub fn World.peer_near(self, at: Vec2, reach: F32) -> PeerId? {
-  nearest = try @swarm.ids_where(_ => true).min_by(id => (@places[id] - at).length())
+  nearest = try @swarm.present_ids().min_by(id => (@places[id] - at).length())
   if (@places[nearest] - at).length() <= reach { nearest } else { none }
 }
 
 pub fn World.peers_along(self, from: Vec2, to: Vec2, reach: F32) -> List<PeerId> {
-  @swarm.ids_where(_ => true).filter(id => segment(@places[id], from, to) <= reach)
+  @swarm.present_ids().filter(id => segment(@places[id], from, to) <= reach)
 }
 
 pub fn World.link_near(self, at: Vec2, reach: F32) -> Link? {

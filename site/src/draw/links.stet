@@ -14,7 +14,7 @@ pub fn draw(edit pass: RenderPass, world: World, lens: Lens) {
   peers = world.swarm.peers
   lines = world.swarm.links().map(link => {
     (from, to) = (world.places[link.a], world.places[link.b])
-    is_lit = is_busy(peers[link.a], link.b) or is_busy(peers[link.b], link.a)
+    is_lit = uses_link_to(peers[link.a], link.b) or uses_link_to(peers[link.b], link.a)
     color = if is_lit { ice.with_alpha(0.45) } else { rgba(0.09, 0.17, 0.22, 1) }
 
     // A bridge is drawn thicker than a street.
@@ -29,7 +29,8 @@ pub fn draw(edit pass: RenderPass, world: World, lens: Lens) {
   draw_lines(edit pass, lines, lens)
 }
 
-fn is_busy(member: Peer, neighbor: PeerId) -> Bool {
+// Whether the peer is sending a tile to this neighbor, or has one crossing from it.
+fn uses_link_to(member: Peer, neighbor: PeerId) -> Bool {
   member.lanes.any(lane => lane.to == neighbor and lane.upload is not none)
     or member.arriving.any(parcel => parcel.from == neighbor)
 }

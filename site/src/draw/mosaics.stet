@@ -19,8 +19,9 @@ const frame_edge = side / 2 + 0.045
 const backing = rgb(0.004, 0.007, 0.014)
 const empty_slot = rgb(0.014, 0.024, 0.042)
 
-// What the mosaics point out to the viewer.
-pub data Marks { extinct: TileBits, picked: List<PeerId> }
+// What the mosaics point out to the viewer. Besides the peer that Look has tapped, the one under
+// the pointer and the one that a link is being drawn from are marked for the while.
+pub data Marks { extinct: TileBits, marked: List<PeerId> }
 
 data Mosaic { at: Vec2, held: TileBits, frame: Rgb, halo: F32, is_complete: Bool, has_ring: Bool }
 
@@ -31,7 +32,7 @@ pub fn draw(edit pass: RenderPass, world: World, marks: Marks, picture: Texture,
   var mosaics = List<Mosaic>()
   for id, member in world.swarm.peers {
     if member.is_present {
-      mosaics.push(Mosaic.of(member, world.places[id], marks.picked.has(id), world.swarm.star))
+      mosaics.push(Mosaic.of(member, world.places[id], marks.marked.has(id), world.swarm.star))
     }
   }
 
@@ -45,18 +46,18 @@ pub fn draw(edit pass: RenderPass, world: World, marks: Marks, picture: Texture,
 }
 
 // A frame's color, and the strength of its halo.
-table frame_for(is_picked: Bool, is_source: Bool, is_complete: Bool) -> (Rgb, F32) {
+table frame_for(is_marked: Bool, is_source: Bool, is_complete: Bool) -> (Rgb, F32) {
   true | _    | _    => (ice, 1)
   _    | true | _    => (gold, 1)
   _    | _    | true => (rgb(0.75, 0.72, 0.62), 0)
   _    | _    | _    => (rgb(0.05, 0.11, 0.16), 0)
 }
 
-fn Mosaic.of(member: Peer, at: Vec2, is_picked: Bool, star: tiles.Tile?) -> Mosaic {
+fn Mosaic.of(member: Peer, at: Vec2, is_marked: Bool, star: tiles.Tile?) -> Mosaic {
   claim every tile: tiles.Tile { result.held.has(tile) == member.holds[tile] }
 
   is_complete = member.tile_count() == tiles.count
-  (frame, halo) = frame_for(is_picked, member.is_source, is_complete)
+  (frame, halo) = frame_for(is_marked, member.is_source, is_complete)
   Mosaic {
     at,
     held: TileBits.of(tile => member.holds[tile]),

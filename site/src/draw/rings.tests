@@ -119,7 +119,7 @@ test "on a phone, the rings are round just the holders, marked or not, and hide 
   mosaic = List.filled_by(36, k => viewer.color_at(source + slot_of(k)))
 
   viewer.tab.tap(cell_at(tile))
-  near = viewer.twin.swarm.ids_where(_ => true).filter(id => (places[id] - source).length() < 3.5)
+  near = viewer.twin.swarm.present_ids().filter(id => (places[id] - source).length() < 3.5)
   expected = near.map(id => peers[id].holds[tile])
   expect expected.count(is_held => is_held) > 5 and expected.has(false)
   expect viewer.rings_at(near.map(id => places[id])) == expected

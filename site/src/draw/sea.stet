@@ -15,7 +15,7 @@ data Mound { at: Vec2, fullness: F32 }
 
 // Red is the land's height, green is that height weighted by fullness, and blue is the sea bed's.
 pub fn survey(edit frame: Frame, world: World, sight: Camera2d) -> Texture {
-  mounds = world.swarm.ids_where(_ => true).map(id => Mound {
+  mounds = world.swarm.present_ids().map(id => Mound {
     at: world.places[id],
     fullness: F32(world.swarm.peers[id].tile_count()) / F32(tiles.count),
   })

@@ -235,6 +235,8 @@ pub fn Swarm.links(self) -> List<Link> {
   links
 }
 
+pub fn Swarm.present_ids(self) -> List<PeerId> { @ids_where(_ => true) }
+
 // The ids of the peers that are present and pass a test.
 pub fn Swarm.ids_where(self, passes: fn(Peer) -> Bool) -> List<PeerId> {
   var ids = List<PeerId>()

@@ -37,7 +37,7 @@ test "all of several sources are removed together, and nobody else" {
   for id in 1..5 { swarm.link(id - 1, id) }
   for id in [0, 1, 4] { swarm.drop_picture(id) }
   swarm.remove_sources()
-  expect swarm.ids_where(_ => true) == [2, 3]
+  expect swarm.present_ids() == [2, 3]
   expect swarm.links() == [Link { a: 2, b: 3, is_throttled: false }]
 }
 

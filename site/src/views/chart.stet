@@ -5,7 +5,7 @@ import ../session
 
 pub view Chart() {
   <section class="timeline" class.past={session.is_in_the_past} aria-label="Timeline">
-    if session.latest is not none {
+    if session.readout is not none {
       <p class="figures">
         <span id="clock">"{session.second} s"</span>
         <span class="copies">{session.figures.copies.with_noun("copy", "copies")}</span>

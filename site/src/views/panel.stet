@@ -14,9 +14,9 @@ pub view Panel() {
         "Each peer asks for the tile that's rarest nearby. Will the picture outlive its owner?"
       </p>
     </hgroup>
-    if session.latest is some(latest) {
-      <Portrait cells={latest.cells}/>
-      <div class="stack"><Summary latest={latest}/></div>
+    if session.readout is some(readout) {
+      <Portrait cells={readout.cells}/>
+      <div class="stack"><Summary readout={readout}/></div>
     }
   </aside>
 }
@@ -96,14 +96,18 @@ fn tile_after(tile: Tile, key: Str) -> Tile? {
   place.line * per_side + place.column
 }
 
-view Summary(latest: Readout) {
-  <p class="verdict" data-standing={latest.verdict.standing().name}>{latest.sentence()}</p>
-  <button class="primary" disabled={latest.census.sources == 0} on.click={session.remove_sources()}>
+view Summary(readout: Readout) {
+  <p class="verdict" data-standing={readout.verdict.standing().name}>{readout.sentence()}</p>
+  <button
+    class="primary"
+    disabled={readout.census.sources == 0}
+    on.click={session.remove_sources()}
+  >
     <Icon name={icons.log_out}/>
-    if latest.census.sources > 1 { "Remove the sources" } else { "Remove the source" }
+    if readout.census.sources > 1 { "Remove the sources" } else { "Remove the source" }
   </button>
   <label>
-    <span id="complete">"{latest.census.complete} of {latest.census.peers} peers complete"</span>
-    <progress value={latest.census.complete} max={max(latest.census.peers, 1)}></progress>
+    <span id="complete">"{readout.census.complete} of {readout.census.peers} peers complete"</span>
+    <progress value={readout.census.complete} max={max(readout.census.peers, 1)}></progress>
   </label>
 }
