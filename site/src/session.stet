@@ -5,7 +5,7 @@ import shading { vec2 }
 import extra/gestures { Motion }
 import ./camera { Camera, Pixel }
 import ./draw/mosaics { Marks }
-import ./draw/paintings { Painting }
+import ./draw/painting
 import ./draw/scene { Scene }
 import ./hand { Hand, Tool }
 import ./readout { Readout }
@@ -160,7 +160,7 @@ pub fn play(stage: HTMLCanvasElement) {
     for _ in 0..head_start { @timeline.tick() }
   }
 
-  picture = Painting.sail.texture()
+  picture = painting.texture()
   var last_frame = await Window.next_frame(), counted_at = -ms_between_counts
   loop {
     now = await Window.next_frame()

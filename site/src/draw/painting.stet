@@ -1,30 +1,22 @@
-// The pictures that come with the page. They're bold and bright, since each has to be read at the
-// size of a fingernail, beside gaps that are dark.
+// Paints the picture, a boat at sunset. It's bold and bright, since it has to be read at the size
+// of a fingernail, beside gaps that are dark.
 import graphics { Sampler, Texture }
 import shading { Rgb, Vec2, abs, exp, noise, rgb, sin, smoothstep, transparent, vec2 }
 import ./shapes { circle, ellipse, paint, triangle }
 
 const side = 768
 
-pub table Painting | title: Str {
-  sail             | "Evening sail"
-}
-
-pub fn Painting.texture(self) -> Texture {
+pub fn texture() -> Texture {
   graphics.create_texture_by_drawing(
     side,
     side,
     transparent,
-    (edit pass) => {
-      match self {
-        :sail => pass.fill(pixel => sail(pixel.uv))
-      }
-    },
+    (edit pass) => pass.fill(pixel => color_at(pixel.uv)),
     sampler: Sampler { repeats: false },
   )
 }
 
-fn sail(at: Vec2) -> Rgb {
+fn color_at(at: Vec2) -> Rgb {
   (sun, horizon) = (vec2(0.68, 0.42), F32(0.66))
   clouds = noise(at * vec2(3, 16)) * 0.1
   var color = rgb(0.2, 0.08, 0.55)
