@@ -254,10 +254,6 @@ pub spec fn Peer.has_become_source(self, before: Peer) -> Bool {
     and @arriving == before.arriving
 }
 
-pub spec fn Peer.has_set_limit(self, limit: Limit, before: Peer) -> Bool {
-  self == Peer { ..before, limit }
-}
-
 // It has the same links and throttles, no tiles unless it's a source, and no upload, parcel, gift
 // or turn.
 pub spec fn Peer.has_started_over(self, before: Peer) -> Bool {
@@ -315,4 +311,9 @@ pub spec fn Peer.has_set_throttle(
     and every k, lane in before.lanes {
       @lanes[k] == if lane.to == neighbor { Lane { ..lane, is_throttled } } else { lane }
     }
+}
+
+// Only the tests set a limit.
+pub spec fn Peer.has_set_limit(self, limit: Limit, before: Peer) -> Bool {
+  self == Peer { ..before, limit }
 }

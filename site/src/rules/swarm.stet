@@ -139,14 +139,6 @@ pub fn Swarm.set_throttle(edit self, a: PeerId, b: PeerId, is_throttled: Bool) {
   @peers[b].set_throttle(a, is_throttled)
 }
 
-pub fn Swarm.set_limit(edit self, id: PeerId, limit: Limit) {
-  claim changes_only(id, id, old @peers, @peers)
-  claim @peers[id].has_set_limit(limit, old @peers[id])
-  claim @star == old @star
-
-  @peers[id].limit = limit
-}
-
 pub fn Swarm.drop_picture(edit self, id: PeerId) {
   spec was = old @peers[id]
   claim changes_only(id, id, old @peers, @peers)
@@ -245,4 +237,15 @@ pub fn Swarm.ids_where(self, passes: fn(Peer) -> Bool) -> List<PeerId> {
   }
 
   ids
+}
+
+// ## For the tests
+
+// On the page every peer has the usual limit. The rules hold for any, so the tests try others.
+pub fn Swarm.set_limit(edit self, id: PeerId, limit: Limit) {
+  claim changes_only(id, id, old @peers, @peers)
+  claim @peers[id].has_set_limit(limit, old @peers[id])
+  claim @star == old @star
+
+  @peers[id].limit = limit
 }
