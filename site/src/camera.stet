@@ -4,18 +4,17 @@ import vectors
 import extra/gestures { Motion, Placement }
 
 const margin = 1.1
-const closest_zoom = 8.0
+const closest_scale = 8.0
 
-// Zooming in and back out may leave a rounding error, which isn't a zoom.
-const least_zoom = 1.0001
+// Zooming in and back out may leave an overhang this small, which doesn't count as zoomed in.
+const rounding_error = 0.0001
 
 // A position from the stage's top left corner.
 pub type Pixel = vectors.Vec2<F64>
 
-// `stage` is in CSS pixels, and `sea` is in the world's units. The whole sea is fitted to the stage
-// first, and `placement` then pans and zooms that. `spread` is the size of a box about the sea's
-// middle, which holds every place where a peer has stood. Newcomers can make it larger than the
-// sea, and then the scale may go below 1.
+// `stage` is in CSS pixels, and `sea` is in the world's units. `spread` is the size of a box about
+// the sea's middle, which holds every place where a peer has stood. `placement` pans and zooms, and
+// at a scale of 1 the sea just fits the stage.
 pub type Camera {
   pub readonly stage: Vec2,
   sea: Vec2,
@@ -66,33 +65,45 @@ fn Camera.scale_to_fit(self, box: Vec2) -> F64 {
   F64(@units_per_pixel() / max((box / @stage).max_abs_component(), @units_per_pixel()))
 }
 
-// It's 1 for any view that has room for the sea and all of its peers. That may not be the widest,
-// since a newcomer at the stage's edge only gets its margin when the view next moves out.
-fn Camera.zoom(self) -> F64 { max(@placement.scale / @scale_to_fit(@spread), 1.0) }
+fn Camera.widest_scale(self) -> F64 { @scale_to_fit(@spread + margin) }
+
+// How much too large the sea and its peers are for the stage, in stages. It's 0 if they all fit.
+fn Camera.overhang(self) -> F64 { max(@placement.scale / @scale_to_fit(@spread) - 1, 0.0) }
 
 pub fn Camera.sight(self) -> Camera2d {
   top_left = @place_at(0, 0)
   Camera2d { top_left, size: @place_at(F64(@stage.x), F64(@stage.y)) - top_left }
 }
 
-// The middle of the stage stays within the widest view, so the swarm can't be lost from sight.
+// Zooms and pans, but never so far that the swarm is lost from sight.
 pub fn Camera.follow(edit self, motion: Motion) {
-  @placement.follow(motion, min_scale: @scale_to_fit(@spread + margin), max_scale: closest_zoom)
+  @placement.follow(motion, min_scale: @widest_scale(), max_scale: closest_scale)
 
-  // These are in stages. `slack` is how far the view may reach beyond the widest one.
+  // This placement, in stages, would put the sea's middle in the middle of the stage.
   centered = (1 - @placement.scale) / 2
-  slack = min(@zoom() - 1, min(@placement.scale, 1.0) / 2)
-  leeway = (@zoom() - 1) / 2 + slack
-  (low, high) = (centered - leeway, centered + leeway)
+  (low, high) = (centered - @longest_pan(), centered + @longest_pan())
   @placement.x = @placement.x.clamp(F64(@stage.x) * low, F64(@stage.x) * high)
   @placement.y = @placement.y.clamp(F64(@stage.y) * low, F64(@stage.y) * high)
 }
 
+// How far the viewer can pan from the sea's middle, in stages. A view that shows everything can't
+// be panned at all.
+fn Camera.longest_pan(self) -> F64 {
+  // This brings the outermost peers into sight.
+  to_the_edge = @overhang() / 2
+
+  // Up to half a stage more brings them toward the middle. It grows from nothing with the overhang,
+  // so zooming out glides back to the centered view.
+  past_the_edge = min(@overhang(), min(@placement.scale, 1.0) / 2)
+  to_the_edge + past_the_edge
+}
+
+// A view that's zoomed in keeps its scale and its middle. Any other goes on showing every peer.
 pub fn Camera.resize(edit self, stage: Vec2) {
   if stage == @stage { return }
-  (middle, was_zoomed_in) = (@middle(), @zoom() > least_zoom)
+  (middle, was_zoomed_in) = (@middle(), @overhang() > rounding_error)
   @stage = stage
-  if not was_zoomed_in { @placement.scale = @scale_to_fit(@spread + margin) }
+  if not was_zoomed_in { @placement.scale = @widest_scale() }
 
   // The placement is in pixels, so it has to move for the same place to stay in the middle.
   drift = ((@middle() - middle) / @units_per_pixel()).to_f64() * @placement.scale
