@@ -32,8 +32,9 @@ pub fn Camera.make_room_for(edit self, places: [Vec2]) {
 }
 
 // The place on the sea that's under the pointer. A drag can leave the stage, and then there's none.
-pub fn Camera.place_under(self, x: F64, y: F64) -> Vec2? {
-  if 0 <= x <= F64(@stage.x) and 0 <= y <= F64(@stage.y) { @place_at(x, y) } else { none }
+pub fn Camera.place_under(self, pixel: Pixel) -> Vec2? {
+  is_on_stage = 0 <= pixel.x <= F64(@stage.x) and 0 <= pixel.y <= F64(@stage.y)
+  if is_on_stage { @place_at(pixel) } else { none }
 }
 
 // The ends on the sea of as much of a straight move as is on the stage.
@@ -48,12 +49,11 @@ pub fn Camera.path_under(self, from: Pixel, to: Pixel) -> (Vec2, Vec2)? {
   }
 
   if enters > leaves { return none }
-  (first, last) = (from.mix(to, enters), from.mix(to, leaves))
-  (@place_at(first.x, first.y), @place_at(last.x, last.y))
+  (@place_at(from.mix(to, enters)), @place_at(from.mix(to, leaves)))
 }
 
-fn Camera.place_at(self, x: F64, y: F64) -> Vec2 {
-  (fitted_x, fitted_y) = @placement.point_under(x, y)
+fn Camera.place_at(self, pixel: Pixel) -> Vec2 {
+  (fitted_x, fitted_y) = @placement.point_under(pixel.x, pixel.y)
   @sea / 2 + (vec2(F32(fitted_x), F32(fitted_y)) - @stage / 2) * @units_per_pixel()
 }
 
@@ -71,8 +71,8 @@ fn Camera.widest_scale(self) -> F64 { @scale_to_fit(@spread + margin) }
 fn Camera.overhang(self) -> F64 { max(@placement.scale / @scale_to_fit(@spread) - 1, 0.0) }
 
 pub fn Camera.sight(self) -> Camera2d {
-  top_left = @place_at(0, 0)
-  Camera2d { top_left, size: @place_at(F64(@stage.x), F64(@stage.y)) - top_left }
+  top_left = @place_at(Pixel { x: 0.0, y: 0.0 })
+  Camera2d { top_left, size: @place_at(@stage.to_f64()) - top_left }
 }
 
 // Zooms and pans, but never so far that the swarm is lost from sight.
@@ -110,4 +110,4 @@ pub fn Camera.resize(edit self, stage: Vec2) {
   @follow(Motion { x: 0.0, y: 0.0, dx: drift.x, dy: drift.y })
 }
 
-fn Camera.middle(self) -> Vec2 { @place_at(F64(@stage.x) / 2, F64(@stage.y) / 2) }
+fn Camera.middle(self) -> Vec2 { @place_at(@stage.to_f64() / 2) }

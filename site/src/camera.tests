@@ -5,9 +5,9 @@ fn camera() -> Camera { Camera { stage: vec2(800, 600), sea: vec2(24, 16) } }
 test "a drag keeps the same place under the pointer" {
   var panned = camera()
   panned.follow(Motion { x: 400.0, y: 300.0, scale: 2.0 })
-  held = panned.place_at(300, 200)
+  held = panned.place_at(Pixel { x: 300.0, y: 200.0 })
   panned.follow(Motion { x: 380.0, y: 150.0, dx: 80.0, dy: -50.0 })
-  expect (panned.place_at(380, 150) - held).length() < 0.001
+  expect (panned.place_at(Pixel { x: 380.0, y: 150.0 }) - held).length() < 0.001
 }
 
 type Side = Int where 100 <= it <= 4000
@@ -59,7 +59,7 @@ test "a pointer is over the sea just when it's on the stage, and then that place
   var zoomed = camera()
   zoomed.follow(Motion { x: 100.0, y: 500.0, scale: F64(zoom) / 20 + 0.1 })
   (left, top) = (F64(x % 1000), F64(y % 1000))
-  found = zoomed.place_under(left, top)
+  found = zoomed.place_under(Pixel { x: left, y: top })
   expect (found is not none) == (0 <= left <= 800 and 0 <= top <= 600)
   if found is some(place) {
     seen = (place - zoomed.sight().top_left) / zoomed.sight().size
@@ -115,8 +115,8 @@ test "every peer is in a view that isn't zoomed in, and within reach of one that
         moved.follow(Motion { x: 100.0, y: 50.0, scale })
       }
       :place(x, y) => {
-        (before, pixel) = (moved.sight(), moved.stage.to_f64())
-        place = moved.place_at(pixel.x * F64(x) / 255, pixel.y * F64(y) / 255)
+        before = moved.sight()
+        place = moved.place_at(moved.stage.to_f64() * Pixel { x: F64(x), y: F64(y) } / 255)
         if is_within_horizon(place) { peers.push(place) }
         moved.make_room_for(peers)
         expect moved.sight() == before

@@ -85,15 +85,15 @@ fn arrive() {
   @is_gesture_dropped = true
 }
 
-// ## The pointer, whose x and y are pixels of the stage
+// ## The pointer
 
 pub fn choose_tool(chosen: Tool) { @hand = Hand { tool: chosen, at: @hand.at } }
 pub fn steer(motion: Motion) { @camera.follow(motion) }
-pub fn hover(x: F64, y: F64) { @hand.at = @camera.place_under(x, y) }
+pub fn hover(pixel: Pixel) { @hand.at = @camera.place_under(pixel) }
 
-pub fn press(x: F64, y: F64) {
+pub fn press(pixel: Pixel) {
   @is_gesture_dropped = false
-  @hand.press(@timeline.watch.world, @camera.place_under(x, y) else return)
+  @hand.press(@timeline.watch.world, @camera.place_under(pixel) else return)
 }
 
 pub fn withdraw() { @hand = Hand { ..@hand, at: none, anchor: none } }
@@ -124,28 +124,26 @@ pub fn lift(is_tap: Bool) {
 // This is in fractions of the stage, so a resize can't take it out of sight.
 pub var cursor = vec2(0.5, 0.5)
 
-fn cursor_pixel() -> (F64, F64) {
-  (F64(@cursor.x * @camera.stage.x), F64(@cursor.y * @camera.stage.y))
-}
+fn cursor_pixel() -> Pixel { (@cursor * @camera.stage).to_f64() }
 
 // The cursor goes where a pan would have taken the view, which only follows at the stage's edge.
 pub fn steer_cursor(motion: Motion) {
   wanted = @cursor - vec2(F32(motion.dx), F32(motion.dy)) / @camera.stage
   @cursor = wanted.map(part => part.clamp(cursor_inset, 1 - cursor_inset))
-  (x, y) = cursor_pixel()
+  pixel = cursor_pixel()
   pan = ((@cursor - wanted) * @camera.stage).to_f64()
-  steer(Motion { x, y, dx: pan.x, dy: pan.y, scale: motion.scale })
-  hover(x, y)
+  steer(Motion { x: pixel.x, y: pixel.y, dx: pan.x, dy: pan.y, scale: motion.scale })
+  hover(pixel)
 }
 
 // It's a tap, except that a link takes two presses: one at each end.
 pub fn press_cursor() {
-  (x, y) = cursor_pixel()
+  pixel = cursor_pixel()
   if @hand.anchor is none {
-    press(x, y)
+    press(pixel)
     if @hand.anchor is none { lift(true) }
   } else {
-    hover(x, y)
+    hover(pixel)
     lift(false)
   }
 }

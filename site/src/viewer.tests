@@ -89,9 +89,7 @@ pub fn Viewer.pixel_of(self, place: Vec2) -> WindowPixel {
   pixel(@corner.x + drawn.x, @corner.y + drawn.y)
 }
 
-pub fn Viewer.place_under(self, at: WindowPixel) -> Vec2? {
-  @camera.place_under(@on_stage(at).x, @on_stage(at).y)
-}
+pub fn Viewer.place_under(self, at: WindowPixel) -> Vec2? { @camera.place_under(@on_stage(at)) }
 
 pub fn Viewer.place_at(self, at: WindowPixel) -> Vec2 {
   @place_under(at) else panic("that pixel is off the stage")
@@ -304,7 +302,7 @@ pub fn Viewer.enter_at(edit self, place: Vec2) {
 }
 
 pub fn Viewer.place_of_cursor(self) -> Vec2 {
-  @camera.place_under(@cursor.x, @cursor.y) else panic("the cursor is on the stage")
+  @camera.place_under(@cursor) else panic("the cursor is on the stage")
 }
 
 // ## A sea with just a pair of peers

@@ -20,23 +20,25 @@ var trailed_pointer = 0
 // :focus-visible won't do for this, since the key that would tap is also what turns that on.
 var is_cursor_up = false
 
+fn pixel_of(event: PointerEvent) -> Pixel { Pixel { x: event.x, y: event.y } }
+
 fn press(event: PointerEvent) {
   @pointers.press(event)
-  @trail = [Pixel { x: event.x, y: event.y }]
+  @trail = [pixel_of(event)]
   @trailed_pointer = event.id
   @is_steering = @pointers.count() > 1 or event.button != 0
-  if @is_steering { session.withdraw() } else { session.press(event.x, event.y) }
+  if @is_steering { session.withdraw() } else { session.press(pixel_of(event)) }
 }
 
 fn move(event: PointerEvent) {
-  if @pointers.count() == 0 { return session.hover(event.x, event.y) }
-  pixel = Pixel { x: event.x, y: event.y }
+  if @pointers.count() == 0 { return session.hover(pixel_of(event)) }
+  pixel = pixel_of(event)
   if event.id == @trailed_pointer { @trail.push(pixel) }
   motion = @pointers.move(event) else return
   if @is_steering or session.tool is :look | :drop {
     session.steer(motion)
   } else {
-    session.hover(event.x, event.y)
+    session.hover(pixel_of(event))
     session.stroke(@trail)
   }
 
