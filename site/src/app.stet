@@ -2,7 +2,7 @@
 import browser
 import gpu
 import widgets/tooltips
-import ./session
+import ./frames
 import ./views/chart { Chart }
 import ./views/panel { Panel }
 import ./views/stage { Stage }
@@ -26,7 +26,7 @@ task find_gpu {
 task play {
   run while @has_gpu == true and stage.canvas is some(canvas)
 
-  await session.play(canvas)
+  await frames.play(canvas)
 }
 
 view Page() {

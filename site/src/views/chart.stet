@@ -1,5 +1,6 @@
 // The strip under the tools: the time, the chart of this try and the last, and their results.
 import ../course { Course, Goal }
+import ../playback
 import ../scales { Scales }
 import ../session
 
@@ -8,8 +9,8 @@ pub view Chart() {
     if session.readout is not none {
       <p class="figures">
         <span id="clock">"{session.second} s"</span>
-        <span class="copies">{session.figures.copies.with_noun("copy", "copies")}</span>
-        <span class="rarest">"rarest: {session.figures.rarest}"</span>
+        <span class="copies">{playback.figures.copies.with_noun("copy", "copies")}</span>
+        <span class="rarest">"rarest: {playback.figures.rarest}"</span>
         if not session.course.changes.is_empty() { <small>"your changes"</small> }
       </p>
       <Results course={session.course} faint={session.faint}/>
@@ -21,10 +22,10 @@ pub view Chart() {
 fn press_key(event: KeyEvent) {
   if event.alt or event.ctrl or event.meta { return }
   match event.key {
-    "ArrowLeft" | "ArrowDown" => session.go_to(session.second - 1)
-    "ArrowRight" | "ArrowUp" => session.go_to(session.second + 1)
-    "Home" => session.go_to(session.earliest)
-    "End" => session.go_to(session.course.last_second() + 1)
+    "ArrowLeft" | "ArrowDown" => playback.go_to(session.second - 1)
+    "ArrowRight" | "ArrowUp" => playback.go_to(session.second + 1)
+    "Home" => playback.go_to(session.earliest)
+    "End" => playback.go_to(session.course.last_second() + 1)
     else => return
   }
 
@@ -32,12 +33,12 @@ fn press_key(event: KeyEvent) {
 }
 
 view Plot(course: Course, faint: Course?) {
-  live scales = Scales.fit(course, faint, session.figures)
+  live scales = Scales.fit(course, faint, playback.figures)
   var dragging_pointer: Int? = none
 
   fn follow(event: PointerEvent) {
     if @dragging_pointer != event.id { return }
-    session.go_to(@scales.second_at(event.x / event.width * 100))
+    playback.go_to(@scales.second_at(event.x / event.width * 100))
   }
 
   fn press(event: PointerEvent) {
@@ -89,8 +90,8 @@ view Plot(course: Course, faint: Course?) {
       <div class="change" style.left="{@scales.across(second)}%"></div>
     }
     <div class="playhead" style.left="{@scales.across(session.second)}%">
-      <div class="copies" style.bottom="{@scales.up(session.figures.copies)}%"></div>
-      <div class="rarest" style.bottom="{@scales.up(session.figures.rarest)}%"></div>
+      <div class="copies" style.bottom="{@scales.up(playback.figures.copies)}%"></div>
+      <div class="rarest" style.bottom="{@scales.up(playback.figures.rarest)}%"></div>
     </div>
   </div>
 }

@@ -2,6 +2,7 @@
 import browser
 import icons { Icon }
 import extra/data_table/cells { move_for }
+import ../frames
 import ../readout { Cell, Readout }
 import ../rules/tiles { Tile, per_side }
 import ../session
@@ -46,7 +47,7 @@ view Portrait(cells: [Cell]) {
         id="portrait"
         role="img"
         aria-label="The whole picture"
-        on.mount={session.hang_portrait(element)}
+        on.mount={frames.hang_portrait(element)}
       ></canvas>
       <ol
         role="listbox"

@@ -1,6 +1,7 @@
 // The controls under the stage.
 import icons { Icon }
 import ../hand { Tool }
+import ../playback
 import ../session
 
 pub view Toolbar() {
@@ -35,8 +36,8 @@ view Pace() {
       class="ghost icon"
       aria-label="Pause"
       data-tip="Pause"
-      aria-pressed={session.is_paused}
-      on.click={session.toggle_pause()}
+      aria-pressed={playback.is_paused}
+      on.click={playback.toggle_pause()}
     >
       <Icon name={icons.pause}/>
     </button>
@@ -44,8 +45,8 @@ view Pace() {
       class="ghost icon"
       aria-label="Hurry"
       data-tip="Hurry"
-      aria-pressed={session.is_hurried}
-      on.click={session.toggle_hurry()}
+      aria-pressed={playback.is_hurried}
+      on.click={playback.toggle_hurry()}
     >
       <Icon name={icons.fast_forward}/>
     </button>
@@ -53,7 +54,7 @@ view Pace() {
       class="ghost icon"
       aria-label="Start over"
       data-tip="Start over"
-      on.click={session.start_over()}
+      on.click={playback.start_over()}
     >
       <Icon name={icons.rotate_ccw}/>
     </button>
