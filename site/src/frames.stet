@@ -48,12 +48,15 @@ pub fn play(stage: HTMLCanvasElement) {
 fn scene_at(now: F64, picture: Texture) -> Scene {
   watch = session.timeline.watch
   hand = session.hand
-  marked = [hand.marked, hand.anchor, hand.peer_under(watch.world)].filter_map(id => id)
+  gesture = session.gesture
+  marked =
+    [hand.marked, gesture.anchor, hand.peer_under(watch.world, gesture.at)].filter_map(id => id)
   Scene {
     picture,
     sight: session.camera.sight(),
     marks: Marks { extinct: watch.readout.crosses, marked },
     hand,
+    gesture,
     seconds: F32(now / 1000.0),
     lead: F32(playback.unspent),
   }

@@ -19,30 +19,29 @@ pub table Tool | label: Str | hint: Str {
   remove       | "Remove"   | "Tap or sweep over peers, and they leave with their tiles."
 }
 
-// `at` is the pointer's place on the sea, and `anchor` is the peer that a new link is drawn from.
-pub data Hand {
-  tool: Tool = :look,
-  at: Vec2? = none,
-  anchor: PeerId? = none,
-  marked: PeerId? = none,
+// `marked` is the peer that Look has tapped.
+pub data Hand { tool: Tool = :look, marked: PeerId? = none }
+
+// What a gesture asks of the hand, at places on the sea. A stroke is one straight part of a swipe.
+// A link that wasn't begun on a peer has no anchor.
+pub type Act = stroke(from: Vec2, to: Vec2) | tap(at: Vec2?) | link(anchor: PeerId?, at: Vec2)
+
+pub fn Hand.peer_under(self, world: World, at: Vec2?) -> PeerId? {
+  if @tool is :throttle | :cut { none } else { world.peer_near(try at, peer_reach) }
 }
 
-pub fn Hand.peer_under(self, world: World) -> PeerId? {
-  if @tool is :throttle | :cut { none } else { world.peer_near(try @at, peer_reach) }
+pub fn Hand.link_under(self, world: World, at: Vec2?) -> Link? {
+  if @tool is :throttle | :cut { world.link_near(try at, link_reach) } else { none }
 }
 
-pub fn Hand.link_under(self, world: World) -> Link? {
-  if @tool is :throttle | :cut { world.link_near(try @at, link_reach) } else { none }
-}
-
-pub fn Hand.press(edit self, world: World, at: Vec2) {
-  @at = at
-  @anchor = if @tool == :link { @peer_under(world) } else { none }
+// The peer that a press here would draw a new link from.
+pub fn Hand.anchor_at(self, world: World, at: Vec2?) -> PeerId? {
+  if @tool == :link { @peer_under(world, at) } else { none }
 }
 
 // For when another moment is put on show. A newcomer's id may be past the end of its peers.
 pub fn Hand.enter(edit self, world: World) {
-  claim @tool == old @tool and @anchor is none
+  claim @tool == old @tool
   claim @marked
     == if old @marked is some(id)
         and id < world.swarm.peers.size
@@ -52,30 +51,37 @@ pub fn Hand.enter(edit self, world: World) {
           none
         }
 
-  @anchor = none
   if @marked is some(id) and world.swarm.peers.get(id)?.is_present != true { @marked = none }
 }
 
-// One straight part of a swipe.
-pub fn Hand.stroke(self, edit world: World, from: Vec2, to: Vec2) {
+// This is the only way that a tool changes the world, so its claims cover every gesture.
+pub fn Hand.perform(edit self, edit world: World, act: Act) {
   claim keeps_to_its_job(@tool, old world.swarm.peers, world.swarm.peers)
   claim @tool == :remove or loses_no_tile(old world.swarm.peers, world.swarm.peers)
   claim world.swarm.star == old world.swarm.star
 
+  match act {
+    :stroke(from, to) => @stroke(edit world, from, to)
+    :tap(at) => @tap(edit world, at)
+    :link(anchor, at) => @link(edit world, anchor, at)
+  }
+}
+
+fn Hand.stroke(self, edit world: World, from: Vec2, to: Vec2) {
   match @tool {
     :throttle => for link in world.links_across(from, to) { world.set_throttle(link, true) }
-    :cut => for link in world.links_across(from, to) { world.cut(link) }
+    :cut => for link in world.links_across(from, to) {
+      invariant loses_no_tile(old world.swarm.peers, world.swarm.peers)
+
+      world.cut(link)
+    }
     :remove => for id in world.peers_along(from, to, peer_reach) { world.remove_peer(id) }
     :look | :link | :drop => {}
   }
 }
 
-pub fn Hand.tap(edit self, edit world: World) {
-  claim keeps_to_its_job(@tool, old world.swarm.peers, world.swarm.peers)
-  claim @tool == :remove or loses_no_tile(old world.swarm.peers, world.swarm.peers)
-  claim world.swarm.star == old world.swarm.star
-
-  (id, link) = (@peer_under(world), @link_under(world))
+fn Hand.tap(edit self, edit world: World, at: Vec2?) {
+  (id, link) = (@peer_under(world, at), @link_under(world, at))
   match @tool {
     :look => @marked = id
     :throttle => world.set_throttle(link else return, link?.is_throttled != true)
@@ -87,13 +93,7 @@ pub fn Hand.tap(edit self, edit world: World) {
 }
 
 // Ends a new link on the peer that's there, or else on a newcomer.
-pub fn Hand.lift(edit self, edit world: World) {
-  claim keeps_to_its_job(@tool, old world.swarm.peers, world.swarm.peers)
-  claim @tool == :remove or loses_no_tile(old world.swarm.peers, world.swarm.peers)
-  claim world.swarm.star == old world.swarm.star
-
-  anchor = @anchor.take()
-  at = @at else return
+fn Hand.link(self, edit world: World, anchor: PeerId?, at: Vec2) {
   if @tool != :link or not is_within_horizon(at) { return }
   end = world.find_or_add_peer(at)
   if anchor is some(start) { world.link(start, end) }

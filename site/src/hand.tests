@@ -5,10 +5,9 @@ import ./rules/census { Census }
 
 fn drag(edit world: World, tool: Tool, from: Vec2, to: Vec2) {
   var hand = Hand { tool }
-  hand.press(world, from)
-  if from == to { hand.tap(edit world) } else { hand.stroke(edit world, from, to) }
-  hand.at = to
-  hand.lift(edit world)
+  anchor = hand.anchor_at(world, from)
+  hand.perform(edit world, if from == to { :tap(from) } else { :stroke(from, to) })
+  hand.perform(edit world, :link(anchor, to))
 }
 
 test "a link ends on the peer that it's dragged to, or on a newcomer at sea" {
@@ -129,19 +128,17 @@ test "one swipe throttles or cuts all of the links that it crosses" {
 
 test "a tap of Look marks a peer, and one on the sea clears the mark" {
   var world = World(1, 1.4), hand = Hand { tool: :look }
-  hand.press(world, world.places[7])
-  hand.tap(edit world)
+  hand.perform(edit world, :tap(world.places[7]))
   expect hand.marked == some(7)
-  hand.press(world, vec2(-2, -2))
-  hand.tap(edit world)
+  hand.perform(edit world, :tap(vec2(-2, -2)))
   expect hand.marked is none
 }
 
-test "in another world, a mark lasts only if its peer is there, and a half-drawn link never does" {
+test "in another world, a mark lasts only if its peer is there" {
   var world = World(1, 1.4)
   world.remove_peer(8)
   (marked, expected) = each<(PeerId, PeerId?)>((7, some(7)), (8, none), (world.places.size, none))
-  var hand = Hand { tool: :link, anchor: 3, marked }
+  var hand = Hand { tool: :link, marked }
   hand.enter(world)
   expect hand == Hand { tool: :link, marked: expected }
 }
@@ -188,6 +185,6 @@ test "a newcomer takes the nearest empty place that's close, and can be tapped t
   }
 
   for id in world.swarm.present_ids() {
-    expect Hand { at: world.places[id] }.peer_under(world) == some(id)
+    expect Hand {}.peer_under(world, world.places[id]) == some(id)
   }
 }

@@ -2,6 +2,7 @@
 import browser
 import graphics { Frame, Texture }
 import shading { Camera2d, black }
+import ../gesture { Gesture }
 import ../hand { Hand }
 import ../world { World }
 import ./lens { Lens }
@@ -18,6 +19,7 @@ pub data Scene {
   sight: Camera2d,
   marks: Marks,
   hand: Hand,
+  gesture: Gesture,
   seconds: F32,
   lead: F32,
 }
@@ -36,7 +38,7 @@ pub fn Scene.draw(self, canvas: HTMLCanvasElement, world: World) {
     sea.draw(edit pass, heights, lens)
     rings.draw(edit pass, world, lens)
     links.draw(edit pass, world, lens)
-    pointer.draw(edit pass, world, @hand, lens)
+    pointer.draw(edit pass, world, @hand, @gesture, lens)
     mosaics.draw(edit pass, world, @marks, @picture, lens)
     parcels.draw(edit pass, world, @picture, lens, @lead)
   })
