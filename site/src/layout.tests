@@ -11,15 +11,29 @@ const longest_verdict = "Every tile has been passed on. The source is free to le
 // These are too small either way up, so they scroll.
 const small_windows: List<(Int, Int)> = [(360, 340), (320, 320), (384, 380), (412, 400), (360, 420)]
 
-// Screens that people have, and windows just past a change of layout, each both ways up. A grid
-// then covers the shapes that are nearly square.
+// style.css says what these are.
+type Layout = wide | compact | sideways | upright | scrolling
+
+// These windows are on either side of each limit.
+const borderline: List<(Int, Int, Layout)> = [
+  (961, 621, :wide), (960, 621, :compact), (961, 620, :compact),
+  (701, 521, :compact), (700, 521, :sideways), (701, 520, :sideways),
+  (821, 900, :compact), (820, 900, :upright), (820, 820, :upright), (820, 819, :compact),
+  (600, 600, :upright), (600, 599, :sideways),
+  (480, 479, :sideways), (479, 480, :upright), (479, 479, :scrolling),
+]
+
+// Screens that people have, and windows that are a tight fit, each both ways up. A grid then covers
+// the shapes that are nearly square.
 fn windows() -> Set<(Int, Int)> {
   screens = [(320, 480), (320, 568), (360, 640), (390, 844), (540, 720), (720, 1280), (820, 1180)]
-  edges = [(521, 701), (590, 600), (600, 610), (600, 900), (601, 961), (621, 961), (821, 900)]
-  turned = (screens[..] + edges).map(((width, height)) => (height, width))
+  tight = [(521, 701), (590, 600), (600, 610), (600, 900), (601, 961), (621, 961), (821, 900)]
+  turned = (screens[..] + tight).map(((width, height)) => (height, width))
   sides = [320, 400, 479, 480, 701]
   grid = sides.flat_map(width => sides.map(height => (width, height)))
-  Set.of(screens[..] + edges + turned + grid + small_windows)
+  Set.of(
+    screens[..] + tight + turned + grid + small_windows + borderline.map(case => (case.0, case.1))
+  )
 }
 
 fn scrolls(width: Int, height: Int) -> Bool { width < 480 and height < 480 }
@@ -40,6 +54,23 @@ fn area_of(tab: BrowserTab, part: Str, contents: Str) -> F64 {
   }
 
   outer.width * outer.height
+}
+
+// Tells the layout by where its parts are.
+fn layout_of(tab: BrowserTab, height: Int) -> Layout {
+  (panel, stage) = (tab.bounding_box(css("aside")), tab.bounding_box(css("#stage")))
+  if tab.bounding_box(css("main")).height > F64(height) { return :scrolling }
+  if stage.y > panel.y { return :upright }
+  if tab.bounding_box(css(".timeline")).x < stage.x { return :sideways }
+  if tab.is_visible(css("hgroup p")) { :wide } else { :compact }
+}
+
+test "each window gets the layout that style.css names for it" {
+  tab = open_page(1280, 800, has_gpu: false)
+  for (width, height, layout) in borderline {
+    tab.resize(width, height)
+    expect layout_of(tab, height) == layout
+  }
 }
 
 test "in any window, no part is covered or cut off, and the sea is the largest" {
