@@ -1,108 +1,122 @@
 # One Picture for Everyone
 
-Between 200 and 350 peers live on islands, and trade the 36 tiles of one picture. Each asks for the tile that's rarest among its neighbors, and favors those who have given it most. The peer with the gold halo is the source. Remove it too soon, and the tiles that it never passed on are crossed out in every mosaic.
+This page shows how sharing can keep a picture alive after its owner leaves. A few hundred *peers* live on islands, and trade the picture's 36 *tiles* with the neighbors that they're linked to. A peer that was handed the whole picture is a *source*, and has a gold halo. A tile with no copy left is *extinct*, and is crossed out in every peer's mosaic.
 
-    stet run     # serves it at http://127.0.0.1:8080, for a browser that has WebGPU
+The sea is drawn on the *stage*. The *panel* counts each tile's copies, dims those that only the sources have, and gives a *verdict*. The *chart* takes you back to a *moment*, which is the world as the clock reached a whole second. A *try* is one run of moments, and playing on from the past begins another.
+
+    stet run     # serves the page at http://127.0.0.1:8080, for a browser that has WebGPU
     stet prove
-    stet test
+    stet test    # needs Chromium, and takes about half an hour
 
-## What you can do
-- **Remove the source,** or any other peer. The panel counts each tile's copies, and dims those that only the source has.
-- **Link** any two peers, or drag out to sea for a new one, which takes the nearest empty place if any is close. **Throttle** or **cut** links. The bridges matter most.
-- **Drop** the picture on another peer, which brings extinct tiles back.
-- **Star** a tile by tapping it in the panel's picture, whatever the tool. Peers want it first, and each that holds it has a green ring. Tap another to move the star, or the same one to take it off.
-- **Go back** by tapping or dragging on the chart. Unpause or change something there, and a new try begins.
-- **Start over** with the peers, links, throttles, sources and star that are on show.
-- Zoom, pan once you've zoomed in, pause, hurry, or ask for new islands, which forgets all tries and the star.
+## An example
+The islands depend on the window's shape, so for these figures, load the page with 1280x800 pixels inside the window. To go back to a second, click the chart, press Home, and press Right once for each second. That pauses the page, and the Pause button unpauses it.
 
-A swipe runs straight between the places where the pointer is reported, and acts along just the part of that path that's on the stage, however fast it is. A link that's let go off the stage makes nothing.
+1. **Remove the source too early.** Go back to 3 s, press "Remove the source", and unpause. The verdict says that 31 tiles are extinct, and the clock stops at 25 s with "0 of 266 peers complete".
+2. **See how long it has to stay.** Go back to 3 s, where the source is still there, and unpause. This try ends with "Source free at 31 s" and "All complete at 53 s".
+3. **Remove it late enough.** Go back to 31 s, press "Remove the source", and unpause. The verdict is "The source has gone, and the picture lives on." The try ends with "All complete at 54 s", beside "last try: 53 s".
 
-With a keyboard, Tab to the stage, which shows a cursor and a line of help, in the past too. The arrows move the cursor, faster with Shift, + and - zoom, and Enter or Space taps. If the cursor and its help aren't on show, as after a click or when they're scrolled out of sight, Enter or Space only brings them up. A link takes a press at each end, and Escape gives it up. The panel's picture is one Tab stop, where the arrows move from tile to tile, and Enter or Space taps. On the chart, the arrows step a second, Home goes to the earliest moment, and End to the latest state. So does stepping or dragging past the last moment.
-
-## The view and the window
-Zoomed all the way out, the stage shows every peer of every moment, and zooming in can reach each. A view that isn't zoomed in keeps them all in sight when the window changes. Placing or removing a peer doesn't move the view. The widest view is centered on the sea, and once it has grown for a newcomer, it stays that wide until there are new islands. "Looking back" and the line of help lie over the stage's edges, and taps go through them.
-
-Placing newcomers at the edge of a wide window, then of a tall one, and so on, widens the view without end. So Link makes nothing more than 100,000 peers' spacings out, where a peer soon couldn't be drawn or tapped. By then the whole sea is a pixel or two wide.
-
-The page fits any window from 320x320. No part covers another, every control takes its own taps, the verdict can be read whole, and the sea is the largest part. A window that holds neither 320x480 nor 480x320 scrolls to manage that, and a finger scrolls it by the panel, the tools or the figures above the chart. High contrast mode isn't supported.
+Then try the tools. **Look** marks a peer. **Link** joins two peers, or makes a newcomer out at sea. **Throttle** and **Cut** matter most on the bridges between islands. **Drop** makes a peer a source, which brings extinct tiles back, and **Remove** takes any peer away. You can also **star** a tile by tapping it in the panel, hurry, zoom, and pan once you've zoomed in.
 
 ## The rules
-A tile is sent in 120 blocks. In the tick after the last is sent, the link has a whole copy, called a parcel, which arrives even if its sender leaves. Cutting the link destroys it, and so does removing the peer that it's bound for. A tile that's only partly sent isn't a copy. A link goes when either of its peers leaves, so a parcel from a peer that has left can't be cut.
+The proofs cover the rules and the figures, and not the page around them. It's only tested that a button, key or gesture applies the right rule to the right thing, and that the page shows what the rules worked out. The proofs don't rule out a panic or a hang.
 
-The brief says that a request is for "a rarest missing tile that a neighbor can offer". Here that's the rarest that any of its neighbors holds, so a peer passes over a common tile while it waits its turn for a rarer one. A tile that's already on its way doesn't count as missing. Many links to the source therefore slow everyone down, since a peer that's linked to it takes nothing from its other neighbors while there's a tile that only the source offers.
+Time passes in *ticks*, 30 to a second, and a tile is sent in 120 *blocks*. A tick after the last block, the link has a whole copy, called a *parcel*. A tile that's only partly sent isn't a copy.
 
-## The star
-At most one tile is starred. It can be any tile, even an extinct one, and a fresh page has none.
+### The brief's three rules
+All three are proved.
+1. **A peer sends only tiles that it fully holds, within its upload limit.** The limit is for one tick, over all of its links.
+2. **Each request is for a rarest missing tile that a neighbor can offer.** Of the tiles that the asker could ask any neighbor for, none is held by fewer of its neighbors. A tile that's on its way isn't missing, and no upload starts without a request.
+3. **A tile is declared extinct exactly when no peer or link has a copy.** Its count is then 0, and the verdict says how many are extinct. That holds after every tick and change, in every moment and try.
 
-**A peer's choice** is among those of its rarest tiles that the neighbor whose turn it takes can send. If the starred tile is one of them, it asks for that, and otherwise luck decides. So a star only settles ties, and never beats a rarer tile. The star doesn't change whom a sender serves, and uploads that are under way carry on. Starring alone gives no peer a tile and takes none away, and a sea that never has a star trades just as it did before there were stars.
+So a peer passes over common tiles while it waits for a rarer one. Many links to the source slow everyone down, since its neighbors take nothing else while there's a tile that only it offers.
 
-**A peer has a ring** exactly when it holds the starred tile, so a parcel that's still crossing earns none. The rings lie under the links and the mosaics.
+### Trading
+These are proved.
+- When a tick comes to a peer, it takes a request exactly if it has some limit to spare and a neighbor is *waiting*. That means that the peer is sending it nothing, and holds one of its rarest tiles.
+- A peer serves the waiting neighbor that has given it most, but every fourth turn goes to the one that it has left longest. Each parcel that lands is one gift, and trading changes gifts in no other way.
+- A peer sends no more than a throttle allows, and leaves some limit unused only if each upload is finished or throttled.
+- Trading never drops an upload or sets it back. Each tile that's sent in full becomes one parcel, which trading never loses, and a peer gains just the tiles whose parcels land.
+- Trading never loses a tile's last copy, or brings an extinct tile back.
+- The panel's figures are right when they're counted, which is about six times a second.
 
-**The star is part of the world.** Setting, moving or taking it off is a change like any other, which is marked on the chart, and begins a new try in the past. Each moment has the star that it had then.
+These are only tested.
+- The limit is 8 blocks, a throttle allows 1, and a parcel takes a fixed time to cross.
+- Every tick comes to every peer. None is stuck waiting for a rare tile, and if they're left alone, all get the picture.
 
-## The timeline
-**The clock** counts whole seconds of 30 ticks since the picture came. It stops at the first whole second when nothing is being sent, crossing or able to be asked for, and goes on when a change gives the peers something to do. A second's *moment* is the world as the clock reached it, before any change made while it stood there.
+### Links and tools
+These are proved.
+- A link joins two different peers that are present, and goes both ways with the same throttle. No two peers are linked twice, and a new sea's links connect all of its peers.
+- Linking, cutting, throttling, dropping, removing and adding a peer each do what they say, and leave the rest alone. A cut destroys just the parcels on that link. A peer leaves with its links and the parcels that are bound for it, but not those that it has sent.
+- Whatever the gesture, Look changes no peer or link, only Drop gives a tile, and only Cut and Remove destroy a parcel or a link. Only Remove takes a held tile, or loses a last copy.
+- "Remove the source" removes every source and nobody else, and loses just the tiles that a count would then warn of.
 
-**The chart** draws all copies, and the copies of the rarest tile, at every moment of this try, and marks each second in which the viewer changed something. Its text gives the figures of the second on the clock. While the page is paused, or once that second has a change, it gives those of the world on show, as the panel does.
+These are only tested.
+- A new sea has between 200 and 350 peers, which stand apart. A newcomer takes the nearest empty place, if any is close.
+- A parcel can't be cut once its sender has left.
+- A swipe runs straight between the pointer's reports, and acts along just the part that's on the stage, however fast it is.
+- Link makes nothing if it's let go off the stage, or over 100,000 peers' spacings out, where a peer soon couldn't be drawn or tapped.
 
-**The results** are the first moment when a source is present and every tile has a copy outside the sources, and the first when there are peers and all are complete. As in the verdict, a parcel that's bound for a source isn't outside it. Only moments count, so a Drop that leaves nothing to trade while the clock is stopped brings no result.
+### The star
+These are proved.
+- At most one tile is starred, and a new sea has none. Starring any tile, even an extinct one, moves the star there, or takes it off if it was there. That changes no peer, upload or parcel.
+- Trading, the tools, removing the sources and Start over leave the star alone.
+- A peer asks for the starred tile whenever that's one of its rarest and the sender holds it. The other rules still hold, so a star never beats a rarer tile, or changes whom a sender serves.
+- The peers to be ringed are exactly those that hold the starred tile.
 
-**Going back** pauses, and shows exactly the world that was. The camera and the tool stay. A mark on a peer who isn't there is dropped, and so is any gesture that's under way on the stage. The latest 300 seconds can be reached, which takes about 20 MB on a full sea. A moment that has dropped out of reach stays so, even in a new try that's shorter.
+These are only tested.
+- Starring works with any tool, and is a change like any other.
+- A star hurries its tile, and luck settles the ties that it doesn't.
+- The rings are green, and lie under the links and the mosaics.
 
-**A new try** begins when the viewer unpauses in the past, or changes the world there. It keeps the history up to that moment, and repeats the old try tick for tick until the first change in either. The try that was left turns faint, can't be visited, and replaces the one before it.
+### Moments and tries
+The chart draws all copies, and those of the rarest tile, at each moment. The last try is drawn *faint*, and can't be visited. A try has two *results*. "Source free" needs a source, and a copy of every tile that's neither in a source nor bound for one. "All complete" needs some peers, and every tile in each.
 
-**Start over** clears the tiles of all but the sources, and every upload, parcel, gift and turn. That's moment 0 of a new try, paused, so a second Start over replaces the faint try. The peers' luck starts over too, so on islands that haven't been changed and have no star, the first try repeats exactly.
-
-## What's proved
-The proofs cover the rules and the figures, and not the page around them. **It's only tested** that a button, key or gesture carries out the right rule on the right peer, link, tile or second, and that the words, the chart and the sea show what the rules worked out.
-
-**Sending**
-- A peer only ever uploads a tile that it holds.
-- In a tick, a peer sends no more than its limit over all of its links, and no more than the throttle allows on a throttled one. The amounts themselves, 8 blocks and 1, are only tested.
-- A peer leaves some of its limit unused only if each of its uploads is finished or throttled. Trading never drops an upload or sets it back.
-- One parcel sets out for each tile whose last block has been sent, and trading never loses it. In a tick, a peer gains just the tiles whose parcels have landed.
-
-**Asking**
-- An upload starts only by a request. That's for a tile which the sender holds, and which the asker neither has nor has on its way.
-- Of all the tiles that the asker could ask any neighbor for, none is held by fewer of its neighbors than the one that it asks for.
-- When a tick comes to a peer, it takes a request exactly if it has some of its limit to spare and a neighbor is waiting. A neighbor is waiting if the peer is sending it nothing, and holds one of its rarest tiles. That every tick comes to every peer, even an idle one, is only tested.
-- A peer serves the waiting neighbor that has given it most, except on every fourth turn, which goes to the one that it has left longest. Each parcel that lands from a neighbor is one gift, and trading changes gifts in no other way.
-
-**Extinction**
-- A tile is declared extinct, with a count of 0, exactly when no peer holds it and no link has a whole copy. If any are extinct, the verdict has their number. This is so after every tick and every change, in every moment and every try.
-- Trading never loses a tile's last copy, and never brings an extinct tile back. Of the six tools, only Remove can lose one. Start over loses them all if there's no source.
-- The panel's other figures are right when they're counted: each tile's copies, the tiles that only the sources have, and the peers that are present or complete. While trading runs, they're counted about six times a second.
-- Removing the sources removes them all and nobody else. It loses just the tiles that a count at that moment would warn of.
-
-**Links and tools**
-- A link joins two different peers that are present, and goes both ways with the same throttle. No two peers are linked twice.
-- A new sea's links connect all of its peers.
-- Linking, cutting, throttling, dropping, removing and adding a peer each do what they say, and leave the rest of the swarm alone. A cut destroys the parcels on that link and no others.
-- Each tool keeps to its job, whatever the gesture. Look changes no peer or link, only Drop gives a tile, only Remove takes one that's held, and only Cut and Remove destroy a parcel or a link.
-
-**The star**
-- At most one tile is starred, and a new sea has none.
-- Starring a tile moves the star there, or takes it off if it was there, and changes no peer, upload or parcel. Trading, the tools, removing the sources and Start over leave the star where it is.
-- A peer asks for the starred tile whenever that's one of its rarest and the sender holds it. Every other rule here holds with a star too.
-- The list of peers to ring has exactly those that hold the starred tile.
-
-**The timeline**
-- The clock is stopped exactly when it's on a whole second, no tile is being sent or crossing, and no peer holds one that its neighbor doesn't.
-- Otherwise each tick keeps the rules above. What it does depends only on the world on show, which includes the peers' luck.
-- Each second's moment is the world as the clock reached it, star included, and nothing alters it later. It stays in reach until the try is over 300 seconds past it, or a new try begins before it.
-- Going to a second shows exactly that moment. Too early a second gives the earliest in reach, and too late a one gives the latest state. Looking back loses nothing.
-- A moment's two figures are true of its world. A result is the first moment that meets its goal, and there's none only if no moment does.
-- Playing or changing the world begins a new try exactly when the past is on show. The old try turns faint, and the new one keeps just the moments and the marks that led there.
+These are proved.
+- The clock counts from when the picture came. It's stopped exactly when it's on a whole second, no tile is being sent or crossing, and no peer holds one that its neighbor doesn't.
+- What a tick does depends only on the world on show, which includes the peers' luck.
+- A moment includes the star, comes before any change in its second, and is never altered. It stays in reach until the try is over 300 seconds past it, or a new try begins before it, and is then gone for good.
+- Going to a second shows exactly that moment, and loses nothing. Too early a second gives the earliest in reach, and too late a one gives the latest state.
+- Going there keeps the tool, and drops a half-drawn link. A marked peer stays marked exactly if it's there.
+- A moment's two figures are true of it. A result is the first moment that meets its goal, and there's none only if no moment does. So a Drop that leaves the clock stopped brings no result.
+- Unpausing or changing the world begins a new try exactly when the past is on show. The old try replaces the faint one, and the new one keeps just the moments and marks that led there.
 - A change marks its second on the chart. A gesture that changes nothing leaves no mark, and begins no try.
-- Start over keeps the peers, links, throttles and sources that are on show, and clears every other peer's tiles, and every upload, parcel, gift and turn. That's moment 0 of a new try, and the old one turns faint. That it resets the luck is only tested.
-- Going to another moment keeps the tool, and drops a half-drawn link. A marked peer stays marked exactly if it's there.
+- **Start over** keeps the peers, links, throttles and sources that are on show. It clears every other peer's tiles, and every upload, parcel, gift and turn, so with no source, all tiles are lost. That's moment 0 of a new try, so a second Start over replaces the faint try.
 
-The proofs don't rule out a panic or a hang. Indexes and sums that aren't proved safe are checked as the page runs.
+These are only tested.
+- Pause stops the ticks, and Hurry runs 120 a second.
+- The chart's text gives the figures of the second on the clock. While the page is paused, or once that second has a change, it gives those of the world on show.
+- A tap or a drag on the chart goes back. That pauses, as Start over does, keeps the view, and drops any gesture on the stage.
+- A new try repeats the old one tick for tick until the first change in either. Start over resets the luck, so on unchanged islands with no star, the first try repeats exactly.
+- **New islands** forgets all tries and the star.
 
-## What's only tested
-Besides what's named above: that a whole try repeats tick for tick, which is compared with a model that replays what the viewer did, that a sea with no star trades as it did before, which is compared with a recording, that a star hurries its tile, that everyone gets the picture in the end, and that waiting for a rare tile never leaves a peer stuck, how long a parcel takes to cross, the number of peers and their spacing, the camera and keeping every peer in sight, where a newcomer stands, that a swipe does the same at any speed, the keyboard and that it only taps at a cursor that's on show, touch and pinching, the layout in windows from 320x320, marking a peer, Pause, the pace of 30 ticks a second or 120 in a hurry, new islands, losing the GPU and getting it back, and all that's drawn. The page's tests read pixels from a GPU that's run in software, so they say nothing of its frame rate. Nothing has been tried on a real phone or GPU.
+### The keyboard
+These are only tested.
+- Tabbing to the stage shows a cursor and a line of help, in the past too. The arrows move it, faster with Shift, + and - zoom, and Enter or Space taps. A link takes a press at each end, and Escape gives it up.
+- If the cursor and its help aren't on show, as after a click or a scroll, Enter or Space only brings them up.
+- The panel's picture is one Tab stop, where the arrows move and Enter or Space taps.
+- On the chart, the arrows step a second, Home goes to the earliest moment, and End to the latest state.
+
+### The view and the window
+These are only tested, as are touch, pinching, losing the GPU and getting it back, and all that's drawn.
+- The widest view is centered on the sea, and shows every peer of every moment. Once it has grown for a newcomer, it stays that wide until New islands.
+- Zooming in can reach each peer. A view that isn't zoomed in keeps them all in sight when the window changes. Placing or removing one doesn't move the view.
+- "Looking back" and the keyboard's help lie over the stage's edges, and taps go through them.
+- The page fits any window from 320x320. No part covers another, every control takes its own taps, the verdict can be read whole, and the sea is the largest part. A window that holds neither 320x480 nor 480x320 scrolls, which a finger does by the panel, the tools or the chart's text.
+
+High contrast mode isn't supported. A full sea's 300 seconds take about 20 MB. The tests' GPU is run in software, so they say nothing of the frame rate, and nothing has been tried on a real phone or GPU.
 
 ## The code
-In site/src, rules/ has the swarm in whole numbers, and rules/fair_play.stet states what a tick may do. world.stet gives the peers places, hand.stet has the tools, and camera.stet says which part of the sea the stage shows. readout.stet works out what the page says, and watch.stet keeps that true of the world. timeline.stet keeps the moments and the tries, course.stet has a try's figures and results, and scales.stet places them on the chart. session.stet holds the page's state and runs each frame, draw/ has the shaders, and views/ has the markup.
+The code is in site/src. Start with rules/fair_play.stet, which states the brief's rules and what a tick may do.
+- In rules/, asking.stet chooses a tile, and trading.stet runs a tick. world.stet gives the peers places.
+- readout.stet works out what the panel says, and timeline.stet keeps the moments and tries.
+- gesture.stet turns the pointer and the keys into work for hand.stet's tools, or for camera.stet.
+- session.stet holds the page's state, playback.stet has the time controls, and frames.stet runs each frame.
+- views/ has the markup, draw/ has the shaders, and site/style.css names the five layouts.
+- Tests stand beside their code. viewer.tests has the helpers that open the page, and layout.tests tries the layouts.
 
-The page uses Stet's look, icons, tooltips and extra/gestures, and extra/data_table's cells for the arrows in the panel's picture. It leaves out that package's table and grid, since the picture has no records to sort or edit, and widgets/list_keys, which moves along one axis. It leaves out extra/zoomable, which scales markup, since the GPU has to draw the sea afresh at each zoom. It leaves out widgets/shortcuts too, which is for a whole page's commands, since these keys only act on the part that has the focus. The timeline leaves out extra/undo, which steps through edits one at a time, since a moment is reached by its second. Stet has no part for charts, and widgets/range_slider has two thumbs and a track of its own, so the chart is plain SVG.
+The page uses Stet's look, icons, tooltips, extra/gestures and extra/data_table's cells, and leaves out these parts.
+- The picture has no records for a data table, and widgets/list_keys only moves along one axis.
+- extra/zoomable scales markup, but the GPU draws the sea afresh at each zoom.
+- widgets/shortcuts is for a whole page, but these keys act on the part that has the focus.
+- extra/undo steps through edits, but a moment is reached by its second.
+- widgets/range_slider has two thumbs and its own track, and Stet has no charts, so the chart is plain SVG.
