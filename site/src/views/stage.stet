@@ -2,12 +2,12 @@
 import browser
 import page
 import extra/gestures
-import ../session { handle }
+import ../session
 
 pub var canvas: HTMLCanvasElement? = none
 
 fn show_cursor() {
-  handle(:show_cursor)
+  session.handle(:show_cursor)
   Window.scroll_into_view("stage")
 }
 
@@ -29,9 +29,9 @@ fn press_key(event: KeyEvent) {
   // An arrow moves by a tenth of this many pixels.
   span = if event.shift { 400.0 } else { 80.0 }
   match event.key {
-    "Enter" | " " => if is_cursor_in_sight() and not event.repeat { handle(:tap_cursor) }
-    "Escape" => handle(:withdraw)
-    else => handle(:move_cursor(gestures.key(event, span, span) else return))
+    "Enter" | " " => if is_cursor_in_sight() and not event.repeat { session.handle(:tap_cursor) }
+    "Escape" => session.handle(:withdraw)
+    else => session.handle(:move_cursor(gestures.key(event, span, span) else return))
   }
 
   show_cursor()
@@ -47,16 +47,16 @@ pub view Stage() {
     aria-label="Islands of peers, each a little mosaic of the tiles that it holds."
     data-tool={session.tool.name}
     on.mount={@canvas = element}
-    on.pointerdown={handle(:press(event))}
-    on.pointermove={handle(:move(event))}
-    on.pointerup={handle(:lift(event))}
-    on.pointercancel={handle(:cancel(event))}
-    on.pointerleave={handle(:withdraw)}
+    on.pointerdown={session.handle(:press(event))}
+    on.pointermove={session.handle(:move(event))}
+    on.pointerup={session.handle(:lift(event))}
+    on.pointercancel={session.handle(:cancel(event))}
+    on.pointerleave={session.handle(:withdraw)}
     on.contextmenu={event.prevent_default()}
-    on.wheel.prevent={handle(:wheel(event))}
+    on.wheel.prevent={session.handle(:wheel(event))}
     on.keydown={press_key(event)}
     on.focus={focus()}
-    on.blur={handle(:blur)}
+    on.blur={session.handle(:blur)}
   ></canvas>
   if session.is_in_the_past {
     <div class="looking-back">
