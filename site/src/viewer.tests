@@ -1,9 +1,9 @@
 // Helpers for the tests that open the page and look at it.
 //
 // Each test that gives the page a GPU begins with `set_time_limit(1920s)`. That GPU is run in
-// software, beside those of other tests, so on four cores a test takes from 10 to 400 seconds. The
-// limit is only there to end a hang, and leaves the slowest test room for a machine that's four
-// times slower. Stet wants it as a literal in each test's own block, so it can't be named here.
+// software, beside those of other tests, so on four busy cores a test can take ten minutes. The
+// limit is only there to end a hang, and leaves room for a machine that's three times slower. Stet
+// wants it as a literal in each test's own block, so it can't be named here.
 import shading { Vec2, vec2 }
 import test_tabs { BrowserTab, TestColor, css, open_blank_tab, wait }
 import extra/gestures { Motion }
